@@ -1,0 +1,36 @@
+# Notes
+
+## Open questions
+Each has the answer that the app gives today.
+
+- **Whose conversation is it, in the grid?** Everyone's who was there, and not just the person's who wrote the recap or owns the topic.
+- **What if a topic waits for someone who has left the company?** Once a coordinator has disabled their account, the topic's owner can take them off it. The topic shows that, and it isn't counted as their answer. A coordinator who owns a topic could misuse this, but not unseen.
+- **What if a wrong tick is noticed after the topic has closed?** It can still be corrected. If that leaves the person owed a turn, the topic opens again.
+- **Does someone who is added late owe an answer to earlier recaps?** Yes, since they missed them. The grid doesn't count those, since nobody knew to ask them along.
+- **Who may read a topic?** The whole team, unless it was started as private. So people join by invitation only.
+
+## Rules that must always hold
+1. A topic is never closed while someone it concerns has yet to respond after the latest recap that they missed, however recently that was posted.
+2. Nobody can reply, say "nothing to add" or post anything else in another person's name. That includes owners, coordinators and admins.
+3. Anyone who was ticked as present can say that they weren't there, and nobody else can say it for them.
+4. What has been posted is never edited or removed, so what people answered is what stays on the record.
+5. Only its owner can close a topic, or change its title or background.
+6. Once a topic has a recap, nobody can be taken off it by someone else, unless they've left the team.
+7. A topic only changes hands if its owner hands it over or has left the team.
+8. A private topic stays private. It can be read only by those it concerns and those who were ticked in one of its recaps.
+9. Only coordinators and admins see the grid and people's email addresses.
+
+| Who | May |
+|-|-|
+| A visitor | Sign in, or reset their password |
+| Any colleague | Start a topic. Read any that isn't private, and add themselves while it's open. Correct a tick of their own |
+| Someone a topic concerns | Post a recap, reply, say that they have nothing to add when it's their turn, and step off |
+| A topic's owner | Also edit, close, reopen and hand over the topic, add people and send a reminder. They have to hand it over before they step off |
+| A coordinator | Also see the grid, and invite and disable members. They have no say in other people's topics |
+| An admin | Also give out roles |
+
+## Other rules
+- A topic always concerns its owner.
+- "Latest" goes by when a recap was posted, and not by the day of the conversation.
+- One response covers every recap before it. Posting a recap isn't a response.
+- A response is refused if the person has missed another recap that their screen hadn't shown. Closing is refused if anything has happened that the owner's screen hadn't shown.
