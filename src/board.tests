@@ -1,0 +1,16 @@
+import test_tabs { css }
+import server/scenarios
+import ./account { joined }
+import ./main { play }
+import ./topics
+
+test "the board lists the team's topics, but not other people's private ones"
+    with scenarios, test_tabs {
+  play(() => {
+    (ann, bo) = (joined("Ann"), joined("Bo"))
+    _ = ann.send(Server.topics.start("Desks", "", [], false))
+    _ = ann.send(Server.topics.start("Pay", "", [], true))
+    expect ann.open_tab("/").texts(css("li")) == ["Pay", "Desks"]
+    expect bo.open_tab("/").texts(css("li")) == ["Desks"]
+  })
+}

@@ -1,0 +1,32 @@
+// Starting a topic.
+import calls
+import server/backend { Tx, User }
+import server/private_rows { Private }
+import ./state { State }
+import ./topic { Topic }
+import ./words { Background, Subject, Title }
+
+// Returns the new topic's id.
+export mutation start(
+  user: User,
+  edit db: State,
+  edit tx: Tx,
+  title: Title,
+  background: Background,
+  colleagues: List<Text>,
+  is_private: Bool,
+) -> Text {
+  var concerned: List<Text> = [user.id]
+  for id in colleagues {
+    if not db.names.has(id) {
+      fail calls.invalid("There's no such person.", field: "colleagues")
+    }
+
+    if not concerned.has(id) { concerned.push(id) }
+  }
+
+  id = tx.new_id()
+  db.topics.insert(id, Topic { owner: user.id, concerned, is_private, started_at: tx.now })
+  db.subjects.insert(id, Private(id, Subject { title, background }))
+  id
+}
