@@ -4,24 +4,24 @@ import server/members
 import server/private_rows { Private }
 import server/saved_state
 import server/store
+import ./colleague { Colleague }
 import ./roles { Role }
 import ./topic { Topic }
 import ./words { Subject }
 
-// A form shows the message that follows each `where`.
-pub type UserName = Text
-  where not it.is_blank() and it.char_count() <= 100, "Enter a name of up to 100 characters."
-
 pub type State {
-  // By user id. Show these to others, and not email addresses.
-  pub names: store.Table<Text, UserName> = store.Table(),
-  pub topics: store.Table<Text, Topic> = store.Table(),  // by id
+  pub colleagues: store.Table<Text, Colleague> = store.Table(),  // by account id
+  pub topics: store.Table<Text, Topic> = store.Table(),          // by id
 
   // By topic id, which is also each row's owner. Only access.stet can look inside one.
   pub subjects: store.Table<Text, Private<Subject>> = store.Table(),
 }
 
 pub State is store.Tables
+
+pub fn State.name_of(self, person: Str) -> Text { @colleagues.get(person)?.name else "" }
+
+pub fn State.is_on_team(self, person: Str) -> Bool { @colleagues.get(person)?.has_left == false }
 
 pub const database = saved_state.Database<State>.new()
 
@@ -38,17 +38,17 @@ pub const store_options: saved_state.Options = saved_state.Options {
 pub State is saved_state.Stored {
   keeps_members = true
   keeps_jobs = true
-  staff_role = Role.staff.rank()  // The lowest rank for an export that takes `Staff`.
+  staff_role = Role.coordinator.rank()  // The lowest rank for an export that takes `Staff`.
 
   // This runs after every change, whichever mutation, job or sign-up made it. If a rule is broken,
   // nothing is saved.
   fn rules(before: State, after: State, edit tx: saved_state.Tx) {
-    State { names, topics, subjects } = after
+    State { colleagues, topics, subjects } = after
 
-    only_own_name = names.all_changes(before.names, (member_id, _, _) => member_id == tx.user_id)
+    only_own_details = colleagues.all_changes(before.colleagues, (id, _, _) => id == tx.user_id)
     tx.guard_rule(
-      "only staff can set someone else's name",
-      only_own_name or tx.role >= Role.staff.rank(),
+      "only a coordinator can change someone else's details",
+      only_own_details or tx.role >= Role.coordinator.rank(),
     )
 
     edited_by_owner =

@@ -19,10 +19,11 @@ fn is_allowed(user_id: Str, role: Int = 0, make_edit: fn(edit State)) -> Bool {
   tx.broken_rule is none  // It's an Error, whose text() is the rule's message, or else its name.
 }
 
-test "only staff can set someone else's name" {
-  expect is_allowed("ann", current => current.names.put("ann", "Ann"))
-  expect not is_allowed("bo", current => current.names.put("ann", "Ann"))
-  expect is_allowed("bo", Role.staff.rank(), current => current.names.put("ann", "Ann"))
+test "only a coordinator can change someone else's details" {
+  gone = Colleague { name: "Ann", has_left: true }
+  expect is_allowed("ann", current => current.colleagues.put("ann", gone))
+  expect not is_allowed("bo", current => current.colleagues.put("ann", gone))
+  expect is_allowed("bo", Role.coordinator.rank(), current => current.colleagues.put("ann", gone))
 }
 
 test "only its owner can say what a topic is about" {

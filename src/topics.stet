@@ -18,8 +18,8 @@ export mutation start(
 ) -> Text {
   var concerned: List<Text> = [user.id]
   for id in colleagues {
-    if not db.names.has(id) {
-      fail calls.invalid("There's no such person.", field: "colleagues")
+    if not db.is_on_team(id) {
+      fail calls.invalid("Someone you chose isn't on the team any more.", field: "colleagues")
     }
 
     if not concerned.has(id) { concerned.push(id) }

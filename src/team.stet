@@ -1,0 +1,39 @@
+// The team's names, which every colleague may see.
+import calls
+import unicode
+import extra/text_order
+import server/backend { User }
+import ./colleague { UserName }
+import ./state { State }
+
+pub data Teammate { key id: Text, name: Text, has_left: Bool }
+
+pub fn teammate(db: State, id: Str) -> Teammate {
+  Teammate { id, name: db.name_of(id), has_left: not db.is_on_team(id) }
+}
+
+// Returns these people in the order of their names.
+pub fn teammates(db: State, ids: [Text]) -> List<Teammate> {
+  var found = ids.map(id => teammate(db, id))
+  text_order.sort_by(edit found, person => person.name)
+  found
+}
+
+export query everyone(_user: User, db: State) -> List<Teammate> {
+  teammates(db, db.colleagues.all().keys().filter(id => db.is_on_team(id)))
+}
+
+// People are ticked by name, so if two shared one, the wrong one could lose their turn.
+pub fn is_name_taken(db: State, id: Str, name: Str) -> Bool {
+  others = db.colleagues.all().keys().filter(other => other != id and db.is_on_team(other))
+  others.any(other => unicode.name_key(db.name_of(other)) == unicode.name_key(name))
+}
+
+// Returns the name for `id` to have, without any spaces around it.
+pub fn free_name(db: State, id: Str, wanted: Str) -> UserName {
+  if is_name_taken(db, id, wanted) {
+    fail calls.invalid("A colleague has that name. Add a surname or an initial.", field: "name")
+  }
+
+  UserName.of(Text(unicode.trim(wanted))) else fail calls.invalid("Enter a name.", field: "name")
+}
