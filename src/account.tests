@@ -40,3 +40,18 @@ test "signing in takes the right password, which its owner can change" with scen
     expect tab.is_visible("Your password has been changed.")
   })
 }
+
+test "a colleague changes their name, and a sign-out clears every tab" with scenarios, test_tabs {
+  play(() => {
+    (_, tab) = (invited("ann"), open_tab("/account"))
+    sign_in_by_form(tab, "ann", "a-password")
+    tab.type("Your name", "Ann Okafor")
+    tab.click("Save name")
+    expect tab.has_text("Account menu", "Ann Okafor")
+
+    other_tab = open_tab("/")
+    other_tab.click("Account menu")
+    other_tab.click("Sign out")
+    expect tab.is_visible("Sign in") and not tab.is_visible("Ann Okafor")
+  })
+}

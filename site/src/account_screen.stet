@@ -1,17 +1,40 @@
 // A user's own account.
-import ../../src/account
-import ./layout { Field, Layout }
+import editing { Draft }
+import widgets/toasts
+import ../../src/account { Me }
+import ./layout { Field, Shell }
 
-view AccountScreen() at "/account" in Layout {
+view AccountScreen() at "/account" in Shell {
   live me = await Server.account.me()
-  var is_changed = false
 
   <title>"Your account"</title>
-  <nav class="row">
-    <a href="/">"Back"</a>
-    if @me.is_coordinator { <a href="/people">"People"</a> }
-  </nav>
-  <h1>"Your account"</h1>
+  <main class="flow narrow">
+    <h1>"Your account"</h1>
+    <NameForm me={@me}/>
+    <PasswordForm/>
+  </main>
+}
+
+view NameForm(me: Me) {
+  var draft = Draft.of(me.name)
+
+  <form
+    class="card"
+    edits={edit @draft}
+    key={me.id}
+    on.submit={
+      await Server.account.rename(form)
+      toasts.show("Your name has been saved.", kind: :success)
+    }
+  >
+    <Field label="Your name" value={edit @draft} required autocomplete="name"/>
+    <button>"Save name"</button>
+  </form>
+}
+
+view PasswordForm() {
+  var is_changed = false
+
   <form
     class="card"
     on.submit={
@@ -35,7 +58,7 @@ view AccountScreen() at "/account" in Layout {
       required
       autocomplete="new-password"
     />
-    <button class="primary">"Change password"</button>
+    <button>"Change password"</button>
     <p role="status">
       if @is_changed { "Your password has been changed." }
     </p>

@@ -1,15 +1,14 @@
 // The first screen, which lists the topics.
-import ./layout { Layout }
+import ./layout { Shell }
 import ../../src/board
 
-view BoardScreen() at "/" in Layout {
+view BoardScreen() at "/" in Shell {
   live cards = await Server.board.list()
 
-  <header>
+  <main class="flow">
     <h1>"The board"</h1>
-    <button on.click={Server.sign_out("/")}>"Sign out"</button>
-  </header>
-  <ul class="list">
-    for card in @cards { <li>{card.title}</li> }
-  </ul>
+    <ul class="list">
+      for card in @cards { <li>{card.title}</li> }
+    </ul>
+  </main>
 }

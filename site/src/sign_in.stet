@@ -1,8 +1,24 @@
 // Signing in, which loads the page afresh at the same address.
+import icons { Icon }
 import ../../src/account
 import ./layout { Field }
 
-pub view SignInForm() {
+pub view Welcome() {
+  <main class="welcome">
+    <div class="stack">
+      <Icon name={icons.utensils} class="mark"/>
+      <h1>"What Was Said at Lunch"</h1>
+      <ol>
+        <li>"Talk it over wherever you happen to meet."</li>
+        <li>"Post a recap, and tick who was there."</li>
+        <li>"Everyone who missed it gets a turn before the matter closes."</li>
+      </ol>
+    </div>
+    <SignInForm/>
+  </main>
+}
+
+view SignInForm() {
   <div class="card stack sign-in">
     <h2>"Welcome back"</h2>
     <form on.submit={await Server.account.sign_in(form)}>
