@@ -16,6 +16,7 @@ import ./access
 import ./people
 import ./routes
 import ./state { database }
+import ./turn_claims  // so that a release has to prove them
 
 // Only access.read_words can look at what people have written. This doesn't cover a copy of it.
 claim never uses private_rows.read_as except [access.read_words]

@@ -5,12 +5,7 @@
 // one topic.
 fn is_allowed(user_id: Str, role: Int = 0, make_edit: fn(edit State)) -> Bool {
   var before = State {}
-  desks = Topic {
-    owner: "ann",
-    concerned: ["ann", "bo"],
-    is_private: false,
-    started_at: Moment.epoch(),
-  }
+  desks = Topic { owner: "ann", concerned: ["ann", "bo"], is_private: false }
 
   before.topics.insert("desks", desks)
   var after = copy before, tx = saved_state.fake_tx(user_id, Moment.epoch(), role)

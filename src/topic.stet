@@ -1,6 +1,86 @@
-// A topic as it's saved: who it concerns, and what has happened in it. The words that people wrote
-// are kept apart from this, in private tables. People are named by their accounts' ids.
+// A topic as it's saved, and whose turn it is there. The words that people wrote are kept apart
+// from this, in private tables. People are named by their accounts' ids.
+//
+// Nothing saves whose turn it is. That's worked out from the topic's entries, which are only ever
+// added to, so "after" means later in that list, whatever the clock says.
+import time
+import ../share/place { Place }
 
-pub data Topic { owner: Text, concerned: List<Text>, is_private: Bool, started_at: Moment }
+// `concerned` is who the topic concerned when the recap was posted.
+pub data Recap { day: time.Date, place: Place, ticked: List<Text>, concerned: List<Text> }
 
-pub fn Topic.concerns(self, person: Str) -> Bool { @concerned.any(id => id == person) }
+pub type Event =
+  | started
+  | recap(Recap)
+  | reply
+  | nothing_to_add
+  | correction(Int)  // Its author wasn't at the recap in this position, though they were ticked.
+  | closed
+  | reopened
+
+pub data Entry { author: Text, at: Moment, event: Event }
+
+pub data Topic {
+  owner: Text,
+  concerned: List<Text>,
+  is_private: Bool,
+  is_closed: Bool = false,
+  entries: List<Entry> = [],
+}
+
+pub fn Topic.record(edit self, take entry: Entry) {
+  match entry.event {
+    :closed => @is_closed = true
+    :reopened => @is_closed = false
+    else => {}
+  }
+
+  @entries.push(entry)
+}
+
+pub fn Topic.concerns(self, person: Text) -> Bool { @concerned.has(person) }
+
+pub fn Topic.recap_at(self, position: Int) -> read Recap? {
+  :recap(recap) = (try @entries.get(position)).event else return none
+  recap
+}
+
+// Whether they were ticked in that recap, and haven't said otherwise.
+pub fn Topic.was_there(self, person: Text, position: Int) -> Bool {
+  recap = @recap_at(position) else return false
+  recap.ticked.has(person)
+    and not @entries.any(
+      entry => entry.event is :correction(of) and of == position and entry.author == person
+    )
+}
+
+pub fn Topic.missed(self, person: Text, position: Int) -> Bool {
+  @recap_at(position) is not none and not @was_there(person, position)
+}
+
+// The position of the latest recap that they missed.
+pub fn Topic.latest_missed(self, person: Text) -> Size? {
+  claim if result is some(latest) { latest < @entries.size and @missed(person, latest) }
+  claim every later in ((result else -1) + 1)..@entries.size { not @missed(person, later) }
+
+  for position in reverse 0..@entries.size {
+    if @missed(person, position) { return position }
+  }
+
+  none
+}
+
+fn Entry.is_response_by(self, person: Text) -> Bool {
+  @author == person and @event is :reply | :nothing_to_add
+}
+
+// Whether it's their turn.
+pub fn Topic.awaits(self, person: Text) -> Bool {
+  if not @concerns(person) { return false }
+  latest = @latest_missed(person) else return false
+  not @entries[latest + 1..].any(entry => entry.is_response_by(person))
+}
+
+pub fn Topic.awaited(self) -> List<Text> { @concerned.filter(person => @awaits(person)) }
+
+pub fn Topic.has_heard_everyone(self) -> Bool { @concerned.all(person => not @awaits(person)) }

@@ -3,7 +3,7 @@ import calls
 import server/backend { Tx, User }
 import server/private_rows { Private }
 import ./state { State }
-import ./topic { Topic }
+import ./topic { Entry, Topic }
 import ./words { Background, Subject, Title }
 
 // Returns the new topic's id.
@@ -26,7 +26,8 @@ export mutation start(
   }
 
   id = tx.new_id()
-  db.topics.insert(id, Topic { owner: user.id, concerned, is_private, started_at: tx.now })
+  entries: List<Entry> = [Entry { author: user.id, at: tx.now, event: :started }]
+  db.topics.insert(id, Topic { owner: user.id, concerned, is_private, entries })
   db.subjects.insert(id, Private(id, Subject { title, background }))
   id
 }
