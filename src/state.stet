@@ -7,6 +7,7 @@ import server/store
 import ./colleague { Colleague }
 import ./roles { Role }
 import ./topic { Topic }
+import ./topic_rules
 import ./words { Subject }
 
 pub type State {
@@ -15,6 +16,10 @@ pub type State {
 
   // By topic id, which is also each row's owner. Only access.stet can look inside one.
   pub subjects: store.Table<Text, Private<Subject>> = store.Table(),
+
+  // The words of each recap, reply and decision, by topic id and the entry's position. These belong
+  // to their topic too.
+  pub posts: store.Table<(Text, Int), Private<Text>> = store.Table(),
 }
 
 pub State is store.Tables
@@ -43,17 +48,82 @@ pub State is saved_state.Stored {
   // This runs after every change, whichever mutation, job or sign-up made it. If a rule is broken,
   // nothing is saved.
   fn rules(before: State, after: State, edit tx: saved_state.Tx) {
-    State { colleagues, topics, subjects } = after
+    State { colleagues, topics, subjects, posts } = after
+    user = copy tx.user_id
 
-    only_own_details = colleagues.all_changes(before.colleagues, (id, _, _) => id == tx.user_id)
+    only_own_details = colleagues.all_changes(before.colleagues, (id, _, _) => id == user)
     tx.guard_rule(
       "only a coordinator can change someone else's details",
       only_own_details or tx.role >= Role.coordinator.rank(),
     )
 
     edited_by_owner =
-      subjects.all_changes(before.subjects, (id, _, _) => topics.get(id)?.owner == tx.user_id)
+      subjects.all_changes(before.subjects, (id, _, _) => topics.get(id)?.owner == user)
     kept_subjects = tx.keeps_rule("only its owner can say what a topic is about", edited_by_owner)
     proved require kept_subjects
+
+    in_own_name = topics.all_changes(before.topics, (_, old_topic, new_topic) => {
+      topic = new_topic else return true
+      topic_rules.adds_only_own_entries(old_topic?.entries.size else 0, topic, user)
+    })
+
+    kept_names = tx.keeps_rule("nobody can post in someone else's name", in_own_name)
+    proved require kept_names
+
+    only_added_to = all_edits(before, after, (was, now) => topic_rules.keeps_the_record(was, now))
+    kept_entries = tx.keeps_rule("a topic's entries are only ever added to", only_added_to)
+    proved require kept_entries
+
+    written_once = posts.all_changes(before.posts, (key, old_words, _) => {
+      (id, position) = key
+      old_words is none and before.entry_count(id) <= position < after.entry_count(id)
+    })
+
+    kept_words = tx.keeps_rule("words are saved with their entry, and never change", written_once)
+    proved require kept_words
+
+    by_owner = all_edits(before, after, (was, now) => topic_rules.closes_by_owner(was, now, user))
+    kept_closing = tx.keeps_rule("only its owner can close a topic", by_owner)
+    proved require kept_closing
+
+    all_stay =
+      all_edits(before, after, (was, now) => topic_rules.silences_nobody(before, was, now, user))
+    kept_people =
+      tx.keeps_rule("after a recap, no colleague is taken off a topic by another", all_stay)
+    proved require kept_people
+
+    is_fair = all_edits(
+      before,
+      after,
+      (was, now) => topic_rules.changes_hands_fairly(before, was, now, user),
+    )
+    kept_owners = tx.keeps_rule("a topic isn't taken from an owner who is on the team", is_fair)
+    proved require kept_owners
+
+    is_hidden = all_edits(before, after, (was, now) => topic_rules.stays_private(was, now, user))
+    kept_privacy =
+      tx.keeps_rule("a private topic stays so, and only its owner adds people", is_hidden)
+    proved require kept_privacy
   }
+
+  // A new release also tests this on all the topics that it starts with.
+  fn invariants(before: State, after: State, edit checks: saved_state.Checks) {
+    all_heard = after.topics.all_changes(before.topics, (_, _, new_topic) => {
+      topic = new_topic else return true
+      not topic.is_closed or topic.has_heard_everyone()
+    })
+
+    kept_turns = checks.keeps_rule("a closed topic has heard everyone it concerns", all_heard)
+    proved require kept_turns
+  }
+}
+
+fn State.entry_count(self, topic_id: Str) -> Int { @topics.get(topic_id)?.entries.size else 0 }
+
+// Whether no topic has been removed, and `rule` is true of each that has been edited.
+inline fn all_edits(before: State, after: State, rule: fn(Topic, Topic) -> Bool) -> Bool {
+  after.topics.all_changes(before.topics, (_, old_topic, new_topic) => {
+    was = old_topic else return true
+    new_topic is some(now) and rule(was, now)
+  })
 }

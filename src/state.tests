@@ -1,28 +1,97 @@
-// These tests break each rule in `State.rules` on purpose. The mutations never do, so nothing else
-// would notice if a rule were weakened or removed.
+// These tests break each rule on purpose. The mutations never do, so nothing else would notice if a
+// rule were weakened or removed.
+import ./topic { Entry, Event, lunch_with, topic_after }
 
-// Returns whether the rules let `user_id` make this edit, starting from a State in which Ann has
-// one topic.
-fn is_allowed(user_id: Str, role: Int = 0, make_edit: fn(edit State)) -> Bool {
-  var before = State {}
-  desks = Topic { owner: "ann", concerned: ["ann", "bo"], is_private: false }
+// Ann's private topic is waiting for Cy, who missed lunch. Di isn't on it.
+fn sample_state() -> State {
+  var sample = State {}
+  for id in ["ann", "bo", "cy", "di"] {
+    sample.colleagues.insert(id, Colleague { name: "Someone" })
+  }
 
-  before.topics.insert("desks", desks)
-  var after = copy before, tx = saved_state.fake_tx(user_id, Moment.epoch(), role)
+  var desks = topic_after([("ann", lunch_with(["ann", "bo"]))])
+  desks.is_private = true
+  sample.topics.insert("desks", desks)
+  sample.posts.insert(("desks", 0), Private("desks", Text("We chose the window.")))
+  sample
+}
+
+// Returns the name of the rule that stops `user` from making this edit, or "" if none does.
+fn broken_rule(
+  user: Str,
+  role: Role = :admin,
+  before: State = sample_state(),
+  make_edit: fn(edit State),
+) -> Text {
+  var after = copy before, tx = saved_state.fake_tx(user, Moment.epoch(), role.rank())
   make_edit(edit after)
   saved_state.run_rules(before, after, edit tx)
-  tx.broken_rule is none  // It's an Error, whose text() is the rule's message, or else its name.
+  if tx.broken_rule is some(rule) { "{rule.text()}" } else { "" }
 }
+
+fn topic_rule(user: Str, before: State = sample_state(), make_edit: fn(edit Topic)) -> Text {
+  broken_rule(user, before: before, db => {
+    _ = db.topics.update("desks", desks => make_edit(edit desks))
+  })
+}
+
+fn entry(author: Str, event: Event) -> Entry { Entry { author, at: Moment.epoch(), event } }
 
 test "only a coordinator can change someone else's details" {
   gone = Colleague { name: "Ann", has_left: true }
-  expect is_allowed("ann", current => current.colleagues.put("ann", gone))
-  expect not is_allowed("bo", current => current.colleagues.put("ann", gone))
-  expect is_allowed("bo", Role.coordinator.rank(), current => current.colleagues.put("ann", gone))
+  expect broken_rule("ann", :member, db => db.colleagues.put("ann", gone)) == ""
+  expect broken_rule("bo", :coordinator, db => db.colleagues.put("ann", gone)) == ""
+  expect broken_rule("bo", :member, db => db.colleagues.put("ann", gone)).contains("coordinator")
 }
 
 test "only its owner can say what a topic is about" {
   subject = Private("desks", Subject { title: "Desks", background: "" })
-  expect is_allowed("ann", current => current.subjects.put("desks", subject))
-  expect not is_allowed("bo", current => current.subjects.put("desks", subject))
+  expect broken_rule("ann", db => db.subjects.put("desks", subject)) == ""
+  expect broken_rule("bo", db => db.subjects.put("desks", subject)).contains("is about")
+}
+
+test "nobody can post in someone else's name" {
+  expect topic_rule("cy", desks => desks.record(entry("cy", :nothing_to_add))) == ""
+  expect topic_rule("ann", desks => desks.record(entry("cy", :nothing_to_add))).contains("name")
+  expect topic_rule("ann", desks => desks.record(entry("bo", :correction(0)))).contains("name")
+  forged = topic_after([("cy", :reply)])
+  expect broken_rule("ann", db => db.topics.put("new", forged)).contains("name")
+}
+
+test "what has been posted stays as it is" {
+  expect topic_rule("ann", desks => desks.entries.clear()).contains("entries")
+  everyone_came = entry("ann", lunch_with(["ann", "bo", "cy"]))
+  expect topic_rule("ann", desks => { desks.entries[0] = everyone_came }).contains("entries")
+  expect broken_rule("ann", db => db.topics.remove("desks")).contains("entries")
+  other_words = Private("desks", Text("We chose the door."))
+  expect broken_rule("ann", db => db.posts.put(("desks", each(0, 1)), other_words))
+    .contains("words")
+}
+
+test "a topic is closed only by its owner, once it has heard everyone" {
+  expect topic_rule("ann", desks => desks.record(entry("ann", :closed))).contains("heard")
+  var heard = sample_state()
+  _ = heard.topics.update("desks", desks => desks.record(entry("cy", :reply)))
+  expect topic_rule("ann", heard, desks => desks.record(entry("ann", :closed))) == ""
+  expect topic_rule("bo", heard, desks => desks.record(entry("bo", :closed))).contains("close")
+}
+
+test "after a recap, only those who have left can be taken off a topic by its owner" {
+  expect topic_rule("cy", desks => desks.concerned.truncate(2)) == ""
+  expect topic_rule("ann", desks => desks.concerned.truncate(2)).contains("taken off")
+  var without_cy = sample_state()
+  without_cy.colleagues.put("cy", Colleague { name: "Cy", has_left: true })
+  expect topic_rule("ann", without_cy, desks => desks.concerned.truncate(2)) == ""
+  expect topic_rule("bo", without_cy, desks => desks.concerned.truncate(2)).contains("taken off")
+}
+
+test "a topic isn't taken from its owner" {
+  expect topic_rule("ann", desks => { desks.owner = "bo" }) == ""
+  expect topic_rule("bo", desks => { desks.owner = "bo" }).contains("taken from")
+}
+
+test "a private topic stays private" {
+  expect topic_rule("ann", desks => desks.concerned.push("di")) == ""
+  expect topic_rule(each("bo", "di"), desks => desks.concerned.push("di")).contains("private")
+  expect topic_rule("ann", desks => { desks.is_private = false }).contains("private")
 }

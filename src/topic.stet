@@ -40,6 +40,8 @@ pub fn Topic.record(edit self, take entry: Entry) {
 
 pub fn Topic.concerns(self, person: Text) -> Bool { @concerned.has(person) }
 
+pub fn Topic.has_recap(self) -> Bool { @entries.any(entry => entry.event is :recap(_)) }
+
 pub fn Topic.recap_at(self, position: Int) -> read Recap? {
   :recap(recap) = (try @entries.get(position)).event else return none
   recap
