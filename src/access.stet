@@ -1,5 +1,7 @@
 // Who may see and do what. Queries and mutations get their topics from these functions, and don't
 // test the user themselves.
+import calls
+import server/backend { User }
 import server/private_rows { Private }
 import ./state { State }
 import ./topic { Topic }
@@ -8,14 +10,24 @@ import ./words { Subject }
 // A topic, and someone who may read it. Only this module can make one.
 pub check Reading { pub readonly id: Text, pub readonly topic: Topic, pub readonly reader: Text }
 
-fn may_read(topic: Topic, person: Str) -> Bool { not topic.is_private or topic.concerns(person) }
+// Someone who has stepped off a private topic can still see, and correct, where they were ticked.
+fn may_read(topic: Topic, person: Text) -> Bool {
+  not topic.is_private
+    or topic.concerns(person)
+    or topic.entries.any(entry => entry.event is :recap(recap) and recap.ticked.has(person))
+}
 
-pub fn find(db: State, person: Str, id: Str) -> Reading? {
+pub fn find(db: State, person: Text, id: Str) -> Reading? {
   claim (result is not none) == (db.topics.row(id) is some(saved) and may_read(saved, person))
-  claim if result is some(reading) { reading.id == id and reading.reader == person }
+  claim if result is some(found) { found.id == id and found.reader == person }
 
   topic = try db.topics.get(id)
   if may_read(topic, person) { Reading { id, topic, reader: person } } else { none }
+}
+
+// A private topic gets the same answer as one that doesn't exist.
+pub fn reading(db: State, user: User, id: Str) -> Reading {
+  find(db, user.id, id) else fail calls.not_found("That topic doesn't exist, or it's private.")
 }
 
 // This is the only way into a private row. It gives none for a row of any other topic.
@@ -30,4 +42,49 @@ pub fn read_words<T>(reading: Reading, stored: Private<T>) -> read T? {
 pub fn Reading.subject(self, db: State) -> Subject {
   stored = db.subjects.get(@id) else panic("a topic is saved with its subject")
   read_words(self, stored) else panic("a subject belongs to its topic")
+}
+
+pub fn Reading.words_at(self, db: State, position: Int) -> Text {
+  stored = db.posts.get((@id, position)) else panic("such an entry is saved with its words")
+  read_words(self, stored) else panic("words belong to their topic")
+}
+
+// Whoever is ticked has to be able to read the recap, or they couldn't correct it.
+pub fn may_be_ticked(db: State, topic: Topic, person: Text) -> Bool {
+  topic.concerns(person) or (not topic.is_private and db.is_on_team(person))
+}
+
+pub type Action = post | correct
+
+type Standing = owner | concerned | onlooker
+
+fn standing(topic: Topic, person: Text) -> Standing {
+  if topic.owner == person {
+    :owner
+  } else if topic.concerns(person) {
+    :concerned
+  } else {
+    :onlooker
+  }
+}
+
+// The first row that matches wins. An account's role plays no part in this.
+table refusals(action: Action, who: Standing, is_closed: Bool) -> Str? {
+  :correct | _         | _    => none
+  _        | _         | true => "This topic has been closed. Its owner can reopen it."
+  :post    | :onlooker | _    => "This topic doesn't concern you. Add yourself to it first."
+  :post    | _         | _    => none
+}
+
+// Returns why a reader may not do this, or none if they may. The topic's screen asks this too, so
+// it offers only what the server would allow.
+pub fn refusal(topic: Topic, person: Text, action: Action) -> Str? {
+  refusals(action, standing(topic, person), topic.is_closed)
+}
+
+// Returns the topic if `user` may do `action` to it. Otherwise the page shows why they may not.
+pub fn topic_to(db: State, user: User, id: Str, action: Action) -> Topic {
+  topic = copy reading(db, user, id).topic
+  if refusal(topic, user.id, action) is some(reason) { fail calls.forbidden(reason) }
+  topic
 }

@@ -1,26 +1,28 @@
 import server/access_test { Customer }
-import server/scenarios { anonymous }
+import server/scenarios { Reply, anonymous }
 import server/two_worlds
 import ./account { signed_in }
 import ./main { play }
+import ./office { Actor, hire, lunch }
 import ./people { invited }
+import ./recaps { Report }
+import ./topics
 
 // This fails if a user can see or change what's another's, or use what's only for staff. It finds
-// each export by itself, so keep it when you replace the example. If the app is meant to share
-// something, list that here.
+// each export by itself. The list has what the team is meant to share.
 test "each route keeps users apart" with scenarios {
   set_time_limit(5m)
   access_test.run(play, set_up_users, [
     :shared("/_calls/reset/*"),
     :shared("/_calls/board/list"),
     :shared("/_calls/team/everyone"),
+    :shared("/_calls/thread/get"),
     :shared_input("POST /_calls/topics/start", "colleagues"),
   ])
 }
 
 // The test above lets a `:shared` route send anything. This one plays a scene twice, changing only
-// a secret, and fails if any route then sends an outsider something different. Copy it for each
-// thing that your app hides, such as a private title or a bid.
+// a secret, and fails if any route then sends an outsider something different.
 test "only coordinators can tell what a member's email address is" with scenarios {
   set_time_limit(5m)
   two_worlds.run(play, worlds => {
@@ -32,6 +34,24 @@ test "only coordinators can tell what a member's email address is" with scenario
       () => admin.post_call(Server.people.invite("Ann", "amy@example.com", :member)),
     )
   })
+}
+
+test "nobody outside a private topic can tell what it says, whatever their role" with scenarios {
+  set_time_limit(5m)
+  two_worlds.run(play, worlds => {
+    (ann, bo, di) = (hire("Ann"), hire("Bo"), hire("Di", :coordinator))
+    _ = worlds.secretly_either(
+      owner: ann.client,
+      outsiders: [bo.client, di.client, signed_in("admin"), anonymous()],
+      () => confide(ann, "raises"),
+      () => confide(ann, "layoff"),
+    )
+  })
+}
+
+fn confide(owner: Actor, secret: Str) -> Reply {
+  id = owner.client.send(Server.topics.start(secret, secret, [], true))
+  owner.client.post_call(Server.recaps.post(id, Report { ..lunch([owner]), words: secret }))
 }
 
 // List what a lower role may use after `except`, so that a route that's added later is refused too.

@@ -5,9 +5,12 @@ import ./account
 import ./account_mail
 import ./board
 import ./people
+import ./recaps
 import ./reset
+import ./responses
 import ./state { database }
 import ./team
+import ./thread
 import ./topics
 
 // To keep one user from filling the server, add `calls_per_tenant` (`stet doc OVERLOAD`).
@@ -22,8 +25,11 @@ pub fn add(edit router: backend.Router) {
   account.add_routes(edit router)
   board.add_routes(edit router)
   people.add_routes(edit router)
+  recaps.add_routes(edit router)
   reset.add_routes(edit router)
+  responses.add_routes(edit router)
   team.add_routes(edit router)
+  thread.add_routes(edit router)
   topics.add_routes(edit router)
   backend.add_sign_out(edit router, database)
   router.background(() => account_mail.send_links(database))

@@ -5,5 +5,10 @@ pub type Title = Text
 
 pub type Background = Text where it.char_count() <= 5_000, "Keep this to 5,000 characters."
 
+// A recap, a reply or a decision.
+pub type Words = Text
+  where not it.is_blank() and it.char_count() <= 5_000,
+    "Write something, in up to 5,000 characters."
+
 // What a topic is about.
 pub data Subject { title: Title, background: Background }

@@ -1,0 +1,24 @@
+// Adding to a saved topic's history, which is how every topic changes.
+import server/backend { Tx }
+import server/private_rows { Private }
+import ./state { State }
+import ./topic { Entry, Event, Topic }
+
+// Saves `topic` with one more entry, in the name of whoever is making this change.
+pub fn record(edit db: State, edit tx: Tx, id: Str, edit topic: Topic, take event: Event) {
+  topic.record(Entry { author: tx.user_id, at: tx.now, event })
+  db.topics.put(id, topic)
+}
+
+// The same for an entry that has words.
+pub fn post(
+  edit db: State,
+  edit tx: Tx,
+  id: Str,
+  edit topic: Topic,
+  take event: Event,
+  words: Str,
+) {
+  db.posts.insert((id, topic.entries.size), Private(id, Text(words.trim())))
+  record(edit db, edit tx, id, edit topic, event)
+}

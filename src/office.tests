@@ -1,0 +1,56 @@
+// The people in the scenes, and shorthands for the calls that their pages would make.
+import calls { ExportCall, Seen }
+import time
+import server/scenarios { TestClient }
+import ./people { invited }
+import ./recaps { Report }
+import ./responses
+import ./roles { Role }
+import ./thread { Thread }
+import ./topics
+
+pub data Actor { client: TestClient, id: Text }
+
+pub fn hire(name: Str, role: Role = :member) -> Actor {
+  (client, id) = invited(name, role)
+  Actor { client, id }
+}
+
+// A scene starts on 2027-03-01.
+pub fn on_day(day: Str) -> time.Date { time.Date.parse(day) else panic("that isn't a date") }
+
+pub fn lunch(present: [Actor], day: Str = "2027-03-01") -> Report {
+  Report {
+    words: "We chose the window.",
+    day: on_day(day),
+    place: :lunch,
+    ticked: present.map(it => it.id),
+  }
+}
+
+pub fn Actor.start(self, title: Str, others: [Actor], is_private: Bool = false) -> Text {
+  @client.send(Server.topics.start(title, "", others.map(it => it.id), is_private))
+}
+
+pub fn Actor.thread(self, topic: Str) -> Thread { @client.send(Server.thread.get(topic)) }
+
+pub fn Actor.recap(self, topic: Str, present: [Actor], day: Str = "2027-03-01") {
+  @client.send(Server.recaps.post(topic, lunch(present, day)))
+}
+
+pub fn Actor.correct(self, topic: Str, position: Int) {
+  @client.send(Server.recaps.correct(topic, position))
+}
+
+pub fn Actor.reply(self, topic: Str, words: Str) {
+  @client.send(Server.responses.reply(Seen.of(@thread(topic).prompt), words))
+}
+
+pub fn Actor.add_nothing(self, topic: Str) {
+  @client.send(Server.responses.add_nothing(Seen.of(@thread(topic).prompt)))
+}
+
+// The names of those whom the topic is waiting for.
+pub fn Actor.awaited(self, topic: Str) -> List<Text> {
+  @thread(topic).seats.filter(seat => seat.turn is :awaited).map(seat => seat.person.name)
+}

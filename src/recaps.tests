@@ -1,0 +1,53 @@
+import server/scenarios
+import ./main { play }
+import ./office { hire }
+
+with scenarios
+
+test "a recap asks everyone it concerns who wasn't ticked" {
+  play(() => {
+    (ann, bo, cy, di) = (hire("Ann"), hire("Bo"), hire("Cy"), hire("Di"))
+    desks = ann.start("Desks", [bo, cy])
+    expect ann.awaited(desks).is_empty()
+    bo.recap(desks, [bo, di, bo])
+    expect ann.awaited(desks) == ["Ann", "Cy"]
+    expect di.recap(desks, [di]) fails e and e.kind is :forbidden
+  })
+}
+
+test "a recap needs someone who was there, and a day in the past year" {
+  play(() => {
+    ann = hire("Ann")
+    desks = ann.start("Desks", [])
+    expect ann.recap(desks, []) fails e and e.message == "Tick who was there."
+    expect ann.recap(desks, [ann], "2027-03-02") fails e
+      and e.message == "That day hasn't come yet."
+    expect ann.recap(desks, [ann], "2026-02-27") fails e and e.message == "That's over a year ago."
+    ann.recap(desks, [ann], "2026-03-01")
+  })
+}
+
+test "anyone who was ticked can correct that, once, even if the topic doesn't concern them" {
+  play(() => {
+    (ann, bo, di) = (hire("Ann"), hire("Bo"), hire("Di"))
+    desks = ann.start("Desks", [bo])
+    ann.recap(desks, [ann, bo, di])
+    di.correct(desks, 1)
+    expect ann.awaited(desks).is_empty()
+    bo.correct(desks, 1)
+    expect ann.awaited(desks) == ["Bo"]
+    for position in [-1, 0, 1, 2, 99] {
+      expect bo.correct(desks, position) fails e and e.message.contains("aren't ticked")
+    }
+  })
+}
+
+test "a private topic can't be read or posted to from outside, or shared by a tick" {
+  play(() => {
+    (ann, di) = (hire("Ann"), hire("Di", :admin))
+    pay = ann.start("Pay", [], is_private: true)
+    expect ann.recap(pay, [ann, di]) fails e and e.field == "ticked"
+    expect di.thread(pay) fails e and e.kind is :not_found
+    expect di.recap(pay, [ann]) fails e and e.kind is :not_found
+  })
+}

@@ -1,0 +1,65 @@
+// All that a topic's screen shows.
+import server/backend { User }
+import ./access { Action }
+import ./responses { Prompt }
+import ./state { State }
+import ./team { Teammate }
+import ./timeline { Post }
+import ./topic { Topic }
+import ./words { Background, Title }
+
+pub data Details { title: Title, background: Background }
+
+// Where someone stands with the recaps so far.
+pub type Turn = no_recap_yet | was_there | awaited | replied | nothing_to_add
+
+// Someone whom the topic concerns.
+pub data Seat { person: Teammate, turn: Turn }
+
+pub data Thread {
+  id: Text,
+  details: Details,
+  owner: Teammate,
+  is_private: Bool,
+  is_closed: Bool,
+  seats: List<Seat>,
+  posts: List<Post>,
+
+  // These are about the reader.
+  reader: Text,
+  is_my_turn: Bool,
+  prompt: Prompt,
+  allowed: List<Action>,
+}
+
+export query get(user: User, db: State, id: Text) -> Thread {
+  reading = access.reading(db, user, id)
+  (topic, subject) = (reading.topic, reading.subject(db))
+  Thread {
+    id,
+    details: Details { title: subject.title, background: subject.background },
+    owner: team.teammate(db, topic.owner),
+    is_private: topic.is_private,
+    is_closed: topic.is_closed,
+    seats: seats(db, topic),
+    posts: timeline.posts(db, reading),
+    reader: user.id,
+    is_my_turn: topic.awaits(user.id),
+    prompt: Prompt(id, topic, user.id),
+    allowed: Action.all.filter(action => access.refusal(topic, user.id, action) is none),
+  }
+}
+
+pub fn seats(db: State, topic: Topic) -> List<Seat> {
+  team.teammates(db, topic.concerned)
+    .map(person => Seat { person, turn: turn_of(topic, person.id) })
+}
+
+fn turn_of(topic: Topic, person: Text) -> Turn {
+  if not topic.has_recap() { return :no_recap_yet }
+  if topic.awaits(person) { return :awaited }
+  missed = topic.latest_missed(person) else return :was_there
+  has_replied =
+    topic.entries[missed..].any(entry => entry.author == person and entry.event is :reply)
+  if has_replied { :replied } else { :nothing_to_add }
+}
