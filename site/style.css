@@ -23,4 +23,7 @@ h1 { font-size: 1.9rem; overflow-wrap: anywhere }
 /* An avatar and a name, side by side. */
 .person { display: inline-flex; align-items: center; gap: .5rem; min-width: 0 }
 
+/* What someone wrote, with their line breaks. */
+.words { white-space: pre-wrap; overflow-wrap: anywhere; line-height: 1.55 }
+
 .signed-out { visibility: hidden }

@@ -8,6 +8,7 @@ import ./board_screen
 import ./people_screen
 import ./reset_screens
 import ./sign_in { Welcome }
+import ./topic_screen
 
 const config = site.Config {}
 

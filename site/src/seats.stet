@@ -1,0 +1,51 @@
+// The people that a topic concerns, and where each of them stands.
+import avatar { Avatar }
+import ../../src/thread { Seat, Thread, Turn }
+
+table describe(turn: Turn) -> Str {
+  :no_recap_yet   => "Hasn't missed anything"
+  :was_there      => "Was there"
+  :awaited        => "Yet to respond"
+  :replied        => "Replied"
+  :nothing_to_add => "Nothing to add"
+}
+
+pub view Seats(topic: Thread) {
+  <h2>"Who it concerns"</h2>
+  if topic.seats.any(seat => seat.turn is not :no_recap_yet) { <Progress seats={topic.seats}/> }
+  <ul class="seats">
+    for seat in topic.seats key seat.person.id {
+      <li>
+        <Chair seat={seat}/>
+        <div>
+          <strong>
+            {seat.person.name}
+            if seat.person.id == topic.reader { " (you)" }
+            if seat.person.has_left { " (has left)" }
+          </strong>
+          <small class.waiting={seat.turn is :awaited}>{describe(seat.turn)}</small>
+        </div>
+      </li>
+    }
+  </ul>
+}
+
+view Progress(seats: [Seat]) {
+  live heard = seats.count(seat => seat.turn is not :awaited)
+
+  <label class="heard">
+    "{@heard} of {seats.size} heard"
+    <progress max={seats.size} value={@heard}></progress>
+  </label>
+}
+
+// Someone's avatar, which is drawn as an empty chair while they're awaited.
+pub view Chair(seat: Seat) {
+  <span
+    class="chair"
+    class.awaited={seat.turn is :awaited}
+    data-tip="{seat.person.name}: {describe(seat.turn)}"
+  >
+    <Avatar name={seat.person.name}/>
+  </span>
+}

@@ -1,0 +1,36 @@
+/* A line runs down behind each entry's marker. */
+.timeline {
+  display: grid;
+  gap: 1rem;
+  padding: 0;
+  list-style: none;
+  background: linear-gradient(var(--border) 0 0) calc(1.125rem - 1px) .75rem / 2px calc(100% - 1.5rem) no-repeat;
+}
+.timeline > li {
+  display: grid;
+  grid-template-columns: 2.25rem minmax(0, 1fr);
+  gap: .75rem;
+  margin: 0;
+  scroll-margin-top: 5rem;
+}
+
+.marker { display: grid; place-items: center; width: 2.25rem; height: 2.25rem; border-radius: 50% }
+.plate { color: var(--linen); background: var(--foreground) }
+.seal { color: var(--primary-foreground); background: var(--primary) }
+.dot { width: .6rem; height: .6rem; margin: .4rem auto 0; border: 2px solid var(--input); border-radius: 50%; background: var(--linen) }
+.note { font-size: .875rem; overflow-wrap: anywhere }
+
+article { display: grid; gap: .6rem; padding: 1rem 1.125rem; border: 1px solid var(--border); border-radius: var(--radius); background: var(--card) }
+article h2 { font-size: 1.2rem }
+article hgroup p { font-size: .85rem }
+.reply { gap: .25rem; padding-block: .75rem }
+.recap { box-shadow: 0 2px 8px rgb(60 40 10 / 7%) }
+.decision { border-color: var(--basil-line); background: var(--basil-wash) }
+
+dl { display: grid; grid-template-columns: auto minmax(0, 1fr); align-items: baseline; gap: .5rem .75rem; padding-top: .75rem; border-top: 1px solid var(--border); font-size: .85rem }
+dt { color: var(--muted-foreground); font-weight: 400 }
+dd { display: flex; flex-wrap: wrap; align-items: baseline; gap: .35rem; margin: 0 }
+.name { padding: .1rem .6rem; border: 1px solid var(--basil-line); border-radius: 1rem; background: var(--basil-wash); overflow-wrap: anywhere }
+
+/* A dashed outline is an empty chair, here and on the board. */
+.absent .name { border: 1px dashed var(--tomato); color: var(--tomato); background: none }

@@ -1,0 +1,122 @@
+// A topic's history, oldest first.
+import avatar { Avatar }
+import icons { Icon }
+import locale
+import widgets/dialog
+import widgets/relative_time { RelativeTime }
+import ../../share/place { Place }
+import ../../src/recaps
+import ../../src/team { Teammate }
+import ../../src/thread { Thread }
+import ../../src/timeline { Conversation, Post }
+
+pub view Timeline(topic: Thread) {
+  <ol class="timeline">
+    for post in topic.posts {
+      <li id="post-{post.position}">
+        match post.happening {
+          :recap(conversation) => <RecapCard
+            topic_id={topic.id}
+            post={post}
+            conversation={conversation}
+          />
+          :reply(words) => <ReplyCard post={post} words={words}/>
+          :started => <Note post={post} text="started the topic"/>
+          :nothing_to_add => <Note post={post} text="has nothing to add"/>
+          :correction(day, place) => <Note
+            post={post}
+            text="wasn't there {place.phrase} on {locale.date(day)}"
+          />
+          :closed(words) => <DecisionCard post={post} words={words}/>
+          :reopened => <Note post={post} text="reopened the topic"/>
+        }
+      </li>
+    }
+  </ol>
+}
+
+view Note(post: Post, text: Str) {
+  <span class="dot"></span>
+  <p class="note muted">
+    <span><strong>{post.author}</strong>" {text}"</span>
+    " · "
+    <RelativeTime at={post.at} is_past={true}/>
+  </p>
+}
+
+view ReplyCard(post: Post, words: Str) {
+  <Avatar name={post.author} class="marker"/>
+  <article class="reply">
+    <p>
+      <strong>{post.author}</strong>
+      <small class="muted">" · "<RelativeTime at={post.at} is_past={true}/></small>
+    </p>
+    <p class="words">{words}</p>
+  </article>
+}
+
+view DecisionCard(post: Post, words: Str) {
+  <span class="marker seal"><Icon name={icons.check}/></span>
+  <article class="decision">
+    <hgroup>
+      <h2>"What was decided"</h2>
+      <p>"Closed by {post.author} · "<RelativeTime at={post.at} is_past={true}/></p>
+    </hgroup>
+    <p class="words">{words}</p>
+  </article>
+}
+
+view RecapCard(topic_id: Str, post: Post, conversation: Conversation) {
+  <span class="marker plate"><PlaceIcon place={conversation.place}/></span>
+  <article class="recap">
+    <hgroup>
+      <h2>"What was said {conversation.place.phrase}"</h2>
+      <p>
+        "{locale.date(conversation.day)} · written up by {post.author} "
+        <RelativeTime at={post.at} is_past={true}/>
+      </p>
+    </hgroup>
+    <p class="words">{conversation.words}</p>
+    <dl>
+      <dt>"There"</dt>
+      <dd class="present">
+        <Names people={conversation.present}/>
+        if conversation.may_correct {
+          <CorrectButton topic_id={topic_id} position={post.position}/>
+        }
+      </dd>
+      <dt>"Missed it"</dt>
+      <dd class="absent"><Names people={conversation.absent}/></dd>
+    </dl>
+  </article>
+}
+
+view Names(people: [Teammate]) {
+  if people.is_empty() { <span class="muted">"Nobody"</span> }
+  for person in people { <span class="name">{person.name}</span> }
+}
+
+view CorrectButton(topic_id: Str, position: Int) {
+  <button
+    class="link end"
+    on.click={
+      detail = "You'll be listed as having missed it. If that leaves you owed a turn, the topic will wait for you, even if it has closed. This can't be undone."
+      if await dialog.confirm("Ticked by mistake?", detail: detail, accept: "Correct the recap") {
+        await Server.recaps.correct(topic_id, position)
+      }
+    }
+  >
+    "I wasn't there"
+  </button>
+}
+
+pub view PlaceIcon(place: Place) {
+  match place {
+    :lunch => <Icon name={icons.utensils}/>
+    :coffee => <Icon name={icons.coffee}/>
+    :corridor => <Icon name={icons.footprints}/>
+    :desk => <Icon name={icons.lamp_desk}/>
+    :meeting => <Icon name={icons.presentation}/>
+    :elsewhere => <Icon name={icons.map_pin}/>
+  }
+}

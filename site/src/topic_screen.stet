@@ -1,0 +1,52 @@
+// One topic: what has been said, and who has yet to have their turn.
+import icons { Icon }
+import ../../src/thread { Thread }
+import ./layout { Shell }
+import ./response_form { ResponseForm }
+import ./seats { Seats }
+import ./timeline_view { Timeline }
+
+view TopicScreen(id: Text) at "/topics/{id}" in Shell {
+  live topic = await Server.thread.get(id)
+
+  <title>{@topic.details.title}</title>
+  <main class="flow">
+    <Heading topic={@topic}/>
+    <div class="topic">
+      <div class="stack discussion">
+        if @topic.is_my_turn and @topic.prompt.latest_missed is some(position) {
+          <p class="your-turn" role="status">
+            <Icon name={icons.hand}/>
+            <span>
+              <strong>"It's your turn. "</strong>
+              "This can't close until you've responded to "
+              <a href="#post-{position}">"the conversation you missed"</a>
+              "."
+            </span>
+          </p>
+        }
+        if not @topic.details.background.is_blank() {
+          <p class="words background">{@topic.details.background}</p>
+        }
+        <Timeline topic={@topic}/>
+        if @topic.allowed.has(:post) { <ResponseForm topic={@topic}/> }
+      </div>
+      <aside class="card stack"><Seats topic={@topic}/></aside>
+    </div>
+  </main>
+}
+
+view Heading(topic: Thread) {
+  <header>
+    <hgroup>
+      <h1>{topic.details.title}</h1>
+      <p class="row">
+        if topic.is_closed { <span class="badge success">"Closed"</span> }
+        if topic.is_private {
+          <span class="badge"><Icon name={icons.lock}/>"Private"</span>
+        }
+        <span>"Owned by {topic.owner.name}"</span>
+      </p>
+    </hgroup>
+  </header>
+}
