@@ -26,4 +26,6 @@ h1 { font-size: 1.9rem; overflow-wrap: anywhere }
 /* What someone wrote, with their line breaks. */
 .words { white-space: pre-wrap; overflow-wrap: anywhere; line-height: 1.55 }
 
+.picker { display: grid; gap: .4rem }
+
 .signed-out { visibility: hidden }

@@ -1,3 +1,4 @@
+import test_tabs { css }
 import server/scenarios
 import ./main { play }
 import ./office { hire }
@@ -49,5 +50,31 @@ test "a private topic can't be read or posted to from outside, or shared by a ti
     expect ann.recap(pay, [ann, di]) fails e and e.field == "ticked"
     expect di.thread(pay) fails e and e.kind is :not_found
     expect di.recap(pay, [ann]) fails e and e.kind is :not_found
+  })
+}
+
+test "the form says who will be asked, and posts just what was ticked" with test_tabs {
+  play(() => {
+    (ann, bo, cy, _) = (hire("Ann"), hire("Bo"), hire("Cy"), hire("Ed"))
+    tab = bo.client.open_tab("/topics/{ann.start("Desks", [bo, cy])}")
+    tab.click("Post a recap")
+    expect tab.is_visible("Ann and Cy will be asked to respond.")
+    tab.click("Cy was there")
+    expect tab.is_visible("Ann will be asked to respond.")
+    tab.type("What was said?", "Window seats rotate.")
+    tab.click("Coffee")
+    tab.type("Was anyone else there?", "ed")
+    tab.click(css("[role=option]"))
+    expect tab.value("When?") == "2027-03-01"
+
+    tab.type("When?", "2027-03-09")
+    tab.click("Post the recap")
+    expect tab.is_visible("That day hasn't come yet.")
+    tab.type("When?", "2027-02-26")
+    tab.click("Post the recap")
+    expect tab.is_visible("What was said over coffee") and tab.is_visible("Window seats rotate.")
+    expect tab.has_text(css(".recap"), "Feb 26, 2027 · written up by Bo")
+    expect tab.texts(css(".present .name")) == ["Bo", "Cy", "Ed"]
+    expect tab.texts(css(".absent .name")) == ["Ann"]
   })
 }

@@ -2,6 +2,7 @@
 import icons { Icon }
 import ../../src/thread { Thread }
 import ./layout { Shell }
+import ./recap_form { RecapDialog }
 import ./response_form { ResponseForm }
 import ./seats { Seats }
 import ./timeline_view { Timeline }
@@ -37,6 +38,8 @@ view TopicScreen(id: Text) at "/topics/{id}" in Shell {
 }
 
 view Heading(topic: Thread) {
+  var is_reporting = false
+
   <header>
     <hgroup>
       <h1>{topic.details.title}</h1>
@@ -48,5 +51,15 @@ view Heading(topic: Thread) {
         <span>"Owned by {topic.owner.name}"</span>
       </p>
     </hgroup>
+    if topic.allowed.has(:post) {
+      <button class.primary={not topic.is_my_turn} on.click={@is_reporting = true}>
+        <Icon name={icons.utensils}/>"Post a recap"
+      </button>
+    }
   </header>
+
+  // This stays if the topic is closed meanwhile, so that the writer keeps their words.
+  if @is_reporting {
+    <RecapDialog topic={topic} on.close={@is_reporting = false}/>
+  }
 }

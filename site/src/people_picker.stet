@@ -1,0 +1,29 @@
+// A field for choosing colleagues by typing their names. A form reads it as a list of their ids.
+import text_search
+import widgets/combobox { Option }
+import ../../src/team
+
+pub view PeoplePicker(name: HtmlName, label: Str, leave_out: [Text]) {
+  live everyone = Server.team.everyone()
+  var typed = ""
+  var chosen: List<Option> = []
+  live options = @everyone.map(people => {
+    people
+      .filter(person => not leave_out.has(person.id) and text_search.contains(person.name, @typed))
+      .map(person => Option { value: person.id, label: person.name })
+  })
+
+  <div class="picker">
+    <label for={name}>{label}</label>
+    <combobox.MultiSelect
+      id={name}
+      name={name}
+      placeholder="Type a name"
+      no_options="Nobody else has that name."
+      chosen={@chosen}
+      options={@options}
+      on.search={@typed = value}
+      on.change={@chosen = value}
+    />
+  </div>
+}

@@ -1,0 +1,111 @@
+// The dialog in which someone reports a conversation.
+import avatar { Avatar }
+import locale
+import time
+import widgets/dialog
+import ../../share/place { Place }
+import ../../src/recaps { Report }
+import ../../src/thread { Thread }
+import ../../src/words { Words }
+import ./layout { Field }
+import ./people_picker { PeoplePicker }
+import ./timeline_view { PlaceIcon }
+
+pub view RecapDialog(topic: Thread, on.close) {
+  var today = locale.local_date(Clock.now()) else time.date(Clock.now())
+
+  fn send(words: Words, day: time.Date, place: Place, ticked: List<Text>, others: List<Text>) {
+    await Server.recaps.post(topic.id, Report { words, day, place, ticked: ticked + others })
+  }
+
+  <dialog.AlertDialog aria-label="Recap" class="roomy" on.close={on.close()}>
+    <form
+      on.submit={
+        await send(form)
+        on.close()
+      }
+    >
+      <h2>"Report a conversation"</h2>
+      <div>
+        <label>
+          "What was said?"
+          <textarea
+            name="words"
+            rows="4"
+            required
+            autofocus
+            placeholder="Write it for someone who wasn't there."
+          ></textarea>
+        </label>
+      </div>
+      <PlaceChoices/>
+      <Field label="When?" name="day" type="date" value="{@today}" required/>
+      <Ticks topic={topic}/>
+      if not topic.is_private {
+        <PeoplePicker
+          name="others"
+          label="Was anyone else there?"
+          leave_out={topic.seats.map(seat => seat.person.id)}
+        />
+      }
+      <footer>
+        <button type="button" on.click={on.close()}>"Cancel"</button>
+        <button class="primary">"Post the recap"</button>
+      </footer>
+    </form>
+  </dialog.AlertDialog>
+}
+
+view PlaceChoices() {
+  <fieldset class="places">
+    <legend>"Where?"</legend>
+    for place in Place.all {
+      <label>
+        <input
+          class="sr-only"
+          type="radio"
+          name="place"
+          value={place.name}
+          checked={place is :lunch}
+        />
+        <PlaceIcon place={place}/>
+        {place.label}
+      </label>
+    }
+  </fieldset>
+}
+
+// Only the writer starts out ticked, so that a slip gives someone a turn and doesn't take one away.
+view Ticks(topic: Thread) {
+  var ticked: List<Text> = [topic.reader]
+  live absent = topic.seats.filter(seat => not @ticked.has(seat.person.id))
+
+  fn tick(person: Str, is_ticked: Bool) {
+    @ticked.retain(other => other != person)
+    if is_ticked { @ticked.push(person) }
+  }
+
+  <fieldset name="ticked" class="ticks">
+    <legend>"Who was there?"</legend>
+    for seat in topic.seats key seat.person.id {
+      <label>
+        <input
+          type="checkbox"
+          name="ticked"
+          aria-label="{seat.person.name} was there"
+          value={seat.person.id}
+          checked={@ticked.has(seat.person.id)}
+          on.change={tick(seat.person.id, checked)}
+        />
+        <span class="person"><Avatar name={seat.person.name}/>{seat.person.name}</span>
+      </label>
+    }
+    <small class="asked muted" role="status">
+      if @absent.is_empty() {
+        "Everyone was there, so nobody will be asked to respond."
+      } else {
+        "{locale.list(@absent.map(seat => seat.person.name))} will be asked to respond."
+      }
+    </small>
+  </fieldset>
+}
