@@ -54,7 +54,8 @@ pub fn may_be_ticked(db: State, topic: Topic, person: Text) -> Bool {
   topic.concerns(person) or (not topic.is_private and db.is_on_team(person))
 }
 
-pub type Action = post | correct
+// To `manage` a topic is to do any of what only its owner may while it's open, such as closing it.
+pub type Action = post | correct | manage | reopen
 
 type Standing = owner | concerned | onlooker
 
@@ -71,9 +72,13 @@ fn standing(topic: Topic, person: Text) -> Standing {
 // The first row that matches wins. An account's role plays no part in this.
 table refusals(action: Action, who: Standing, is_closed: Bool) -> Str? {
   :correct | _         | _    => none
+  :reopen  | :owner    | true => none
   _        | _         | true => "This topic has been closed. Its owner can reopen it."
+  :reopen  | _         | _    => "This topic is already open."
   :post    | :onlooker | _    => "This topic doesn't concern you. Add yourself to it first."
   :post    | _         | _    => none
+  :manage  | :owner    | _    => none
+  :manage  | _         | _    => "Only the topic's owner can do that."
 }
 
 // Returns why a reader may not do this, or none if they may. The topic's screen asks this too, so

@@ -2,6 +2,7 @@
 import calls { ExportCall, Seen }
 import time
 import server/scenarios { TestClient }
+import ./closing
 import ./people { invited }
 import ./recaps { Report }
 import ./responses
@@ -48,6 +49,14 @@ pub fn Actor.reply(self, topic: Str, words: Str) {
 
 pub fn Actor.add_nothing(self, topic: Str) {
   @client.send(Server.responses.add_nothing(Seen.of(@thread(topic).prompt)))
+}
+
+pub fn Actor.close(self, topic: Str) {
+  @client.send(Server.closing.close(Seen.of(@thread(topic).revision), "The window it is."))
+}
+
+pub fn Actor.reopen(self, topic: Str) {
+  @client.send(Server.closing.reopen(Seen.of(@thread(topic).revision)))
 }
 
 // The names of those whom the topic is waiting for.

@@ -1,6 +1,7 @@
 // All that a topic's screen shows.
 import server/backend { User }
 import ./access { Action }
+import ./closing { Revision }
 import ./responses { Prompt }
 import ./state { State }
 import ./team { Teammate }
@@ -18,6 +19,7 @@ pub data Seat { person: Teammate, turn: Turn }
 
 pub data Thread {
   id: Text,
+  revision: Revision,
   details: Details,
   owner: Teammate,
   is_private: Bool,
@@ -37,6 +39,7 @@ export query get(user: User, db: State, id: Text) -> Thread {
   (topic, subject) = (reading.topic, reading.subject(db))
   Thread {
     id,
+    revision: Revision(id, topic),
     details: Details { title: subject.title, background: subject.background },
     owner: team.teammate(db, topic.owner),
     is_private: topic.is_private,

@@ -17,6 +17,7 @@ view NewTopicScreen() at "/new" in Shell {
     <form
       class="card"
       on.submit={
+        // allow(unchecked-edit): This only adds a topic.
         id = await Server.topics.start(form)
         router.replace("/topics/{id}")
       }

@@ -21,6 +21,7 @@ pub view RecapDialog(topic: Thread, on.close) {
   <dialog.AlertDialog aria-label="Recap" class="roomy" on.close={on.close()}>
     <form
       on.submit={
+        // allow(unchecked-edit): This only adds a recap, and suggests today's date.
         await send(form)
         on.close()
       }

@@ -1,6 +1,7 @@
 // One topic: what has been said, and who has yet to have their turn.
 import icons { Icon }
 import ../../src/thread { Thread }
+import ./closing_panel { ClosingPanel }
 import ./layout { Shell }
 import ./recap_form { RecapDialog }
 import ./response_form { ResponseForm }
@@ -32,7 +33,10 @@ view TopicScreen(id: Text) at "/topics/{id}" in Shell {
         <Timeline topic={@topic}/>
         if @topic.allowed.has(:post) { <ResponseForm topic={@topic}/> }
       </div>
-      <aside class="card stack"><Seats topic={@topic}/></aside>
+      <aside class="stack">
+        <ClosingPanel topic={@topic}/>
+        <div class="card stack"><Seats topic={@topic}/></div>
+      </aside>
     </div>
   </main>
 }

@@ -1,0 +1,58 @@
+// Whether a topic can close, and its owner's buttons for closing and reopening it.
+import calls { Seen }
+import icons { Icon }
+import locale
+import widgets/dialog
+import ../../src/closing { Revision }
+import ../../src/thread { Thread }
+
+pub view ClosingPanel(topic: Thread) {
+  live decision = calls.deciding_on(topic.revision)
+  live awaited = topic.seats.filter(seat => seat.turn is :awaited).map(seat => seat.person.name)
+  var is_closing = false
+
+  <div class="card stack closing">
+    if topic.is_closed {
+      <h2>"Closed"</h2>
+      <p>"Everyone it concerns has had their turn."</p>
+      if topic.allowed.has(:reopen) {
+        <button on.click={await Server.closing.reopen(@decision.seen)}>"Reopen"</button>
+      }
+    } else if not @awaited.is_empty() {
+      <h2>"Not ready to close"</h2>
+      <p>"Waiting for {locale.list(@awaited)}."</p>
+    } else if topic.allowed.has(:manage) {
+      <h2>"Yours to close"</h2>
+      <p>"Nobody is waiting for a turn."</p>
+      <button on.click={@is_closing = true}><Icon name={icons.check}/>"Close the topic"</button>
+    } else {
+      <h2>"Open"</h2>
+      <p>"Nobody is waiting for a turn, so {topic.owner.name} can close this."</p>
+    }
+  </div>
+  if @is_closing {
+    <CloseDialog seen={@decision.seen} on.close={@is_closing = false}/>
+  }
+}
+
+view CloseDialog(seen: Seen<Revision>, on.close) {
+  <dialog.AlertDialog aria-label="Decision" on.close={on.close()}>
+    <form
+      on.submit={
+        await Server.closing.close(seen, form)
+        on.close()
+      }
+    >
+      <h2>"Close this topic"</h2>
+      <div>
+        <label>
+          "What was decided?" <textarea name="decision" rows="4" required autofocus></textarea>
+        </label>
+      </div>
+      <footer>
+        <button type="button" on.click={on.close()}>"Cancel"</button>
+        <button class="primary">"Record it and close"</button>
+      </footer>
+    </form>
+  </dialog.AlertDialog>
+}
