@@ -24,7 +24,7 @@ Each has the answer that the app gives today.
 |-|-|
 | A visitor | Sign in, or reset their password |
 | Any colleague | Start a topic. Read any that isn't private, and add themselves while it's open. Correct a tick of their own |
-| Someone a topic concerns | Post a recap, reply, say that they have nothing to add when it's their turn, and step off |
+| Someone a topic concerns | Post a recap, reply, say that they have nothing to add when it's their turn, and step off when it isn't. Take it over if its owner has left |
 | A topic's owner | Also edit, close, reopen and hand over the topic, add people and send a reminder. They have to hand it over before they step off |
 | A coordinator | Also see the grid, and invite and disable members. They have no say in other people's topics |
 | An admin | Also give out roles |

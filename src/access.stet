@@ -55,41 +55,63 @@ pub fn may_be_ticked(db: State, topic: Topic, person: Text) -> Bool {
 }
 
 // To `manage` a topic is to do any of what only its owner may while it's open, such as closing it.
-pub type Action = post | correct | manage | reopen
+pub type Action = post | correct | join | step_off | take_over | manage | reopen
 
 type Standing = owner | concerned | onlooker
 
 fn standing(topic: Topic, person: Text) -> Standing {
-  if topic.owner == person {
-    :owner
-  } else if topic.concerns(person) {
-    :concerned
-  } else {
-    :onlooker
-  }
+  if topic.owner == person { return :owner }
+  if topic.concerns(person) { :concerned } else { :onlooker }
 }
 
 // The first row that matches wins. An account's role plays no part in this.
 table refusals(action: Action, who: Standing, is_closed: Bool) -> Str? {
-  :correct | _         | _    => none
-  :reopen  | :owner    | true => none
-  _        | _         | true => "This topic has been closed. Its owner can reopen it."
-  :reopen  | _         | _    => "This topic is already open."
-  :post    | :onlooker | _    => "This topic doesn't concern you. Add yourself to it first."
-  :post    | _         | _    => none
-  :manage  | :owner    | _    => none
-  :manage  | _         | _    => "Only the topic's owner can do that."
+  :correct   | _          | _    => none
+  :take_over | :concerned | _    => none
+  :reopen    | :owner     | true => none
+  _          | _          | true => "This topic has been closed. Its owner can reopen it."
+  :reopen    | _          | _    => "This topic is already open."
+  :join      | :onlooker  | _    => none
+  :join      | _          | _    => "This topic already concerns you."
+  :manage    | :owner     | _    => none
+  :manage    | _          | _    => "Only the topic's owner can do that."
+  _          | :onlooker  | _    => "You aren't among the people this topic concerns."
+  :step_off  | :owner     | _    => "Hand the topic over before you step off."
+  :take_over | _          | _    => "You already own this topic."
+  :step_off  | _          | _    => none
+  :post      | _          | _    => none
 }
 
 // Returns why a reader may not do this, or none if they may. The topic's screen asks this too, so
 // it offers only what the server would allow.
-pub fn refusal(topic: Topic, person: Text, action: Action) -> Str? {
-  refusals(action, standing(topic, person), topic.is_closed)
+pub fn refusal(db: State, topic: Topic, person: Text, action: Action) -> Str? {
+  if refusals(action, standing(topic, person), topic.is_closed) is some(reason) { return reason }
+  match action {
+    :join if topic.is_private => "Only its owner can add people to a private topic."
+    :step_off if topic.awaits(person) => "It's your turn. Respond before you step off."
+    :take_over if db.is_on_team(topic.owner) => "This topic's owner is still on the team."
+    else => none
+  }
+}
+
+// Returns why the owner may not take this person off the topic, or none if they may.
+pub fn removal_refusal(db: State, topic: Topic, person: Text) -> Str? {
+  match standing(topic, person) {
+    :owner => "A topic always concerns its owner."
+    :onlooker => "They're no longer on this topic."
+    :concerned if topic.has_recap() and db.is_on_team(person) =>
+      "There has been a recap, so only they can take themselves off."
+    :concerned => none
+  }
+}
+
+pub fn may_be_handed(db: State, topic: Topic, person: Text) -> Bool {
+  standing(topic, person) is :concerned and db.is_on_team(person)
 }
 
 // Returns the topic if `user` may do `action` to it. Otherwise the page shows why they may not.
 pub fn topic_to(db: State, user: User, id: Str, action: Action) -> Topic {
   topic = copy reading(db, user, id).topic
-  if refusal(topic, user.id, action) is some(reason) { fail calls.forbidden(reason) }
+  if refusal(db, topic, user.id, action) is some(reason) { fail calls.forbidden(reason) }
   topic
 }

@@ -9,6 +9,7 @@ import ./people
 import ./recaps
 import ./reset
 import ./responses
+import ./seating
 import ./state { database }
 import ./team
 import ./thread
@@ -30,6 +31,7 @@ pub fn add(edit router: backend.Router) {
   recaps.add_routes(edit router)
   reset.add_routes(edit router)
   responses.add_routes(edit router)
+  seating.add_routes(edit router)
   team.add_routes(edit router)
   thread.add_routes(edit router)
   topics.add_routes(edit router)

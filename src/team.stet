@@ -23,6 +23,20 @@ export query everyone(_user: User, db: State) -> List<Teammate> {
   teammates(db, db.colleagues.all().keys().filter(id => db.is_on_team(id)))
 }
 
+// Returns each of the colleagues that a form has chosen, once.
+pub fn chosen(db: State, ids: [Text]) -> List<Text> {
+  var people = List<Text>()
+  for id in ids {
+    if not db.is_on_team(id) {
+      fail calls.invalid("Someone you chose isn't on the team any more.", field: "colleagues")
+    }
+
+    if not people.has(id) { people.push(id) }
+  }
+
+  people
+}
+
 // People are ticked by name, so if two shared one, the wrong one could lose their turn.
 pub fn is_name_taken(db: State, id: Str, name: Str) -> Bool {
   others = db.colleagues.all().keys().filter(other => other != id and db.is_on_team(other))

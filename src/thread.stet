@@ -32,11 +32,15 @@ pub data Thread {
   is_my_turn: Bool,
   prompt: Prompt,
   allowed: List<Action>,
+  removable: List<Text>,
+  possible_owners: List<Text>,
 }
 
 export query get(user: User, db: State, id: Text) -> Thread {
   reading = access.reading(db, user, id)
   (topic, subject) = (reading.topic, reading.subject(db))
+  allowed = Action.all.filter(action => access.refusal(db, topic, user.id, action) is none)
+  managed: List<Text> = if allowed.has(:manage) { topic.concerned } else { [] }
   Thread {
     id,
     revision: Revision(id, topic),
@@ -49,7 +53,9 @@ export query get(user: User, db: State, id: Text) -> Thread {
     reader: user.id,
     is_my_turn: topic.awaits(user.id),
     prompt: Prompt(id, topic, user.id),
-    allowed: Action.all.filter(action => access.refusal(topic, user.id, action) is none),
+    allowed,
+    removable: managed.filter(person => access.removal_refusal(db, topic, person) is none),
+    possible_owners: managed.filter(person => access.may_be_handed(db, topic, person)),
   }
 }
 

@@ -4,7 +4,7 @@ import ../share/place { Place }
 import ./access { Reading }
 import ./state { State }
 import ./team { Teammate }
-import ./topic { Event, Recap }
+import ./topic { Entry, Recap }
 
 pub data Conversation {
   words: Text,
@@ -16,38 +16,42 @@ pub data Conversation {
 }
 
 pub type Happening =
-  | started
   | recap(Conversation)
   | reply(Text)
-  | nothing_to_add
   | correction(day: time.Date, place: Place)
-  | closed(Text)
-  | reopened
+  | decision(Text)
+  | note(Text)  // These words follow the author's name.
 
 pub data Post { key position: Int, author: Text, at: Moment, happening: Happening }
 
 pub fn posts(db: State, reading: Reading) -> List<Post> {
   var shown = List<Post>()
   for position, entry in reading.topic.entries {
-    happening = describe(db, reading, position, entry.event)
+    happening = describe(db, reading, position, entry)
     shown.push(Post { position, author: db.name_of(entry.author), at: entry.at, happening })
   }
 
   shown
 }
 
-fn describe(db: State, reading: Reading, position: Int, event: Event) -> Happening {
-  match event {
-    :started => :started
+fn describe(db: State, reading: Reading, position: Int, entry: Entry) -> Happening {
+  match entry.event {
     :recap(recap) => :recap(conversation(db, reading, position, recap))
     :reply => :reply(reading.words_at(db, position))
-    :nothing_to_add => :nothing_to_add
+    :closed => :decision(reading.words_at(db, position))
     :correction(corrected) => {
       recap = reading.topic.recap_at(corrected) else panic("only a recap can be corrected")
       :correction(recap.day, recap.place)
     }
-    :closed => :closed(reading.words_at(db, position))
-    :reopened => :reopened
+    :started => :note("started the topic")
+    :nothing_to_add => :note("has nothing to add")
+    :added(people) if people.has(entry.author) => :note("joined")
+    :added(people) => :note("added {people.map(person => db.name_of(person)).join(", ")}")
+    :removed(person) if person == entry.author => :note("stepped off")
+    :removed(person) => :note("took {db.name_of(person)} off the topic")
+    :handed_to(person) if person == entry.author => :note("took over as owner")
+    :handed_to(person) => :note("handed the topic to {db.name_of(person)}")
+    :reopened => :note("reopened the topic")
   }
 }
 

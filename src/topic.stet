@@ -15,6 +15,9 @@ pub type Event =
   | reply
   | nothing_to_add
   | correction(Int)  // Its author wasn't at the recap in this position, though they were ticked.
+  | added(List<Text>)
+  | removed(Text)
+  | handed_to(Text)
   | closed
   | reopened
 
@@ -30,6 +33,9 @@ pub data Topic {
 
 pub fn Topic.record(edit self, take entry: Entry) {
   match entry.event {
+    :added(people) => @concerned.extend(people)
+    :removed(person) => @concerned.retain(other => other != person)
+    :handed_to(person) => @owner = person
     :closed => @is_closed = true
     :reopened => @is_closed = false
     else => {}

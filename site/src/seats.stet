@@ -1,6 +1,7 @@
 // The people that a topic concerns, and where each of them stands.
 import avatar { Avatar }
 import ../../src/thread { Seat, Thread, Turn }
+import ./seating_controls { SeatingButtons, SeatMenu }
 
 table describe(turn: Turn) -> Str {
   :no_recap_yet   => "Hasn't missed anything"
@@ -25,9 +26,11 @@ pub view Seats(topic: Thread) {
           </strong>
           <small class.waiting={seat.turn is :awaited}>{describe(seat.turn)}</small>
         </div>
+        <SeatMenu topic={topic} person={seat.person}/>
       </li>
     }
   </ul>
+  <SeatingButtons topic={topic}/>
 }
 
 view Progress(seats: [Seat]) {

@@ -21,14 +21,12 @@ pub view Timeline(topic: Thread) {
             conversation={conversation}
           />
           :reply(words) => <ReplyCard post={post} words={words}/>
-          :started => <Note post={post} text="started the topic"/>
-          :nothing_to_add => <Note post={post} text="has nothing to add"/>
           :correction(day, place) => <Note
             post={post}
             text="wasn't there {place.phrase} on {locale.date(day)}"
           />
-          :closed(words) => <DecisionCard post={post} words={words}/>
-          :reopened => <Note post={post} text="reopened the topic"/>
+          :decision(words) => <DecisionCard post={post} words={words}/>
+          :note(text) => <Note post={post} text={text}/>
         }
       </li>
     }

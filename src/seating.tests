@@ -1,0 +1,94 @@
+import test_tabs { css }
+import server/scenarios
+import ./account { signed_in }
+import ./main { play }
+import ./office { hire }
+import ./people
+
+with scenarios
+
+test "someone who joins or is added after a recap is asked about it too" with test_tabs {
+  play(() => {
+    (ann, bo, cy) = (hire("Ann"), hire("Bo"), hire("Cy"))
+    desks = ann.start("Desks", [])
+    ann.recap(desks, [ann])
+    bo.client.open_tab("/topics/{desks}").click("This concerns me too")
+    expect bo.client.send(Server.seating.join(desks)) fails e and e.message.contains("already")
+    expect bo.client.send(Server.seating.add(desks, [cy.id])) fails e and e.kind is :forbidden
+
+    tab = ann.client.open_tab("/topics/{desks}")
+    tab.click("Add people")
+    tab.type("Colleagues", "Cy")
+    tab.click(css("[role=option]"))
+    tab.click("Add them")
+    expect tab.is_visible("Waiting for Bo and Cy.")
+    expect tab.texts(css(".note > span")) == ["Ann started the topic", "Bo joined", "Ann added Cy"]
+  })
+}
+
+test "the owner can take someone off only until there's a recap" with test_tabs {
+  play(() => {
+    (ann, bo, cy, di) = (hire("Ann"), hire("Bo"), hire("Cy"), hire("Di"))
+    desks = ann.start("Desks", [bo, cy, di])
+    expect bo.client.send(Server.seating.remove(desks, di.id)) fails e and e.kind is :forbidden
+    tab = ann.client.open_tab("/topics/{desks}")
+    tab.click("Options for Di")
+    tab.click("Take them off this topic")
+    expect tab.texts(css(".seats strong")) == ["Ann (you)", "Bo", "Cy"]
+
+    // Bo is protected too, since his tick may be wrong.
+    ann.recap(desks, [ann, bo])
+    for person in [ann.id, bo.id, cy.id] {
+      expect ann.client.send(Server.seating.remove(desks, person)) fails e and e.kind is :forbidden
+    }
+
+    expect ann.thread(desks).removable.is_empty()
+  })
+}
+
+test "someone steps off once they've had their turn, and the owner once they've handed over"
+    with test_tabs {
+  play(() => {
+    (ann, bo, cy) = (hire("Ann"), hire("Bo"), hire("Cy"))
+    pay = ann.start("Pay", [bo, cy], is_private: true)
+    ann.recap(pay, [ann, bo])
+    expect cy.client.send(Server.seating.step_off(pay)) fails e and e.message.contains("your turn")
+    tab = cy.client.open_tab("/topics/{pay}")
+    tab.click("I have nothing to add")
+    tab.click("This doesn't concern me")
+    tab.click("Step off")
+    expect tab.address() == "/"
+    expect cy.client.send(Server.seating.join(pay)) fails e and e.kind is :not_found
+
+    expect ann.client.send(Server.seating.step_off(pay)) fails e and e.message.contains("Hand")
+    expect ann.client.send(Server.seating.hand_over(pay, cy.id)) fails e and e.kind is :invalid
+    owner_tab = ann.client.open_tab("/topics/{pay}")
+    owner_tab.click("Options for Bo")
+    owner_tab.click("Make them the owner")
+    owner_tab.click("Hand it over")
+    expect owner_tab.is_visible("Owned by Bo")
+    ann.client.send(Server.seating.step_off(pay))
+
+    // She was ticked, so she can still read it and correct that, but she can't let herself back in.
+    ann.correct(pay, 1)
+    expect ann.client.send(Server.seating.join(pay)) fails e and e.kind is :forbidden
+  })
+}
+
+test "a topic isn't stuck when its owner and someone it waits for have left" with test_tabs {
+  play(() => {
+    (ann, bo, cy, admin) = (hire("Ann"), hire("Bo"), hire("Cy"), signed_in("admin"))
+    desks = ann.start("Desks", [bo, cy])
+    ann.recap(desks, [ann, bo])
+    expect bo.client.send(Server.seating.take_over(desks)) fails e and e.kind is :forbidden
+    for leaver in [ann.id, cy.id] { admin.send(Server.people.set_disabled(leaver, true)) }
+
+    tab = bo.client.open_tab("/topics/{desks}")
+    tab.click("Take over as owner")
+    expect tab.is_visible("Waiting for Cy.")
+    tab.click("Options for Cy")
+    tab.click("Take them off this topic")
+    expect tab.is_visible("Bo took Cy off the topic")
+    bo.close(desks)
+  })
+}
