@@ -26,6 +26,18 @@ h1 { font-size: 1.9rem; overflow-wrap: anywhere }
 /* What someone wrote, with their line breaks. */
 .words { white-space: pre-wrap; overflow-wrap: anywhere; line-height: 1.55 }
 
+.turn-count {
+  min-width: 1.25rem;
+  padding-inline: .35rem;
+  border-radius: 1rem;
+  color: var(--card);
+  background: var(--tomato);
+  font-size: .75rem;
+  font-weight: 600;
+  line-height: 1.25rem;
+  text-align: center;
+}
+
 .picker { display: grid; gap: .4rem }
 
 .signed-out { visibility: hidden }

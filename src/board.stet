@@ -1,16 +1,97 @@
 // The list of topics.
+import text_search
 import server/backend { User }
-import ./access
+import ./access { Reading }
 import ./state { State }
+import ./thread { Seat }
+import ./topic { Topic }
 
-pub data Card { key id: Text, title: Text }
+pub type Shelf = open | mine | closed
+pub type Stage = discussing | waiting | all_heard | closed
 
-export query list(user: User, db: State) -> List<Card> {
-  var cards = List<Card>()
-  for id in db.topics.all().reversed().keys() {
-    reading = access.find(db, user.id, id) else continue
-    cards.push(Card { id, title: reading.subject(db).title })
+pub data Card {
+  key id: Text,
+  title: Text,
+  owner: Text,
+  is_private: Bool,
+  stage: Stage,
+  seats: List<Seat>,
+  recaps: Int,
+  replies: Int,
+  changed_at: Moment,
+}
+
+// The topics that are waiting for this user, with the one that has been quiet longest first.
+pub data Duties { to_answer: List<Card>, to_close: List<Card> }
+
+export query duties(user: User, db: State) -> Duties {
+  open = readable(db, user).filter(it => not it.topic.is_closed).reversed()
+  to_answer = open.filter(it => it.topic.awaits(user.id))
+  to_close = open.filter(it => it.topic.owner == user.id and stage_of(it.topic) is :all_heard)
+  Duties {
+    to_answer: to_answer.map(it => card(db, it)),
+    to_close: to_close.map(it => card(db, it)),
   }
+}
 
-  cards
+pub data Listing { cards: List<Card>, page: Size, page_count: Size }
+
+const page_size = 20
+
+// Gives the latest activity first. A page that's out of range gets the nearest one.
+export query list(user: User, db: State, shelf: Shelf, search: Text, page: Int) -> Listing {
+  found = readable(db, user).filter(it => is_on(shelf, it) and matches(db, it, search))
+  page_count = max(1, found.size.ceil_div(page_size))
+  shown = page.clamp(1, page_count)
+  on_page = found[(shown - 1) * page_size..min(shown * page_size, found.size)]
+  Listing { cards: on_page.map(it => card(db, it)), page: shown, page_count }
+}
+
+fn readable(db: State, user: User) -> List<Reading> {
+  var found = db.topics.all().keys().filter_map(id => access.find(db, user.id, id))
+  found.sort_by(it => changed_at(it.topic))
+  found.reverse()
+  found
+}
+
+fn is_on(shelf: Shelf, reading: Reading) -> Bool {
+  match shelf {
+    :open => not reading.topic.is_closed
+    :mine => not reading.topic.is_closed and reading.topic.concerns(reading.reader)
+    :closed => reading.topic.is_closed
+  }
+}
+
+// Whether each word is somewhere in what has been written in the topic.
+fn matches(db: State, reading: Reading, search: Str) -> Bool {
+  if search.is_blank() { return true }
+  subject = reading.subject(db)
+  posts = db.posts.all().under(reading.id).keys().map(key => reading.words_at(db, key.1))
+  written = text_search.fold("{subject.title} {subject.background} {posts.join(" ")}")
+  text_search.fold(search.first_bytes(200)).words().list().all(word => written.contains(word))
+}
+
+fn stage_of(topic: Topic) -> Stage {
+  if topic.is_closed { return :closed }
+  if not topic.has_recap() { return :discussing }
+  if topic.has_heard_everyone() { :all_heard } else { :waiting }
+}
+
+fn changed_at(topic: Topic) -> Moment {
+  topic.entries.last()?.at else panic("a topic starts with an entry")
+}
+
+fn card(db: State, reading: Reading) -> Card {
+  topic = reading.topic
+  Card {
+    id: reading.id,
+    title: reading.subject(db).title,
+    owner: db.name_of(topic.owner),
+    is_private: topic.is_private,
+    stage: stage_of(topic),
+    seats: thread.seats(db, topic),
+    recaps: topic.entries.count(entry => entry.event is :recap(_)),
+    replies: topic.entries.count(entry => entry.event is :reply),
+    changed_at: changed_at(topic),
+  }
 }

@@ -7,6 +7,7 @@ import widgets/menus
 import widgets/toasts
 import widgets/tooltips
 import ../../src/account
+import ../../src/board
 import ./sign_in { SignInAgain }
 
 // Goes around every screen.
@@ -32,6 +33,8 @@ pub view Porch(children: view()) in Layout { <main class="flow narrow">children(
 // Goes around the screens that need an account.
 pub view Shell(children: view()) in Layout {
   live me = await Server.account.me()
+  live duties = await Server.board.duties()
+  live turns = @duties.to_answer.size
   live section = Text(router.segments().first() else "")
 
   task live { await Server.follow_changes() }
@@ -42,6 +45,9 @@ pub view Shell(children: view()) in Layout {
       <nav>
         <a href="/" aria-current={if @section == "" or @section == "topics" { "page" }}>
           <Icon name={icons.messages_square}/>"Board"
+          if @turns > 0 {
+            <span class="turn-count" data-tip="Topics waiting for you">"{@turns}"</span>
+          }
         </a>
         if @me.is_coordinator {
           <a href="/people" aria-current={if @section == "people" { "page" }}>
