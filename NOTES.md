@@ -34,3 +34,6 @@ Each has the answer that the app gives today.
 - "Latest" goes by when a recap was posted, and not by the day of the conversation.
 - One response covers every recap before it. Posting a recap isn't a response.
 - A response is refused if the person has missed another recap that their screen hadn't shown. Closing is refused if anything has happened that the owner's screen hadn't shown.
+- A recap's day can't be in the future or over a year ago. It needs at least one tick, and its writer needn't be ticked. Any colleague can be ticked, but in a private topic only those it concerns.
+- The grid goes by the day of each conversation, and its periods start by the date in UTC. It counts private topics, without their words, and leaves out people who have left.
+- No two current colleagues can be given the same name, since people are ticked by name.

@@ -5,6 +5,7 @@ import ./account
 import ./account_mail
 import ./board
 import ./closing
+import ./grid
 import ./people
 import ./recaps
 import ./reset
@@ -27,6 +28,7 @@ pub fn add(edit router: backend.Router) {
   account.add_routes(edit router)
   board.add_routes(edit router)
   closing.add_routes(edit router)
+  grid.add_routes(edit router)
   people.add_routes(edit router)
   recaps.add_routes(edit router)
   reset.add_routes(edit router)

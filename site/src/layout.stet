@@ -50,6 +50,9 @@ pub view Shell(children: view()) in Layout {
           }
         </a>
         if @me.is_coordinator {
+          <a href="/grid" aria-current={if @section == "grid" { "page" }}>
+            <Icon name={icons.layout_grid}/>"Who's missing"
+          </a>
           <a href="/people" aria-current={if @section == "people" { "page" }}>
             <Icon name={icons.users}/>"People"
           </a>

@@ -1,0 +1,50 @@
+// Counting who was missing from whose conversations. This only sees who was where, and no words.
+import time
+import ./topic { Recap, Topic }
+
+// Someone missed this many of the conversations that concerned them.
+pub data Tally { missed: Int = 0, out_of: Int = 0 }
+
+fn Tally.count(edit self, was_missed: Bool) {
+  @out_of += 1
+  if was_missed { @missed += 1 }
+}
+
+pub data Absences {
+  conversations: Int = 0,
+  with_someone_missing: Int = 0,
+  corrected_ticks: Int = 0,
+  by_person: Map<Text, Tally> = Map(),
+
+  // By the person concerned, and then someone else who was there.
+  by_pair: Map<(Text, Text), Tally> = Map(),
+}
+
+// Counts the conversations that were held on the day `since` or later, or else all of them.
+pub fn count(topics: [Topic], since: time.Date?) -> Absences {
+  var absences = Absences {}
+  for topic in topics {
+    for position in 0..topic.entries.size {
+      recap = topic.recap_at(position) else continue
+      if since is some(first_day) and recap.day < first_day { continue }
+      absences.add(recap, recap.ticked.filter(person => topic.was_there(person, position)))
+    }
+  }
+
+  absences
+}
+
+fn Absences.add(edit self, recap: Recap, present: [Text]) {
+  @conversations += 1
+  @corrected_ticks += recap.ticked.size - present.size
+  if recap.concerned.any(person => not present.has(person)) { @with_someone_missing += 1 }
+  for person in recap.concerned {
+    was_missed = not present.has(person)
+    @by_person.get_or_insert(person, Tally {}).count(was_missed)
+    for other in present {
+      if other != person {
+        @by_pair.get_or_insert((person, other), Tally {}).count(was_missed)
+      }
+    }
+  }
+}

@@ -1,0 +1,75 @@
+import test_tabs { css }
+import server/scenarios
+import ./main { play }
+import ./office { hire }
+import ./people
+import ./seating
+
+with scenarios
+
+test "the grid counts who missed whose conversations" with test_tabs {
+  play(() => {
+    (ann, bo, cy, di) = (hire("Ann"), hire("Bo"), hire("Cy"), hire("Di", :coordinator))
+    tab = di.client.open_tab("/")
+    tab.click("Who's missing")
+    expect tab.is_visible("No conversation in this period has been reported.")
+
+    // Cy misses two of these three, once by a corrected tick. Di only drops in.
+    desks = ann.start("Desks", [bo, cy])
+    ann.recap(desks, [ann, bo, cy])
+    cy.correct(desks, 1)
+    ann.recap(desks, [ann, di])
+    ann.recap(desks, [ann, bo, cy])
+
+    // Cy is added after this one, so it isn't counted for her.
+    pay = bo.start("Pay", [ann], is_private: true)
+    bo.recap(pay, [bo])
+    bo.client.send(Server.seating.add(pay, [cy.id]))
+
+    tab.reload()
+    expect tab.texts(css(".stats dd")) == ["4", "3", "1"]
+    expect tab.texts(css("thead th")) == ["Colleague", "Missed", "Ann", "Bo", "Cy", "Di"]
+    expect tab.texts(css(".who")) == ["Cy", "Ann", "Bo"]
+    expect tab.texts(css(".total")) == ["2 of 3", "1 of 4", "1 of 4"]
+    tiles = tab.texts(css(".tile"))
+    expect tiles[0..4] == ["2/3", "1/2", "–", "1/1"]
+    expect tiles[4..8] == ["–", "1/3", "0/1", "0/1"]
+    expect tiles[8..] == ["1/3", "–", "0/1", "1/1"]
+    expect tab.texts(css(".shade-4")) == ["2/3"] and tab.count(css(".shade-0")) == 3
+    expect tab.texts(css(".gaps li")) == [
+      "Cy missed 2 of 3 conversations with Ann",
+      "Bo missed 1 of 1 conversation with Di",
+      "Cy missed 1 of 1 conversation with Di",
+    ]
+
+    di.client.send(Server.people.set_disabled(bo.id, true))
+    tab.reload()
+    expect tab.texts(css(".tile")) == ["2/3", "–", "1/1", "–", "0/1", "0/1"]
+  })
+}
+
+test "a period goes by the day of each conversation, and includes its first day" with test_tabs {
+  play(() => {
+    (ann, bo, cy) = (hire("Ann", :coordinator), hire("Bo"), hire("Cy"))
+    desks = ann.start("Desks", [bo])
+
+    // These are 29, 30, 89 and 90 days ago.
+    ann.recap(desks, [cy], "2027-01-31")
+    for day in ["2027-01-30", "2026-12-02", "2026-12-01"] { ann.recap(desks, [ann], day) }
+    tab = ann.client.open_tab("/grid")
+    expect tab.texts(css(".total")) == ["3 of 3", "1 of 3"]
+    tab.click("30 days")
+    expect tab.texts(css("thead th")) == ["Colleague", "Missed", "Cy"]
+    expect tab.texts(css(".total")) == ["1 of 1", "1 of 1"]
+    tab.click("All time")
+    expect tab.texts(css(".tile")) == ["3/3", "1/1", "–", "1/1"]
+  })
+}
+
+test "a member can't see the grid" with test_tabs {
+  play(() => {
+    ann = hire("Ann")
+    expect not ann.client.open_tab("/").is_visible("Who's missing")
+    expect ann.client.send(Server.grid.get(:all_time)) fails e and e.kind is :forbidden
+  })
+}
