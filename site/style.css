@@ -12,11 +12,10 @@
   --tomato-line: color-mix(in srgb, var(--tomato) 35%, var(--card));
   --basil-wash: color-mix(in srgb, var(--primary) 9%, var(--card));
   --basil-line: color-mix(in srgb, var(--primary) 35%, var(--card));
-  --linen: light-dark(#faf6ee, #171512);
+  --background: light-dark(#faf6ee, #171512);
 }
 
-body, .shell { background: var(--linen) }
-.shell > main:not(.narrow) { max-width: 72rem }
+.card { border-radius: var(--radius) }
 .brand { font-family: var(--font-heading); font-size: 1.1rem }
 h1 { font-size: 1.9rem; overflow-wrap: anywhere }
 
@@ -26,6 +25,7 @@ h1 { font-size: 1.9rem; overflow-wrap: anywhere }
 /* What someone wrote, with their line breaks. */
 .words { white-space: pre-wrap; overflow-wrap: anywhere; line-height: 1.55 }
 
+nav a:has(.turn-count) { position: relative }
 .turn-count {
   min-width: 1.25rem;
   padding-inline: .35rem;
@@ -36,6 +36,9 @@ h1 { font-size: 1.9rem; overflow-wrap: anywhere }
   font-weight: 600;
   line-height: 1.25rem;
   text-align: center;
+}
+@media (width < 48rem) {
+  .turn-count { position: absolute; top: .2rem; inset-inline-start: calc(50% + .6rem) }
 }
 
 .picker { display: grid; gap: .4rem }

@@ -30,6 +30,7 @@ pub data Thread {
   // These are about the reader.
   reader: Text,
   is_my_turn: Bool,
+  unanswered: List<Int>,
   prompt: Prompt,
   allowed: List<Action>,
   removable: List<Text>,
@@ -52,6 +53,7 @@ export query get(user: User, db: State, id: Text) -> Thread {
     posts: timeline.posts(db, reading),
     reader: user.id,
     is_my_turn: topic.awaits(user.id),
+    unanswered: topic.unanswered_by(user.id),
     prompt: Prompt(id, topic, user.id),
     allowed,
     removable: managed.filter(person => access.removal_refusal(db, topic, person) is none),

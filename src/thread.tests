@@ -60,9 +60,14 @@ test "a recap that arrives while someone is typing stops their reply once" with 
     tab.type("Your reply", "Fine by me.")
     ann.recap(desks, [ann])
     expect becomes_true(15s, () => tab.count(css(".recap")) == 2)
+    expect tab.has_text(css(".your-turn"), "You missed 2 conversations")
     tab.click("Reply")
     expect tab.has_text(css("body"), "has changed since") and ann.awaited(desks) == ["Bo"]
     tab.click("Reply")
     expect tab.texts(css(".reply .words")) == ["Fine by me."]
+
+    ann.recap(desks, [ann])
+    tab.reload()
+    expect tab.is_visible("1 conversation") and tab.count(css(".unanswered")) == 1
   })
 }

@@ -89,6 +89,18 @@ pub fn Topic.awaits(self, person: Text) -> Bool {
   not @entries[latest + 1..].any(entry => entry.is_response_by(person))
 }
 
+// The positions of the recaps that they've missed since they last responded.
+pub fn Topic.unanswered_by(self, person: Text) -> List<Int> {
+  var positions = List<Int>()
+  if not @concerns(person) { return positions }
+  for position, entry in @entries {
+    if entry.is_response_by(person) { positions.clear() }
+    if @missed(person, position) { positions.push(position) }
+  }
+
+  positions
+}
+
 pub fn Topic.awaited(self) -> List<Text> { @concerned.filter(person => @awaits(person)) }
 
 pub fn Topic.has_heard_everyone(self) -> Bool { @concerned.all(person => not @awaits(person)) }

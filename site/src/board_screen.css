@@ -1,3 +1,4 @@
+.to-answer, .to-close { margin-bottom: .75rem }
 h2 { display: flex; align-items: center; gap: .5rem }
 .to-answer { --gap: .6rem; --cards-line: var(--tomato-line); --cards-fill: var(--tomato-wash) }
 .to-answer h2 { color: var(--tomato) }

@@ -15,16 +15,18 @@
 }
 
 .marker { display: grid; place-items: center; width: 2.25rem; height: 2.25rem; border-radius: 50% }
-.plate { color: var(--linen); background: var(--foreground) }
+.plate { color: var(--background); background: var(--foreground) }
 .seal { color: var(--primary-foreground); background: var(--primary) }
-.dot { width: .6rem; height: .6rem; margin: .4rem auto 0; border: 2px solid var(--input); border-radius: 50%; background: var(--linen) }
+.dot { width: .6rem; height: .6rem; margin: .4rem auto 0; border: 2px solid var(--input); border-radius: 50%; background: var(--background) }
 .note { font-size: .875rem; overflow-wrap: anywhere }
 
 article { display: grid; gap: .6rem; padding: 1rem 1.125rem; border: 1px solid var(--border); border-radius: var(--radius); background: var(--card) }
-article h2 { font-size: 1.2rem }
+article > * { margin: 0 }
+article h2 { font-family: var(--font-heading); font-size: 1.25rem }
 article hgroup p { font-size: .85rem }
 .reply { gap: .25rem; padding-block: .75rem }
 .recap { box-shadow: 0 2px 8px rgb(60 40 10 / 7%) }
+.recap.unanswered { border-color: var(--tomato-line); border-inline-start: 3px solid var(--tomato) }
 .decision { border-color: var(--basil-line); background: var(--basil-wash) }
 
 dl { display: grid; grid-template-columns: auto minmax(0, 1fr); align-items: baseline; gap: .5rem .75rem; padding-top: .75rem; border-top: 1px solid var(--border); font-size: .85rem }

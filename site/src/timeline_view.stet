@@ -15,11 +15,7 @@ pub view Timeline(topic: Thread) {
     for post in topic.posts {
       <li id="post-{post.position}">
         match post.happening {
-          :recap(conversation) => <RecapCard
-            topic_id={topic.id}
-            post={post}
-            conversation={conversation}
-          />
+          :recap(conversation) => <RecapCard topic={topic} post={post} conversation={conversation}/>
           :reply(words) => <ReplyCard post={post} words={words}/>
           :correction(day, place) => <Note
             post={post}
@@ -64,9 +60,9 @@ view DecisionCard(post: Post, words: Str) {
   </article>
 }
 
-view RecapCard(topic_id: Str, post: Post, conversation: Conversation) {
+view RecapCard(topic: Thread, post: Post, conversation: Conversation) {
   <span class="marker plate"><PlaceIcon place={conversation.place}/></span>
-  <article class="recap">
+  <article class="recap" class.unanswered={topic.unanswered.has(post.position)}>
     <hgroup>
       <h2>"What was said {conversation.place.phrase}"</h2>
       <p>
@@ -80,7 +76,7 @@ view RecapCard(topic_id: Str, post: Post, conversation: Conversation) {
       <dd class="present">
         <Names people={conversation.present}/>
         if conversation.may_correct {
-          <CorrectButton topic_id={topic_id} position={post.position}/>
+          <CorrectButton topic_id={topic.id} position={post.position}/>
         }
       </dd>
       <dt>"Missed it"</dt>

@@ -8,7 +8,7 @@
 li { position: relative; display: flex; flex-wrap: wrap; align-items: center; gap: .5rem 1rem; margin: 0; padding: .9rem 1.125rem }
 li + li { border-top: 1px solid var(--cards-line, var(--border)) }
 .about { flex: 1 1 22rem; min-width: 0; overflow-wrap: anywhere }
-h3 { font-family: var(--font-heading); font-size: 1.15rem }
+h3 { margin: 0 0 .15rem; font-family: var(--font-heading); font-size: 1.15rem }
 h3 .badge { margin-inline-start: .5rem; font-family: var(--font-sans) }
 
 /* The title's link covers the whole row. */

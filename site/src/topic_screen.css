@@ -1,10 +1,12 @@
 .topic { display: grid; grid-template-columns: minmax(0, 1fr); gap: 2rem; align-items: start }
 .discussion { --gap: 1.25rem }
 .background { font-size: 1.05rem }
+aside :global(.card) { gap: .75rem }
 hgroup { flex: 1 1 20rem }
 
 .your-turn {
   display: flex;
+  max-width: none;
   align-items: center;
   gap: .75rem;
   padding: .75rem 1rem;

@@ -16,17 +16,7 @@ view TopicScreen(id: Text) at "/topics/{id}" in Shell {
     <Heading topic={@topic}/>
     <div class="topic">
       <div class="stack discussion">
-        if @topic.is_my_turn and @topic.prompt.latest_missed is some(position) {
-          <p class="your-turn" role="status">
-            <Icon name={icons.hand}/>
-            <span>
-              <strong>"It's your turn. "</strong>
-              "This can't close until you've responded to "
-              <a href="#post-{position}">"the conversation you missed"</a>
-              "."
-            </span>
-          </p>
-        }
+        <YourTurn unanswered={@topic.unanswered}/>
         if not @topic.details.background.is_blank() {
           <p class="words background">{@topic.details.background}</p>
         }
@@ -39,6 +29,20 @@ view TopicScreen(id: Text) at "/topics/{id}" in Shell {
       </aside>
     </div>
   </main>
+}
+
+view YourTurn(unanswered: [Int]) {
+  first = unanswered.first() else return
+
+  <p class="your-turn" role="status">
+    <Icon name={icons.hand}/>
+    <span>
+      <strong>"It's your turn. "</strong>
+      "You missed "
+      <a href="#post-{first}">{unanswered.size.with_noun("conversation", "conversations")}</a>
+      ", and this can't close until you've responded."
+    </span>
+  </p>
 }
 
 view Heading(topic: Thread) {
