@@ -13,7 +13,7 @@ Each has the answer that the app gives today.
 1. A topic is never closed while someone it concerns has yet to respond after the latest recap that they missed, however recently that was posted.
 2. Nobody can reply, say "nothing to add" or post anything else in another person's name. That includes owners, coordinators and admins.
 3. Anyone who was ticked as present can say that they weren't there, and nobody else can say it for them.
-4. What has been posted is never edited or removed, so what people answered is what stays on the record.
+4. Recaps, responses and decisions are never edited or removed, so what people answered is what stays on the record.
 5. Only its owner can close a topic, or change its title or background.
 6. Once a topic has a recap, nobody can be taken off it by someone else, unless they've left the team.
 7. A topic only changes hands if its owner hands it over or has left the team.

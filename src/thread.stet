@@ -7,9 +7,7 @@ import ./state { State }
 import ./team { Teammate }
 import ./timeline { Post }
 import ./topic { Topic }
-import ./words { Background, Title }
-
-pub data Details { title: Title, background: Background }
+import ./topics { Details }
 
 // Where someone stands with the recaps so far.
 pub type Turn = no_recap_yet | was_there | awaited | replied | nothing_to_add
@@ -39,13 +37,13 @@ pub data Thread {
 
 export query get(user: User, db: State, id: Text) -> Thread {
   reading = access.reading(db, user, id)
-  (topic, subject) = (reading.topic, reading.subject(db))
+  topic = reading.topic
   allowed = Action.all.filter(action => access.refusal(db, topic, user.id, action) is none)
   managed: List<Text> = if allowed.has(:manage) { topic.concerned } else { [] }
   Thread {
     id,
     revision: Revision(id, topic),
-    details: Details { title: subject.title, background: subject.background },
+    details: Details(reading.subject(db)),
     owner: team.teammate(db, topic.owner),
     is_private: topic.is_private,
     is_closed: topic.is_closed,

@@ -44,6 +44,7 @@ fn describe(db: State, reading: Reading, position: Int, entry: Entry) -> Happeni
       :correction(recap.day, recap.place)
     }
     :started => :note("started the topic")
+    :reworded => :note("edited the title or background")
     :nothing_to_add => :note("has nothing to add")
     :added(people) if people.has(entry.author) => :note("joined")
     :added(people) => :note("added {people.map(person => db.name_of(person)).join(", ")}")

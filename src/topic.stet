@@ -11,6 +11,7 @@ pub data Recap { day: time.Date, place: Place, ticked: List<Text>, concerned: Li
 
 pub type Event =
   | started
+  | reworded
   | recap(Recap)
   | reply
   | nothing_to_add

@@ -1,6 +1,9 @@
-// Starting a topic.
+// Starting a topic, and saying what it's about.
+import calls { Edit }
 import server/backend { Tx, User }
 import server/private_rows { Private }
+import ./access
+import ./history
 import ./state { State }
 import ./team
 import ./topic { Entry, Topic }
@@ -22,4 +25,28 @@ export mutation start(
   db.topics.insert(id, Topic { owner: user.id, concerned, is_private, entries })
   db.subjects.insert(id, Private(id, Subject { title, background }))
   id
+}
+
+pub data Details { title: Title, background: Background }
+
+pub fn Details.new(subject: Subject) -> Details {
+  Details { title: subject.title, background: subject.background }
+}
+
+export mutation reword(
+  user: User,
+  edit db: State,
+  edit tx: Tx,
+  id: Text,
+  change: Edit<Details>,
+) -> Details {
+  var topic = access.topic_to(db, user, id, :manage)
+  saved = Details(access.reading(db, user, id).subject(db))
+  edited = change.over(saved)
+  if edited != saved {
+    db.subjects.put(id, Private(id, Subject { title: edited.title, background: edited.background }))
+    history.record(edit db, edit tx, id, edit topic, :reworded)
+  }
+
+  edited
 }

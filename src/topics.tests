@@ -30,3 +30,21 @@ test "a topic concerns its owner and each colleague once, and no stranger" {
       and e.field == "colleagues"
   })
 }
+
+test "only the owner rewords a topic, which shows in its history" with test_tabs {
+  play(() => {
+    (ann, bo) = (hire("Ann"), hire("Bo"))
+    desks = ann.start("Desks", [bo])
+    chairs = Details { title: "Chairs", background: "" }
+    rewording = Server.topics.reword(desks, Edit.of(ann.thread(desks).details, chairs))
+    expect bo.client.send(rewording) fails e and e.kind is :forbidden
+
+    tab = ann.client.open_tab("/topics/{desks}")
+    tab.click("Edit")
+    tab.type("Title", "Standing desks")
+    tab.click("Save")
+    expect tab.texts(css("h1")) == ["Standing desks"]
+    expect tab.is_visible("Ann edited the title or background")
+    expect ann.client.send(rewording) fails e and e.code == "changed_elsewhere"
+  })
+}

@@ -2,6 +2,7 @@
 import icons { Icon }
 import ../../src/thread { Thread }
 import ./closing_panel { ClosingPanel }
+import ./details_form { DetailsDialog }
 import ./layout { Shell }
 import ./recap_form { RecapDialog }
 import ./response_form { ResponseForm }
@@ -46,6 +47,7 @@ view YourTurn(unanswered: [Int]) {
 }
 
 view Heading(topic: Thread) {
+  var is_editing = false
   var is_reporting = false
 
   <header>
@@ -59,6 +61,9 @@ view Heading(topic: Thread) {
         <span>"Owned by {topic.owner.name}"</span>
       </p>
     </hgroup>
+    if topic.allowed.has(:manage) {
+      <button class="ghost" on.click={@is_editing = true}><Icon name={icons.pencil}/>"Edit"</button>
+    }
     if topic.allowed.has(:post) {
       <button class.primary={not topic.is_my_turn} on.click={@is_reporting = true}>
         <Icon name={icons.utensils}/>"Post a recap"
@@ -66,7 +71,10 @@ view Heading(topic: Thread) {
     }
   </header>
 
-  // This stays if the topic is closed meanwhile, so that the writer keeps their words.
+  // These stay if the topic is closed meanwhile, so that the writer keeps their words.
+  if @is_editing {
+    <DetailsDialog topic={topic} on.close={@is_editing = false}/>
+  }
   if @is_reporting {
     <RecapDialog topic={topic} on.close={@is_reporting = false}/>
   }
