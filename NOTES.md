@@ -37,3 +37,5 @@ Each has the answer that the app gives today.
 - A recap's day can't be in the future or over a year ago. It needs at least one tick, and its writer needn't be ticked. Any colleague can be ticked, but in a private topic only those it concerns.
 - The grid goes by the day of each conversation, and its periods start by the date in UTC. It counts private topics, without their words, and leaves out people who have left.
 - No two current colleagues can be given the same name, since people are ticked by name.
+- People are emailed when they're listed, taken off, ticked, handed a topic or owed a turn, and when a topic closes or reopens. An owner is also told when everyone has been heard. Anyone can turn these off, and none has a private topic's title.
+- An owner can send one reminder in 24 hours.

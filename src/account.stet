@@ -8,12 +8,14 @@ import ./team
 
 pub type UserName = colleague.UserName
 
-pub data Me { id: Text, name: UserName, is_coordinator: Bool, is_admin: Bool }
+pub data Me { id: Text, name: UserName, wants_mail: Bool, is_coordinator: Bool, is_admin: Bool }
 
 export query me(user: User, db: State) -> Me {
+  Colleague { name, wants_mail, .. } = own_details(db, user)
   Me {
     id: user.id,
-    name: own_details(db, user).name,
+    name,
+    wants_mail,
     is_coordinator: user.role >= Role.coordinator.rank(),
     is_admin: user.role >= Role.admin.rank(),
   }
@@ -24,6 +26,10 @@ export mutation rename(user: User, edit db: State, name: Edit<UserName>) -> User
   details.name = team.free_name(db, user.id, name.over(details.name))
   db.colleagues.put(user.id, details)
   details.name
+}
+
+export mutation set_wants_mail(user: User, edit db: State, wants_mail: Bool) {
+  db.colleagues.put(user.id, Colleague { ..own_details(db, user), wants_mail })
 }
 
 fn own_details(db: State, user: User) -> Colleague {

@@ -6,8 +6,10 @@ import ./account_mail
 import ./board
 import ./closing
 import ./grid
+import ./notice_mail
 import ./people
 import ./recaps
+import ./reminders
 import ./reset
 import ./responses
 import ./seating
@@ -31,6 +33,7 @@ pub fn add(edit router: backend.Router) {
   grid.add_routes(edit router)
   people.add_routes(edit router)
   recaps.add_routes(edit router)
+  reminders.add_routes(edit router)
   reset.add_routes(edit router)
   responses.add_routes(edit router)
   seating.add_routes(edit router)
@@ -39,6 +42,7 @@ pub fn add(edit router: backend.Router) {
   topics.add_routes(edit router)
   backend.add_sign_out(edit router, database)
   router.background(() => account_mail.send_links(database))
+  router.background(() => notice_mail.send_notices())
 }
 
 // Says who sent each request.

@@ -1,7 +1,8 @@
 // All that a topic's screen shows.
-import server/backend { User }
+import server/backend { Now, User }
 import ./access { Action }
 import ./closing { Revision }
+import ./reminders
 import ./responses { Prompt }
 import ./state { State }
 import ./team { Teammate }
@@ -31,11 +32,12 @@ pub data Thread {
   unanswered: List<Int>,
   prompt: Prompt,
   allowed: List<Action>,
+  may_remind: Bool,
   removable: List<Text>,
   possible_owners: List<Text>,
 }
 
-export query get(user: User, db: State, id: Text) -> Thread {
+export query get(user: User, db: State, now: Now, id: Text) -> Thread {
   reading = access.reading(db, user, id)
   topic = reading.topic
   allowed = Action.all.filter(action => access.refusal(db, topic, user.id, action) is none)
@@ -54,6 +56,7 @@ export query get(user: User, db: State, id: Text) -> Thread {
     unanswered: topic.unanswered_by(user.id),
     prompt: Prompt(id, topic, user.id),
     allowed,
+    may_remind: allowed.has(:manage) and reminders.refusal(topic, now) is none,
     removable: managed.filter(person => access.removal_refusal(db, topic, person) is none),
     possible_owners: managed.filter(person => access.may_be_handed(db, topic, person)),
   }

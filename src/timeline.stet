@@ -52,6 +52,7 @@ fn describe(db: State, reading: Reading, position: Int, entry: Entry) -> Happeni
     :removed(person) => :note("took {db.name_of(person)} off the topic")
     :handed_to(person) if person == entry.author => :note("took over as owner")
     :handed_to(person) => :note("handed the topic to {db.name_of(person)}")
+    :reminded => :note("sent a reminder")
     :reopened => :note("reopened the topic")
   }
 }

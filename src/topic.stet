@@ -19,6 +19,7 @@ pub type Event =
   | added(List<Text>)
   | removed(Text)
   | handed_to(Text)
+  | reminded
   | closed
   | reopened
 

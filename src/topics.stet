@@ -6,7 +6,7 @@ import ./access
 import ./history
 import ./state { State }
 import ./team
-import ./topic { Entry, Topic }
+import ./topic { Topic }
 import ./words { Background, Subject, Title }
 
 // Returns the new topic's id.
@@ -21,8 +21,9 @@ export mutation start(
 ) -> Text {
   concerned = team.chosen(db, [user.id] + colleagues)
   id = tx.new_id()
-  entries: List<Entry> = [Entry { author: user.id, at: tx.now, event: :started }]
-  db.topics.insert(id, Topic { owner: user.id, concerned, is_private, entries })
+  if db.topics.has(id) { panic("a new id is never in use") }
+  var topic = Topic { owner: user.id, concerned, is_private }
+  history.record(edit db, edit tx, id, edit topic, :started)
   db.subjects.insert(id, Private(id, Subject { title, background }))
   id
 }

@@ -11,6 +11,7 @@ view AccountScreen() at "/account" in Shell {
   <main class="flow narrow">
     <h1>"Your account"</h1>
     <NameForm me={@me}/>
+    <MailSwitch me={@me}/>
     <PasswordForm/>
   </main>
 }
@@ -30,6 +31,23 @@ view NameForm(me: Me) {
     <Field label="Your name" value={edit @draft} required autocomplete="name"/>
     <button>"Save name"</button>
   </form>
+}
+
+view MailSwitch(me: Me) {
+  <div class="card">
+    <label>
+      <input
+        type="checkbox"
+        role="switch"
+        checked={me.wants_mail}
+        on.change={await Server.account.set_wants_mail(checked)}
+      />
+      "Email me about my topics"
+    </label>
+    <small class="muted">
+      "You'll hear when it's your turn, when you're ticked as present, and when something is decided."
+    </small>
+  </div>
 }
 
 view PasswordForm() {

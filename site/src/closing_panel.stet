@@ -4,6 +4,7 @@ import icons { Icon }
 import locale
 import widgets/dialog
 import ../../src/closing { Revision }
+import ../../src/reminders
 import ../../src/thread { Thread }
 
 pub view ClosingPanel(topic: Thread) {
@@ -21,6 +22,11 @@ pub view ClosingPanel(topic: Thread) {
     } else if not @awaited.is_empty() {
       <h2>"Not ready to close"</h2>
       <p>"Waiting for {locale.list(@awaited)}."</p>
+      if topic.may_remind {
+        <button on.click={await Server.reminders.send(topic.id)}>
+          <Icon name={icons.bell}/>"Send a reminder"
+        </button>
+      }
     } else if topic.allowed.has(:manage) {
       <h2>"Yours to close"</h2>
       <p>"Nobody is waiting for a turn."</p>

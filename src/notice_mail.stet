@@ -1,0 +1,63 @@
+// Sends the queued notices.
+import error
+import smtp
+import server/jobs { Queue }
+import server/mail
+import ./access { Reading }
+import ./mail_settings { Mailer }
+import ./notices { Notice, Notices, Reason }
+import ./state { database, State }
+
+table wording(reason: Reason) -> (Str, Str) {
+  :listed      => ("This concerns you", "You've been listed on a topic.")
+  :taken_off   => ("You've been taken off", "This topic will no longer wait for you.")
+  :your_turn   => ("Your turn", "You missed a conversation. Reply, or say you have nothing to add.")
+  :reminder    => ("Still your turn", "This can't close until you've responded.")
+  :ticked      => ("Ticked as present", "A recap has you as present. If that's wrong, correct it.")
+  :handed_over => ("Now yours", "This topic has been handed to you.")
+  :all_heard   => ("Ready to close", "Everyone it concerns has had their turn.")
+  :decided     => ("Decided", "This topic has been closed, with a decision.")
+  :reopened    => ("Open again", "This topic has been reopened.")
+}
+
+// Runs until the server stops. `account_mail.send_links` logs what's wrong with the settings.
+pub fn send_notices() {
+  (mailer, site_url) = (mail_settings.mailer(), mail_settings.site_url()) catch _ { return }
+  Notices {}.run_calls(database, :one_peer, job => send(mailer, site_url, job.value))
+}
+
+// A notice may have waited, so this looks at how things stand now.
+fn send(mailer: Mailer, site_url: Href, notice: Notice) {
+  db = database.state()
+  colleague = db.colleagues.get(notice.person) else return
+  if colleague.has_left or not colleague.wants_mail { return }
+  reading = access.find(db, notice.person, notice.topic) else return
+  if notice.reason is :your_turn | :reminder and not reading.topic.awaits(notice.person) { return }
+
+  member = database.members().get(notice.person) else return
+  address =
+    smtp.Address.parse_international(member.name) else fail jobs.give_up(error.other("bad address"))
+  (headline, sentence) = wording(notice.reason)
+  link: Href = "{site_url}/topics/{notice.topic}"
+  message = smtp.Mail {
+    sender: smtp.Mailbox { name: "What Was Said at Lunch", address: mailer.sender },
+    to: [smtp.Mailbox { name: "", address }],
+    subject: "{headline}: {title_for_mail(db, reading)}",
+    text: "{title_for_mail(db, reading)}\n{sentence}\n\n{link}\n\n{closing}",
+  }
+
+  jobs.require_sent(mail.try_send_smtp(mailer.relay, "", message))
+}
+
+const closing = "You can turn these emails off on your account's page.\n"
+
+// None of a private topic's words leave by mail. A control character would spoil the mail's header.
+fn title_for_mail(db: State, reading: Reading) -> Text {
+  if reading.topic.is_private { return "A private topic" }
+  var title = ""
+  for character in reading.subject(db).title.chars {
+    title.push_char(if character < ' ' or character == '\u{7f}' { ' ' } else { character })
+  }
+
+  title
+}

@@ -1,0 +1,63 @@
+// Who is told by email when a topic changes. notice_mail.stet writes and sends each one.
+import json { Json }
+import server/backend { Tx }
+import server/jobs
+import ./topic { Event, Topic }
+
+pub type Reason =
+  | listed
+  | taken_off
+  | your_turn
+  | reminder
+  | ticked
+  | handed_over
+  | all_heard
+  | decided
+  | reopened
+
+pub data Notice { topic: Text, person: Text, reason: Reason }
+
+pub Notice is Json { is_saved = true }
+
+pub data Notices {}
+
+pub Notices is jobs.Queue {
+  name = "notices"
+  Value = Notice
+}
+
+// Queues the notices about a topic's newest entry, for everyone but its author. `was_waiting` is
+// whether the topic awaited anyone before that.
+pub fn queue(edit tx: Tx, id: Str, topic: Topic, was_waiting: Bool) {
+  newest = topic.entries.last() else return
+  var due = told_of(topic, newest.event)
+  if was_waiting and topic.has_heard_everyone() { due.push((topic.owner, :all_heard)) }
+  for (person, reason) in due {
+    if person != newest.author {
+      Notices {}.add(edit tx, id, Notice { topic: id, person, reason })
+    }
+  }
+}
+
+fn told_of(topic: Topic, event: Event) -> List<(Text, Reason)> {
+  match event {
+    :started => tell(topic.concerned, :listed)
+    :recap(recap) => {
+      absent = topic.concerned.filter(person => not recap.ticked.has(person))
+
+      // Those who were ticked are told too, or they'd never notice a mistake.
+      tell(absent, :your_turn) + tell(recap.ticked, :ticked)
+    }
+    :added(people) => tell(people, if topic.has_recap() { :your_turn } else { :listed })
+    :removed(person) => tell([person], :taken_off)
+    :handed_to(person) => tell([person], :handed_over)
+    :reminded => tell(topic.awaited(), :reminder)
+    :closed => tell(topic.concerned, :decided)
+    :reopened => tell(topic.concerned, :reopened)
+    :reworded | :reply | :nothing_to_add | :correction(_) => []
+  }
+}
+
+fn tell(people: [Text], reason: Reason) -> List<(Text, Reason)> {
+  people.map(person => (person, reason))
+}

@@ -1,0 +1,75 @@
+import test_tabs
+import server/scenarios { Checkpoint, checkpoint, wait }
+import ./main { play }
+import ./office { hire }
+import ./reminders
+
+with scenarios
+
+// The title and the sentence of each mail to them.
+fn mail_to(name: Str, since: Checkpoint) -> List<Text> {
+  wait(20s)
+  since.outgoing_calls("MAIL {name}@example.com")
+    .map(call => scenarios.last_as_reply([call]).body.lines()[..2].join(": "))
+}
+
+test "everyone but its writer is told of a recap, and the owner of the last response" {
+  play(() => {
+    (ann, bo, cy, di) = (hire("Ann"), hire("Bo"), hire("Cy"), hire("Di"))
+    since = checkpoint()
+    desks = ann.start("Desks", [bo, cy, di])
+    expect mail_to("Bo", since) == ["Desks: You've been listed on a topic."]
+    ann.recap(desks, [ann, bo])
+    expect mail_to("Bo", since)[1..]
+      == ["Desks: A recap has you as present. If that's wrong, correct it."]
+    expect mail_to("Cy", since)[1..]
+      == ["Desks: You missed a conversation. Reply, or say you have nothing to add."]
+    expect scenarios.last_as_reply(since.outgoing_calls("MAIL"))
+      .contains("https://app.example/topics/{desks}")
+
+    cy.add_nothing(desks)
+    expect mail_to("Ann", since).is_empty()
+    di.add_nothing(desks)
+    bo.reply(desks, "Good.")
+    ann.close(desks)
+    expect mail_to("Ann", since) == ["Desks: Everyone it concerns has had their turn."]
+    expect mail_to("Di", since)[2..] == ["Desks: This topic has been closed, with a decision."]
+  })
+}
+
+test "a mail leaves out a private title, and an odd one doesn't stop it" {
+  play(() => {
+    (ann, bo) = (hire("Ann"), hire("Bo"))
+    since = checkpoint()
+    _ = ann.start("Pay", [bo], is_private: true)
+    expect mail_to("Bo", since) == ["A private topic: You've been listed on a topic."]
+    _ = ann.start("Desks\nBcc:\u{0}x", [bo])
+    expect mail_to("Bo", since)[1..] == ["Desks Bcc: x: You've been listed on a topic."]
+  })
+}
+
+test "the owner can remind those who are awaited once a day, if they want mail" with test_tabs {
+  play(() => {
+    (ann, bo, cy, di) = (hire("Ann"), hire("Bo"), hire("Cy"), hire("Di"))
+    desks = ann.start("Desks", [bo, cy, di])
+    reminder = Server.reminders.send(desks)
+    expect ann.client.send(reminder) fails e and e.message == "Nobody is left to remind."
+    ann.recap(desks, [ann, bo])
+    expect bo.client.send(reminder) fails e and e.kind is :forbidden
+    settings = di.client.open_tab("/account")
+    settings.click("Email me about my topics")
+    settings.close()
+    wait(1m)
+
+    (since, tab) = (checkpoint(), ann.client.open_tab("/topics/{desks}"))
+    tab.click("Send a reminder")
+    expect tab.is_visible("Ann sent a reminder") and not tab.is_visible("Send a reminder")
+    tab.close()
+    expect mail_to("Cy", since) == ["Desks: This can't close until you've responded."]
+    expect mail_to("Bo", since).is_empty() and mail_to("Di", since).is_empty()
+    wait(23h)
+    expect ann.client.send(reminder) fails e and e.message.contains("less than a day")
+    wait(1h)
+    ann.client.send(reminder)
+  })
+}

@@ -1,0 +1,20 @@
+// An owner's reminder to those whom their topic is waiting for.
+import calls
+import server/backend { Tx, User }
+import ./access
+import ./history
+import ./state { State }
+import ./topic { Topic }
+
+// Returns why a reminder can't be sent now, or none if it can.
+pub fn refusal(topic: Topic, now: Moment) -> Str? {
+  if topic.has_heard_everyone() { return "Nobody is left to remind." }
+  is_too_soon = topic.entries.any(entry => entry.event is :reminded and now < entry.at + 24h)
+  if is_too_soon { "They were reminded less than a day ago." } else { none }
+}
+
+export mutation send(user: User, edit db: State, edit tx: Tx, id: Text) {
+  var topic = access.topic_to(db, user, id, :manage)
+  if refusal(topic, tx.now) is some(reason) { fail calls.invalid(reason) }
+  history.record(edit db, edit tx, id, edit topic, :reminded)
+}
