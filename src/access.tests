@@ -1,5 +1,5 @@
 import server/access_test { Customer }
-import server/scenarios { Reply, anonymous }
+import server/scenarios { Reply, TestClient, anonymous }
 import server/two_worlds
 import ./account { signed_in }
 import ./main { play }
@@ -7,6 +7,8 @@ import ./office { Actor, hire, lunch }
 import ./people { invited }
 import ./recaps { Report }
 import ./topics
+import ./seating
+import ./reminders
 
 // This fails if a user can see or change what's another's, or use what's only for staff. It finds
 // each export by itself. The list has what the team is meant to share.
@@ -17,6 +19,7 @@ test "each route keeps users apart" with scenarios {
     :shared("/_calls/board/list"),
     :shared("/_calls/team/everyone"),
     :shared("/_calls/thread/get"),
+    :shared("/_calls/seating/join"),
     :shared_input("POST /_calls/topics/start", "colleagues"),
   ])
 }
@@ -63,15 +66,39 @@ const only_for_admins = """
 // This is called for each of two users, on one server. If the test can't make an export work, it
 // prints a line to add here, and a release waits for that.
 fn set_up_users(name: Str) -> Customer {
-  (user, signed_out, admin) = (invited(name).0, invited("old-{name}").0, signed_in("admin"))
+  (user, signed_out, admin) = (hire(name), invited("old-{name}").0, signed_in("admin"))
   expect signed_out.post("/_calls/sign_out", "").status() == 204
   ((clerk, _), (leaver, leaver_id)) =
     (invited("clerk-{name}", :coordinator), invited("left-{name}", :coordinator))
+  work_on_private_topics(name, user, admin, leaver_id)
   Customer {
-    people: [user],
+    people: [user.client],
     staff: [copy admin, copy clerk],  // They may see every user's data.
     staff_only: ["/_calls/people/*", "/_calls/grid/*"],
     refused: [(signed_out, "/_calls/account/me"), (clerk, only_for_admins)],
     leavers: [(leaver, admin.new_call(Server.people.set_disabled(leaver_id, true)))],
   }
+}
+
+// Sends each kind of call once, so that the test has a request to copy.
+fn work_on_private_topics(name: Str, user: Actor, admin: TestClient, colleague: Text) {
+  former = hire("former-{name}")
+  id = former.start("The pay of {name}", [user], is_private: true)
+  admin.send(Server.people.set_disabled(former.id, true))
+  user.client.send(Server.seating.take_over(id))
+  user.client.send(Server.seating.remove(id, former.id))
+  user.close(id)
+  user.reopen(id)
+  user.client.send(Server.seating.add(id, [colleague]))
+  position = user.thread(id).posts.size
+  user.recap(id, [user])
+  user.correct(id, position)
+  user.client.send(Server.reminders.send(id))
+  user.add_nothing(id)
+  user.client.send(Server.recaps.post(id, Report { ..lunch([]), ticked: [colleague] }))
+
+  other_id = user.client.send(Server.topics.start("The desk of {name}", "", [colleague], true))
+  user.client.send(Server.seating.hand_over(other_id, colleague))
+  user.client.send(Server.seating.step_off(other_id))
+  user.client.send(Server.seating.join(admin.send(Server.topics.start("Plants", "", [], false))))
 }

@@ -1,6 +1,7 @@
 // Scenes run the real main on a simulated network, disk and clock.
 import server/scenarios
 import ./people { invited }  // so that stet eval has it
+import ./board
 
 // Starts the server and runs a scene. Put any settings that the server needs here, as in "LIMIT=5".
 pub fn play(scene: fn()) {
@@ -13,4 +14,12 @@ pub fn play(scene: fn()) {
   ]
 
   scenarios.run(main, settings: settings, scene)
+}
+
+test "the server starts with no settings and no data, and shows a visitor nothing" with scenarios {
+  scenarios.run(main, () => {
+    visitor = scenarios.anonymous()
+    expect visitor.get("/healthz").status() == 200
+    expect visitor.send(Server.board.list(:open, "", 1)) fails e and e.kind is :signed_out
+  })
 }
