@@ -16,11 +16,14 @@
 }
 
 .card { border-radius: var(--radius) }
+main.narrow { max-width: 42rem }
+main.narrow > form { width: 100%; max-width: none }
 .brand { font-family: var(--font-heading); font-size: 1.1rem }
 h1 { font-size: 1.9rem; overflow-wrap: anywhere }
 
 /* An avatar and a name, side by side. */
 .person { display: inline-flex; align-items: center; gap: .5rem; min-width: 0 }
+.person .avatar { width: 1.85rem; height: 1.85rem; font-size: .7rem }
 
 /* What someone wrote, with their line breaks. */
 .words { white-space: pre-wrap; overflow-wrap: anywhere; line-height: 1.55 }

@@ -2,16 +2,42 @@
 .report > .stack { --gap: .75rem }
 .stats > div { padding-top: 0; border: 0 }
 
-.gaps { display: grid; grid-template-columns: repeat(auto-fit, minmax(15rem, 1fr)); gap: .75rem; padding: 0; list-style: none }
-.gaps li { margin: 0; padding: .85rem 1rem; border: 1px solid var(--tomato-line); border-radius: var(--radius); background: var(--tomato-wash); font-family: var(--font-heading); font-size: 1.05rem }
+.gaps {
+  display: grid;
+  grid-template-columns: repeat(auto-fit, minmax(15rem, 1fr));
+  gap: .75rem;
+  padding: 0;
+  list-style: none;
+}
+.gaps li {
+  margin: 0;
+  padding: .85rem 1rem;
+  border: 1px solid var(--tomato-line);
+  border-radius: var(--radius);
+  background: var(--tomato-wash);
+  font-family: var(--font-heading);
+  font-size: 1.05rem;
+}
 
 @media screen { .heat { max-height: 80dvh } }
 
 /* The columns after the first two are people's. */
 .heat :global(td:nth-child(n + 3)) { padding: 2px }
-.heat :global(th:nth-child(n + 3)) { width: 8rem; padding: .5rem .25rem; text-align: center; white-space: normal }
+.heat :global(th:nth-child(n + 3)) {
+  width: 8rem;
+  padding: .5rem .25rem;
+  text-align: center;
+  white-space: normal;
+}
 
-.tile { display: block; min-width: 4rem; border-radius: 6px; font-variant-numeric: tabular-nums; line-height: 2.6rem; text-align: center }
+.tile {
+  display: block;
+  min-width: 4rem;
+  border-radius: 6px;
+  font-variant-numeric: tabular-nums;
+  line-height: 2.6rem;
+  text-align: center;
+}
 .shade-0 { color: var(--muted-foreground); background: var(--basil-wash) }
 .shade-1 { background: color-mix(in srgb, var(--tomato) 12%, var(--card)) }
 .shade-2 { background: color-mix(in srgb, var(--tomato) 28%, var(--card)) }

@@ -32,7 +32,7 @@ view NewTopicScreen() at "/new" in Shell {
       <div>
         <label><input type="checkbox" name="is_private"/> "Keep it private"</label>
         <small class="muted">
-          "Only those it concerns can read it. Who missed its conversations still counts in the coordinator's grid."
+          "Only the people who are put on it can read it. Who missed its conversations still counts in the coordinator's grid."
         </small>
       </div>
       <footer>

@@ -17,5 +17,6 @@ fieldset label {
   font-weight: 400;
   cursor: pointer;
 }
+fieldset input { margin: 0 }
 fieldset label:has(:checked) { border-color: var(--primary); background: var(--basil-wash) }
 .places label:has(:focus-visible) { outline: 2px solid var(--ring); outline-offset: 2px }

@@ -8,4 +8,9 @@ progress { width: 100% }
 
 .chair { display: inline-flex }
 .chair :global(.avatar) { width: 2.1rem; height: 2.1rem; font-size: .75rem }
-.awaited :global(.avatar) { border: 1.5px dashed var(--tomato); color: var(--tomato); background: var(--card); box-shadow: none }
+.awaited :global(.avatar) {
+  border: 1.5px dashed var(--tomato);
+  color: var(--tomato);
+  background: var(--card);
+  box-shadow: none;
+}

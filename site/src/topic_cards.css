@@ -5,7 +5,15 @@
   background: var(--cards-fill, var(--card));
   list-style: none;
 }
-li { position: relative; display: flex; flex-wrap: wrap; align-items: center; gap: .5rem 1rem; margin: 0; padding: .9rem 1.125rem }
+li {
+  position: relative;
+  display: flex;
+  flex-wrap: wrap;
+  align-items: center;
+  gap: .5rem 1rem;
+  margin: 0;
+  padding: .9rem 1.125rem;
+}
 li + li { border-top: 1px solid var(--cards-line, var(--border)) }
 .about { flex: 1 1 22rem; min-width: 0; overflow-wrap: anywhere }
 h3 { margin: 0 0 .15rem; font-family: var(--font-heading); font-size: 1.15rem }
