@@ -92,3 +92,27 @@ test "a topic isn't stuck when its owner and someone it waits for have left" wit
     bo.close(desks)
   })
 }
+
+test "a closed topic offers and allows nothing but reopening, and outlives its owner" {
+  play(() => {
+    (ann, bo, cy) = (hire("Ann"), hire("Bo"), hire("Cy"))
+    desks = ann.start("Desks", [bo])
+    ann.close(desks)
+    expect ann.thread(desks).allowed == [:correct, :reopen]
+      and bo.thread(desks).allowed == [:correct]
+    attempts = [
+      (copy ann, Server.seating.add(desks, [cy.id])),
+      (copy ann, Server.seating.remove(desks, bo.id)),
+      (copy ann, Server.seating.hand_over(desks, bo.id)),
+      (copy bo, Server.seating.step_off(desks)),
+      (copy cy, Server.seating.join(desks)),
+    ]
+    for (person, call) in attempts {
+      expect person.client.send(call) fails e and e.message.contains("has been closed")
+    }
+
+    signed_in("admin").send(Server.people.set_disabled(ann.id, true))
+    bo.client.send(Server.seating.take_over(desks))
+    expect bo.thread(desks).owner.name == "Bo" and not bo.thread(desks).is_closed
+  })
+}

@@ -28,3 +28,19 @@ test "no two colleagues share a name" with scenarios {
       and e.message.contains("is now called Ann")
   })
 }
+
+test "an invitee who is disabled or withdrawn is off the team" with scenarios {
+  play(() => {
+    admin = signed_in("admin")
+    invitation = Server.people.invite("Ann", "ann@example.com", :member)
+    admin.send(invitation)
+    ann = copy admin.send(Server.team.everyone())[1].id
+    admin.send(Server.people.set_disabled(ann, true))
+    _ = admin.post_call(invitation)
+    expect admin.send(Server.team.everyone()).size == 1
+
+    admin.send(Server.people.set_disabled(ann, false))
+    admin.send(Server.people.withdraw(ann))
+    expect admin.send(Server.team.everyone()).size == 1
+  })
+}
