@@ -78,3 +78,18 @@ test "the form says who will be asked, and posts just what was ticked" with test
     expect tab.texts(css(".absent .name")) == ["Ann"]
   })
 }
+
+test "a recap's words are kept when its dialog is closed, until they're posted" with test_tabs {
+  play(() => {
+    ann = hire("Ann")
+    tab = ann.client.open_tab("/topics/{ann.start("Desks", [])}")
+    tab.click("Post a recap")
+    tab.type("What was said?", "Window seats rotate.")
+    tab.press("escape")
+    tab.click("Post a recap")
+    expect tab.value("What was said?") == "Window seats rotate."
+    tab.click("Post the recap")
+    tab.click("Post a recap")
+    expect tab.value("What was said?") == ""
+  })
+}

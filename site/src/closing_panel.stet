@@ -11,6 +11,7 @@ pub view ClosingPanel(topic: Thread) {
   live decision = calls.deciding_on(topic.revision)
   live awaited = topic.seats.filter(seat => seat.turn is :awaited).map(seat => seat.person.name)
   var is_closing = false
+  var typed_decision = ""  // This outlasts the dialog, which may be closed to read a late reply.
 
   <div class="card stack closing">
     if topic.is_closed {
@@ -37,22 +38,24 @@ pub view ClosingPanel(topic: Thread) {
     }
   </div>
   if @is_closing {
-    <CloseDialog seen={@decision.seen} on.close={@is_closing = false}/>
+    <CloseDialog seen={@decision.seen} typed={edit @typed_decision} on.close={@is_closing = false}/>
   }
 }
 
-view CloseDialog(seen: Seen<Revision>, on.close) {
+view CloseDialog(seen: Seen<Revision>, edit typed: Text, on.close) {
   <dialog.AlertDialog aria-label="Decision" on.close={on.close()}>
     <form
       on.submit={
         await Server.closing.close(seen, form)
+        @typed = ""
         on.close()
       }
     >
       <h2>"Close this topic"</h2>
       <div>
         <label>
-          "What was decided?" <textarea name="decision" rows="4" required autofocus></textarea>
+          "What was decided?"
+          <textarea name="decision" value={edit @typed} rows="4" required autofocus></textarea>
         </label>
       </div>
       <footer>

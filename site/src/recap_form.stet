@@ -11,7 +11,8 @@ import ./layout { Field }
 import ./people_picker { PeoplePicker }
 import ./timeline_view { PlaceIcon }
 
-pub view RecapDialog(topic: Thread, on.close) {
+// The caller keeps `typed`, so that the writer can close this to reread the topic.
+pub view RecapDialog(topic: Thread, edit typed: Text, on.close) {
   var today = locale.local_date(Clock.now()) else time.date(Clock.now())
 
   fn send(words: Words, day: time.Date, place: Place, ticked: List<Text>, others: List<Text>) {
@@ -23,6 +24,7 @@ pub view RecapDialog(topic: Thread, on.close) {
       on.submit={
         // allow(unchecked-edit): This only adds a recap, and suggests today's date.
         await send(form)
+        @typed = ""
         on.close()
       }
     >
@@ -32,6 +34,7 @@ pub view RecapDialog(topic: Thread, on.close) {
           "What was said?"
           <textarea
             name="words"
+            value={edit @typed}
             rows="4"
             required
             autofocus

@@ -49,6 +49,7 @@ view YourTurn(unanswered: [Int]) {
 view Heading(topic: Thread) {
   var is_editing = false
   var is_reporting = false
+  var typed_recap = ""
 
   <header>
     <hgroup>
@@ -76,6 +77,6 @@ view Heading(topic: Thread) {
     <DetailsDialog topic={topic} on.close={@is_editing = false}/>
   }
   if @is_reporting {
-    <RecapDialog topic={topic} on.close={@is_reporting = false}/>
+    <RecapDialog topic={topic} typed={edit @typed_recap} on.close={@is_reporting = false}/>
   }
 }
