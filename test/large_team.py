@@ -1,0 +1,88 @@
+#!/usr/bin/env python3
+# Gives the built server years of a large team's topics, and checks that each screen's query still
+# gives the right totals. It prints how long each took.
+import datetime
+import http.client
+import json
+import os
+import subprocess
+import tempfile
+import time
+from concurrent.futures import ThreadPoolExecutor
+
+PEOPLE, TOPICS, RECAPS_EACH, RECAPS_IN_LONGEST = 50, 1000, 3, 200
+EMAIL, PASSWORD = "admin@example.com", "a-long-test-password"
+headers = {"content-type": "application/json", "origin": os.environ["URL"]}
+
+
+def call(export, **arguments):
+    connection = http.client.HTTPConnection("127.0.0.1", int(os.environ["PORT"]), timeout=60)
+    connection.request("POST", f"/_calls/{export}", json.dumps(arguments), headers)
+    reply = connection.getresponse()
+    body = reply.read()
+    connection.close()
+    assert reply.status == 200, (export, reply.status, body)
+    if cookie := reply.getheader("set-cookie"):
+        headers["cookie"] = cookie.split(";")[0]
+    return json.loads(body)
+
+
+def timed(export, **arguments):
+    start = time.monotonic()
+    result = call(export, **arguments)
+    print(f"{export}: {(time.monotonic() - start) * 1000:.0f} ms")
+    return result
+
+
+def sign_in():
+    for _ in range(300):
+        try:
+            return call("account/sign_in", email=EMAIL, password=PASSWORD)
+        except ConnectionRefusedError:
+            time.sleep(0.1)
+    raise TimeoutError("the server didn't start")
+
+
+def add_topic(title, concerned, recaps, words):
+    topic = call("topics/start", title=title, background="", colleagues=concerned, is_private=False)
+    today = datetime.datetime.now(datetime.timezone.utc).date().isoformat()
+    report = {"words": words, "day": today, "place": "lunch", "ticked": concerned[::2]}
+    for _ in range(recaps):
+        call("recaps/post", id=topic, report=report)
+    return topic
+
+
+def check():
+    sign_in()
+    for n in range(PEOPLE):
+        call("people/invite", name=f"Person {n}", email=f"person{n}@example.com", role="member")
+    team = [person["id"] for person in call("team/everyone") if person["name"] != "Admin"]
+
+    def add_ordinary_topic(n):
+        add_topic(f"Topic {n}", team[n % 7 :: 7], RECAPS_EACH, "We talked it over. " * 25)
+
+    with ThreadPoolExecutor(8) as pool:
+        list(pool.map(add_ordinary_topic, range(TOPICS)))
+    longest = add_topic("The saga", team, RECAPS_IN_LONGEST, "é" * 5000)
+
+    # The admin owns every topic, and was never ticked.
+    assert len(timed("board/duties")["to_answer"]) == TOPICS + 1
+    assert len(timed("board/list", shelf="open", search="saga", page=1)["cards"]) == 1
+    assert len(timed("thread/get", id=longest)["unanswered"]) == RECAPS_IN_LONGEST
+    conversations = TOPICS * RECAPS_EACH + RECAPS_IN_LONGEST
+    assert timed("grid/get", period="all_time")["conversations"] == conversations
+
+
+with tempfile.TemporaryDirectory() as folder:
+    settings = {"DATA": f"{folder}/data", "ADMIN_EMAIL": EMAIL, "ADMIN_PASSWORD": PASSWORD}
+    server = subprocess.Popen(
+        [os.environ["PROGRAM"]],
+        env={**os.environ, **settings, "SMTP": "log"},
+        stdout=subprocess.DEVNULL,
+        stderr=subprocess.DEVNULL,
+    )
+    try:
+        check()
+    finally:
+        server.kill()
+        server.wait()
