@@ -25,7 +25,7 @@ Each has the answer that the app gives today.
 | A visitor | Sign in, or reset their password |
 | Any colleague | Start a topic. Read any that isn't private, and add themselves while it's open. Correct a tick of their own |
 | Someone a topic concerns | Post a recap, reply, say that they have nothing to add when it's their turn, and step off when it isn't. Take it over if its owner has left |
-| A topic's owner | Also edit, close, reopen and hand over the topic, add people and send a reminder. They have to hand it over before they step off |
+| A topic's owner | Also edit, close, reopen and hand over the topic, add people, take them off as rule 6 allows, and send a reminder. They have to hand it over before they step off |
 | A coordinator | Also see the grid, and invite and disable members. They have no say in other people's topics |
 | An admin | Also give out roles |
 
@@ -36,6 +36,7 @@ Each has the answer that the app gives today.
 - A response is refused if the person has missed another recap that their screen hadn't shown. Closing is refused if anything has happened that the owner's screen hadn't shown.
 - A recap's day can't be in the future or over a year ago. It needs at least one tick, and its writer needn't be ticked. Any colleague can be ticked, but in a private topic only those it concerns.
 - The grid goes by the day of each conversation, and its periods start by the date in UTC. It counts private topics, without their words, and leaves out people who have left.
-- No two current colleagues can be given the same name, since people are ticked by name.
+- Nobody can choose, or be invited under, a current colleague's name, since people are ticked by name.
 - People are emailed when they're listed, taken off, ticked, handed a topic or owed a turn, and when a topic closes or reopens. An owner is also told when everyone has been heard. Anyone can turn these off, and none has a private topic's title.
 - An owner can send one reminder in 24 hours.
+- Closing takes a written decision. A topic that has no recap can be closed at any time.
