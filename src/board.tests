@@ -64,3 +64,13 @@ test "the second page starts where the first one ends" with test_tabs {
     expect ann.client.open_tab("/?page=99").texts(css(".shelf a")) == ["Topic 2", "Topic 1"]
   })
 }
+
+test "a crowded topic counts those it's waiting for, and draws them first" with test_tabs {
+  play(() => {
+    team = ["Ann", "Bo", "Cy", "Di", "Ed", "Flo", "Gus", "Hal"].map(name => hire(name))
+    team[0].recap(team[0].start("Desks", team), team[..5])
+    tab = team[0].client.open_tab("/")
+    expect tab.is_visible("Waiting for 3 people") and tab.is_visible("+2")
+    expect tab.count(css(".chair")) == 6 and tab.count(css(".awaited")) == 3
+  })
+}

@@ -3,6 +3,7 @@ import server/scenarios { Checkpoint, checkpoint, wait }
 import ./main { play }
 import ./office { hire }
 import ./reminders
+import ./seating
 
 with scenarios
 
@@ -71,5 +72,16 @@ test "the owner can remind those who are awaited once a day, if they want mail" 
     expect ann.client.send(reminder) fails e and e.message.contains("less than a day")
     wait(1h)
     ann.client.send(reminder)
+  })
+}
+
+test "someone who is added after a recap is told that it's their turn" {
+  play(() => {
+    (ann, bo) = (hire("Ann"), hire("Bo"))
+    (desks, since) = (ann.start("Desks", []), checkpoint())
+    ann.recap(desks, [ann])
+    ann.client.send(Server.seating.add(desks, [bo.id]))
+    expect mail_to("Bo", since)
+      == ["Desks: You missed a conversation. Reply, or say you have nothing to add."]
   })
 }

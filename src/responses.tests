@@ -20,6 +20,11 @@ test "each person takes only their own turn" {
     bo.reply(desks, "I'm not.")
     expect ann.thread(desks).seats.map(it => it.turn) == [:was_there, :replied, :nothing_to_add]
     expect bo.add_nothing(desks) fails e and e.message == "This topic isn't waiting for you."
+
+    // His old reply isn't shown as his answer to a new recap.
+    ann.recap(desks, [ann, cy])
+    bo.add_nothing(desks)
+    expect ann.thread(desks).seats[1].turn is :nothing_to_add
   })
 }
 
