@@ -73,6 +73,7 @@ def check():
     assert timed("grid/get", period="all_time")["conversations"] == conversations
 
 
+os.nice(10)  # play.sh runs beside this, and its browser shouldn't have to wait for a core.
 with tempfile.TemporaryDirectory() as folder:
     settings = {"DATA": f"{folder}/data", "ADMIN_EMAIL": EMAIL, "ADMIN_PASSWORD": PASSWORD}
     server = subprocess.Popen(
