@@ -6,7 +6,7 @@ A discussion board for a hybrid team. After a conversation in the office, someon
 
     ADMIN_EMAIL=you@example.com ADMIN_PASSWORD=choose-a-long-one stet run --watch
 
-That needs Node 22.15 or later. Open http://127.0.0.1:8081, sign in, set your name under "Your account", and invite the team under "People". Nobody can join without an invitation. With no mail settings, each mail is printed, with its link. Admins give out roles, and can demote or disable each other.
+That needs Node 22.15 or later. Open http://127.0.0.1:8081, sign in, set your name under "Your account", and invite the team under "People". Nobody can join without an invitation. `stet run` prints each mail, with its link, and so does a built server if you set SMTP=log. Admins give out roles, and can demote or disable each other.
 
 To check it, run `stet prove --thorough` and `stet test --thorough --scripts`.
 
