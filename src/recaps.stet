@@ -7,6 +7,7 @@ import ./access
 import ./history
 import ./state { State }
 import ./topic { Recap, Topic }
+import ./turn_claims { is_owed_a_turn, stands_as_present, was_absent }
 import ./words { Words }
 
 pub data Report { words: Words, day: time.Date, place: Place, ticked: List<Text> }
@@ -47,6 +48,33 @@ fn checked_ticks(db: State, topic: Topic, given: [Text]) -> List<Text> {
 
 // Says that the caller wasn't at the conversation in this position.
 export mutation correct(user: User, edit db: State, edit tx: Tx, id: Text, position: Int) {
+  require tx.user_id == user.id  // The server supplies both.
+
+  // Being ticked is all that it takes, whatever else is true of the topic or the caller.
+  claim succeeds
+    == ((old db).topics.row(id) is some(was) and stands_as_present(was, user.id, position))
+
+  // Only a fault in the store itself can make it panic.
+  claim never panics except [
+    store.panic_missing_row,
+    store.panic_key_has_wrong_type,
+    store.panic_too_many_rows,
+    store.stop_on_bad_row,
+    store.panic_no_open_store,
+    snap.check_all_applied,
+    snap.Leaf.check_counts,
+    bytes.slipped,
+  ]
+
+  // They then count as absent, and a closed topic stays so just if nobody on it is owed a turn.
+  claim if succeeds and (old db).topics.row(id) is some(was) {
+    db.topics.row(id) is some(now)
+      and was_absent(now, user.id, position)
+      and now.concerned == was.concerned
+      and now.is_closed
+        == (was.is_closed and every person in now.concerned { not is_owed_a_turn(now, person) })
+  }
+
   var topic = access.topic_to(db, user, id, :correct)
   if not topic.was_there(user.id, position) {
     fail calls.invalid("You aren't ticked as present at that conversation.")

@@ -2,6 +2,7 @@ import test_tabs { css }
 import server/scenarios
 import ./main { play }
 import ./office { hire }
+import ./seating
 
 with scenarios
 
@@ -40,6 +41,24 @@ test "anyone who was ticked can correct that, once, even if the topic doesn't co
     for position in [-1, 0, 1, 2, 99] {
       expect bo.correct(desks, position) fails e and e.message.contains("aren't ticked")
     }
+  })
+}
+
+test "the page lets someone correct a tick in a closed, private topic that they've stepped off"
+    with test_tabs {
+  play(() => {
+    (ann, bo) = (hire("Ann"), hire("Bo"))
+    pay = ann.start("Pay", [bo], is_private: true)
+    ann.recap(pay, [ann, bo])
+    bo.client.send(Server.seating.step_off(pay))
+    ann.recap(pay, [ann])
+    ann.close(pay)
+
+    tab = bo.client.open_tab("/topics/{pay}")
+    tab.click("I wasn't there")
+    tab.click("Correct the recap")
+    expect tab.texts(css(".absent .name")) == ["Bo"] and not tab.is_visible("I wasn't there")
+    expect ann.thread(pay).is_closed
   })
 }
 

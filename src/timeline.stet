@@ -5,6 +5,7 @@ import ./access { Reading }
 import ./state { State }
 import ./team { Teammate }
 import ./topic { Entry, Recap }
+import ./turn_claims { stands_as_present }
 
 pub data Conversation {
   words: Text,
@@ -58,6 +59,8 @@ fn describe(db: State, reading: Reading, position: Int, entry: Entry) -> Happeni
 }
 
 fn conversation(db: State, reading: Reading, position: Int, recap: Recap) -> Conversation {
+  claim result.may_correct == stands_as_present(reading.topic, reading.reader, position)
+
   topic = reading.topic
   var present = List<Text>(), absent = List<Text>()
   for person in Set.of(recap.ticked + recap.concerned + topic.concerned) {
@@ -70,6 +73,6 @@ fn conversation(db: State, reading: Reading, position: Int, recap: Recap) -> Con
     place: recap.place,
     present: team.teammates(db, present),
     absent: team.teammates(db, absent),
-    may_correct: present.has(reading.reader),
+    may_correct: topic.was_there(reading.reader, position),
   }
 }

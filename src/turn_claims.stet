@@ -2,12 +2,19 @@
 // spec, so they share no helper with the code in topic.stet.
 import ./topic { Entry, Topic }
 
-spec fn was_absent(topic: Topic, person: Text, position: Int) -> Bool {
+pub spec fn was_absent(topic: Topic, person: Text, position: Int) -> Bool {
   0 <= position < topic.entries.size
     and topic.entries[position].event is :recap(recap)
     and (not recap.ticked.has(person) or any entry in topic.entries {
       entry.author == person and entry.event is :correction(of) and of == position
     })
+}
+
+// They were ticked, and haven't corrected that.
+pub spec fn stands_as_present(topic: Topic, person: Text, position: Int) -> Bool {
+  0 <= position < topic.entries.size
+    and topic.entries[position].event is :recap(_)
+    and not was_absent(topic, person, position)
 }
 
 spec fn has_responded_after(topic: Topic, person: Text, position: Int) -> Bool {
@@ -18,7 +25,7 @@ spec fn has_responded_after(topic: Topic, person: Text, position: Int) -> Bool {
   }
 }
 
-spec fn is_owed_a_turn(topic: Topic, person: Text) -> Bool {
+pub spec fn is_owed_a_turn(topic: Topic, person: Text) -> Bool {
   any position in 0..topic.entries.size {
     was_absent(topic, person, position) and not has_responded_after(topic, person, position)
   }
