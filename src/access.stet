@@ -7,6 +7,21 @@ import ./state { State }
 import ./topic { Topic }
 import ./words { Subject }
 
+// This is the rule as NOTES.md gives it. It shares no helper with `may_read`, which it checks.
+pub spec fn is_outsider(topic: Topic, person: Text) -> Bool {
+  topic.is_private
+    and (every listed in topic.concerned { listed != person })
+    and every entry in topic.entries {
+      if entry.event is :recap(recap) {
+        every ticked in recap.ticked { ticked != person }
+      }
+    }
+}
+
+pub spec fn is_readable(db: State, person: Text, id: Str) -> Bool {
+  db.topics.row(id) is some(topic) and not is_outsider(topic, person)
+}
+
 // A topic, and someone who may read it. Only this module can make one.
 pub check Reading { pub readonly id: Text, pub readonly topic: Topic, pub readonly reader: Text }
 
@@ -18,8 +33,10 @@ fn may_read(topic: Topic, person: Text) -> Bool {
 }
 
 pub fn find(db: State, person: Text, id: Str) -> Reading? {
-  claim (result is not none) == (db.topics.row(id) is some(saved) and may_read(saved, person))
-  claim if result is some(found) { found.id == id and found.reader == person }
+  claim (result is not none) == is_readable(db, person, id)
+  claim if result is some(found) {
+    found.id == id and found.reader == person and db.topics.row(id) == found.topic
+  }
 
   topic = try db.topics.get(id)
   if may_read(topic, person) { Reading { id, topic, reader: person } } else { none }
@@ -27,6 +44,11 @@ pub fn find(db: State, person: Text, id: Str) -> Reading? {
 
 // A private topic gets the same answer as one that doesn't exist.
 pub fn reading(db: State, user: User, id: Str) -> Reading {
+  claim succeeds == is_readable(db, user.id, id)
+  claim if succeeds {
+    result.id == id and result.reader == user.id and db.topics.row(id) == result.topic
+  }
+
   find(db, user.id, id) else fail calls.not_found("That topic doesn't exist, or it's private.")
 }
 

@@ -52,6 +52,15 @@ test "nobody outside a private topic can tell what it says, whatever their role"
   })
 }
 
+// Coordinators can, since the grid counts it.
+test "no member outside a private topic can tell that it's there" with scenarios {
+  set_time_limit(5m)
+  two_worlds.run(play, worlds => {
+    (ann, bo) = (hire("Ann"), hire("Bo"))
+    _ = worlds.secretly(owner: ann.client, outsiders: [bo.client], () => confide(ann, "raises"))
+  })
+}
+
 fn confide(owner: Actor, secret: Str) -> Reply {
   id = owner.client.send(Server.topics.start(secret, secret, [], true))
   owner.client.post_call(Server.recaps.post(id, Report { ..lunch([owner]), words: secret }))

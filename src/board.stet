@@ -25,13 +25,21 @@ pub data Card {
 pub data Duties { to_answer: List<Card>, to_close: List<Card> }
 
 export query duties(user: User, db: State) -> Duties {
-  open = readable(db, user).filter(it => not it.topic.is_closed).reversed()
-  to_answer = open.filter(it => it.topic.awaits(user.id))
-  to_close = open.filter(it => it.topic.owner == user.id and stage_of(it.topic) is :all_heard)
+  (to_answer, to_close) = waiting_for(db, user)
   Duties {
     to_answer: to_answer.map(it => card(db, it)),
     to_close: to_close.map(it => card(db, it)),
   }
+}
+
+// Returns the topics that they have to answer, and those that they can close.
+fn waiting_for(db: State, user: User) -> (List<Reading>, List<Reading>) {
+  claim are_readable(db, user, result.0) and are_readable(db, user, result.1)
+
+  open = readable(db, user).filter(it => not it.topic.is_closed).reversed()
+  to_answer = open.filter(it => it.topic.awaits(user.id))
+  to_close = open.filter(it => it.topic.owner == user.id and stage_of(it.topic) is :all_heard)
+  (to_answer, to_close)
 }
 
 pub data Listing { cards: List<Card>, page: Size, page_count: Size }
@@ -40,14 +48,32 @@ const page_size = 20
 
 // Gives the latest activity first. A page that's out of range gets the nearest one.
 export query list(user: User, db: State, shelf: Shelf, search: Text, page: Int) -> Listing {
-  found = readable(db, user).filter(it => is_on(shelf, it) and matches(db, it, search))
-  page_count = max(1, found.size.ceil_div(page_size))
-  shown = page.clamp(1, page_count)
-  on_page = found[(shown - 1) * page_size..min(shown * page_size, found.size)]
+  topics = readable(db, user)
+  is_found = topics.map(it => is_on(shelf, it) and matches(db, it, search))
+  (on_page, shown, page_count) = turn_to(page, topics, is_found)
   Listing { cards: on_page.map(it => card(db, it)), page: shown, page_count }
 }
 
+// Returns one page of the topics that were found, its number, and how many pages there are.
+fn turn_to(page: Int, topics: [Reading], is_found: [Bool]) -> (List<Reading>, Size, Size) {
+  claim every shown in result.0 {
+    any topic in topics { topic.id == shown.id }
+  }
+
+  found = List.filled_by(topics.size, i => i).filter(i => is_found[i])
+  page_count = max(1, found.size.ceil_div(page_size))
+  number = page.clamp(1, page_count)
+  on_page = found[(number - 1) * page_size..min(number * page_size, found.size)]
+  (on_page.map(i => topics[i]), number, page_count)
+}
+
+spec fn are_readable(db: State, user: User, topics: [Reading]) -> Bool {
+  every topic in topics { access.is_readable(db, user.id, topic.id) }
+}
+
 fn readable(db: State, user: User) -> List<Reading> {
+  claim are_readable(db, user, result)
+
   var found = db.topics.all().keys().filter_map(id => access.find(db, user.id, id))
   found.sort_by(it => changed_at(it.topic))
   found.reverse()
@@ -66,7 +92,10 @@ fn is_on(shelf: Shelf, reading: Reading) -> Bool {
 fn matches(db: State, reading: Reading, search: Str) -> Bool {
   if search.is_blank() { return true }
   subject = reading.subject(db)
-  posts = db.posts.all().under(reading.id).keys().map(key => reading.words_at(db, key.1))
+  posts = reading.topic.positions().map(position => {
+    if db.posts.has((reading.id, position)) { reading.words_at(db, position) } else { "" }
+  })
+
   written = text_search.fold("{subject.title} {subject.background} {posts.join(" ")}")
   text_search.fold(search.first_bytes(200)).words().list().all(word => written.contains(word))
 }

@@ -14,9 +14,10 @@ import server/private_rows
 import server/saved_state
 import ./access
 import ./people
+import ./privacy_claims  // so that a release has to prove them
 import ./routes
 import ./state { database }
-import ./turn_claims  // so that a release has to prove them
+import ./turn_claims  // and these
 
 // Only access.read_words can look at what people have written. This doesn't cover a copy of it.
 claim never uses private_rows.read_as except [access.read_words]

@@ -53,6 +53,8 @@ const closing = "You can turn these emails off on your account's page.\n"
 
 // None of a private topic's words leave by mail. A control character would spoil the mail's header.
 fn title_for_mail(db: State, reading: Reading) -> Text {
+  claim if reading.topic.is_private { result == "A private topic" }
+
   if reading.topic.is_private { return "A private topic" }
   var title = ""
   for character in reading.subject(db).title.chars {

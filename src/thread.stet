@@ -1,6 +1,6 @@
 // All that a topic's screen shows.
 import server/backend { Now, User }
-import ./access { Action }
+import ./access { Action, Reading }
 import ./closing { Revision }
 import ./reminders
 import ./responses { Prompt }
@@ -39,22 +39,33 @@ pub data Thread {
 
 export query get(user: User, db: State, now: Now, id: Text) -> Thread {
   reading = access.reading(db, user, id)
-  topic = reading.topic
-  allowed = Action.all.filter(action => access.refusal(db, topic, user.id, action) is none)
+  around_words(db, reading, now, Details(reading.subject(db)), timeline.posts(db, reading))
+}
+
+// Fills in the rest of a thread, none of which depends on what people wrote.
+fn around_words(
+  db: State,
+  reading: Reading,
+  now: Moment,
+  take details: Details,
+  take posts: List<Post>,
+) -> Thread {
+  (id, topic, reader) = (reading.id, reading.topic, reading.reader)
+  allowed = Action.all.filter(action => access.refusal(db, topic, reader, action) is none)
   managed: List<Text> = if allowed.has(:manage) { topic.concerned } else { [] }
   Thread {
     id,
     revision: Revision(id, topic),
-    details: Details(reading.subject(db)),
+    details,
     owner: team.teammate(db, topic.owner),
     is_private: topic.is_private,
     is_closed: topic.is_closed,
     seats: seats(db, topic),
-    posts: timeline.posts(db, reading),
-    reader: user.id,
-    is_my_turn: topic.awaits(user.id),
-    unanswered: topic.unanswered_by(user.id),
-    prompt: Prompt(id, topic, user.id),
+    posts,
+    reader,
+    is_my_turn: topic.awaits(reader),
+    unanswered: topic.unanswered_by(reader),
+    prompt: Prompt(id, topic, reader),
     allowed,
     may_remind: allowed.has(:manage) and reminders.refusal(topic, now) is none,
     removable: managed.filter(person => access.removal_refusal(db, topic, person) is none),

@@ -4,7 +4,7 @@ import ../share/place { Place }
 import ./access { Reading }
 import ./state { State }
 import ./team { Teammate }
-import ./topic { Entry, Recap }
+import ./topic { Entry, Recap, Topic }
 import ./turn_claims { stands_as_present }
 
 pub data Conversation {
@@ -26,13 +26,11 @@ pub type Happening =
 pub data Post { key position: Int, author: Text, at: Moment, happening: Happening }
 
 pub fn posts(db: State, reading: Reading) -> List<Post> {
-  var shown = List<Post>()
-  for position, entry in reading.topic.entries {
+  reading.topic.positions().map(position => {
+    entry = reading.topic.entries[position]
     happening = describe(db, reading, position, entry)
-    shown.push(Post { position, author: db.name_of(entry.author), at: entry.at, happening })
-  }
-
-  shown
+    Post { position, author: db.name_of(entry.author), at: entry.at, happening }
+  })
 }
 
 fn describe(db: State, reading: Reading, position: Int, entry: Entry) -> Happening {
@@ -62,11 +60,7 @@ fn conversation(db: State, reading: Reading, position: Int, recap: Recap) -> Con
   claim result.may_correct == stands_as_present(reading.topic, reading.reader, position)
 
   topic = reading.topic
-  var present = List<Text>(), absent = List<Text>()
-  for person in Set.of(recap.ticked + recap.concerned + topic.concerned) {
-    if topic.was_there(person, position) { present.push(person) } else { absent.push(person) }
-  }
-
+  (present, absent) = attendance(topic, position, recap)
   Conversation {
     words: reading.words_at(db, position),
     day: recap.day,
@@ -75,4 +69,14 @@ fn conversation(db: State, reading: Reading, position: Int, recap: Recap) -> Con
     absent: team.teammates(db, absent),
     may_correct: topic.was_there(reading.reader, position),
   }
+}
+
+// Returns who was present, and who was absent.
+fn attendance(topic: Topic, position: Int, recap: Recap) -> (List<Text>, List<Text>) {
+  var present = List<Text>(), absent = List<Text>()
+  for person in Set.of(recap.ticked + recap.concerned + topic.concerned) {
+    if topic.was_there(person, position) { present.push(person) } else { absent.push(person) }
+  }
+
+  (present, absent)
 }

@@ -48,6 +48,8 @@ pub fn Topic.record(edit self, take entry: Entry) {
 
 pub fn Topic.concerns(self, person: Text) -> Bool { @concerned.has(person) }
 
+pub fn Topic.positions(self) -> List<Int> { List.filled_by(@entries.size, position => position) }
+
 pub fn Topic.has_recap(self) -> Bool { @entries.any(entry => entry.event is :recap(_)) }
 
 pub fn Topic.recap_at(self, position: Int) -> read Recap? {

@@ -1,0 +1,113 @@
+// What's proved about an outsider's view of a private topic. None of this runs.
+//
+// Each function asks a query, changes the topic's words, and asks again. So a leak through a
+// search, a count or a refusal would make its claim false too.
+//
+// The prover can compare two runs only if words are read outside any `for`, `filter` or walk of
+// their table. That's why these queries read them in a `map`, apart from the rest of their work.
+import server/backend { Now, Staff, User }
+import server/private_rows { Private }
+import ./access { is_outsider }
+import ./board { Shelf }
+import ./grid { Period }
+import ./state { State }
+import ./thread
+import ./words { Subject }
+
+// A topic's title and background, or the words of the entry at some position.
+pub type Secret = subject(Subject) | post(position: Int, words: Text)
+
+fn rewrite(edit db: State, id: Text, secret: Secret) {
+  match secret {
+    :subject(subject) => db.subjects.put(id, Private(id, subject))
+    :post(position, words) => db.posts.put((id, position), Private(id, words))
+  }
+}
+
+type Outcome<T, E> = replied(T) | refused(E)
+
+fn outcome<T, E>(ask: fn() -> T fails E) -> Outcome<T, E> {
+  :replied(ask() catch failure { return :refused(failure) })
+}
+
+spec fn is_hidden(db: State, id: Text, user: User) -> Bool {
+  db.topics.row(id) is some(topic) and is_outsider(topic, user.id)
+}
+
+pub fn no_thread_tells(
+  edit db: State,
+  user: User,
+  id: Text,
+  secret: Secret,
+  now: Now,
+  asked_id: Text,
+) -> ProofOnly<Bool> fails nothing {
+  proved require is_hidden(db, id, user)
+  claim result
+
+  before = outcome(() => thread.get(user, db, now, asked_id))
+  rewrite(edit db, id, secret)
+  after = outcome(() => thread.get(user, db, now, asked_id))
+  proof_only(identical(before, after))
+}
+
+pub fn no_list_or_search_tells(
+  edit db: State,
+  user: User,
+  id: Text,
+  secret: Secret,
+  shelf: Shelf,
+  search: Text,
+  page: Int,
+) -> ProofOnly<Bool> fails nothing {
+  proved require is_hidden(db, id, user)
+  claim result
+
+  before = outcome(() => board.list(user, db, shelf, search, page))
+  rewrite(edit db, id, secret)
+  after = outcome(() => board.list(user, db, shelf, search, page))
+  proof_only(identical(before, after))
+}
+
+pub fn no_duty_tells(edit db: State, user: User, id: Text, secret: Secret) -> ProofOnly<Bool>
+    fails nothing {
+  proved require is_hidden(db, id, user)
+  claim result
+
+  before = outcome(() => board.duties(user, db))
+  rewrite(edit db, id, secret)
+  after = outcome(() => board.duties(user, db))
+  proof_only(identical(before, after))
+}
+
+pub fn no_grid_tells(
+  edit db: State,
+  staff: Staff,
+  id: Text,
+  secret: Secret,
+  now: Now,
+  period: Period,
+) -> ProofOnly<Bool> fails nothing {
+  claim result
+
+  before = outcome(() => grid.get(staff, db, now, period))
+  rewrite(edit db, id, secret)
+  after = outcome(() => grid.get(staff, db, now, period))
+  proof_only(identical(before, after))
+}
+
+// Its people, ticks and history are hidden too: an outsider is answered as if it weren't there.
+pub fn a_hidden_thread_looks_missing(
+  edit db: State,
+  user: User,
+  id: Text,
+  now: Now,
+) -> ProofOnly<Bool> fails nothing {
+  proved require is_hidden(db, id, user)
+  claim result
+
+  before = outcome(() => thread.get(user, db, now, id))
+  db.topics.remove(id)
+  after = outcome(() => thread.get(user, db, now, id))
+  proof_only(identical(before, after))
+}
