@@ -33,6 +33,14 @@ fn check_day(day: time.Date, now: Moment) {
 
 // Returns each of those who were ticked, once.
 fn checked_ticks(db: State, topic: Topic, given: [Text]) -> List<Text> {
+  claim if succeeds {
+    every person: Text { result.has(person) == given.has(person) }
+  }
+
+  claim if succeeds and topic.is_private {
+    every person in result { topic.concerned.has(person) }
+  }
+
   if given.is_empty() { fail calls.invalid("Tick who was there.", field: "ticked") }
   var ticked = List<Text>()
   for person in given {

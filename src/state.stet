@@ -92,6 +92,10 @@ pub State is saved_state.Stored {
       tx.keeps_rule("after a recap, no colleague is taken off a topic by another", all_stay)
     proved require kept_people
 
+    turns_taken = all_edits(before, after, (was, now) => topic_rules.skips_no_turn(was, now, user))
+    kept_stepping_off = tx.keeps_rule("nobody steps off a topic while it's their turn", turns_taken)
+    proved require kept_stepping_off
+
     is_fair = all_edits(
       before,
       after,
@@ -104,6 +108,14 @@ pub State is saved_state.Stored {
     kept_privacy =
       tx.keeps_rule("a private topic stays so, and only its owner adds people", is_hidden)
     proved require kept_privacy
+
+    ticks_inside = topics.all_changes(before.topics, (_, old_topic, new_topic) => {
+      topic = new_topic else return true
+      topic_rules.ticks_no_outsider(old_topic?.entries.size else 0, topic)
+    })
+
+    kept_ticks = tx.keeps_rule("no outsider is ticked in a private topic", ticks_inside)
+    proved require kept_ticks
   }
 
   // A new release also tests this on all the topics that it starts with.
@@ -115,6 +127,16 @@ pub State is saved_state.Stored {
 
     kept_turns = checks.keeps_rule("a closed topic has heard everyone it concerns", all_heard)
     proved require kept_turns
+
+    // A proof starts from any rows at all, so this lets off a topic that was already without its
+    // owner. There's never such a topic, since at a start every one counts as new.
+    has_owner = after.topics.all_changes(before.topics, (_, old_topic, new_topic) => {
+      topic = new_topic else return true
+      topic.concerns(topic.owner) or (old_topic is some(was) and not was.concerns(was.owner))
+    })
+
+    kept_seat = checks.keeps_rule("a topic concerns its owner", has_owner)
+    proved require kept_seat
   }
 }
 

@@ -16,6 +16,15 @@ fn sample_state() -> State {
   sample
 }
 
+fn sample_after(steps: [(Text, Event)]) -> State {
+  var sample = sample_state()
+  for (author, event) in steps {
+    _ = sample.topics.update("desks", desks => desks.record(entry(author, event)))
+  }
+
+  sample
+}
+
 // Returns the name of the rule that stops `user` from making this edit, or "" if none does.
 fn broken_rule(
   user: Str,
@@ -32,6 +41,13 @@ fn broken_rule(
 fn topic_rule(user: Str, before: State = sample_state(), make_edit: fn(edit Topic)) -> Text {
   broken_rule(user, before: before, db => {
     _ = db.topics.update("desks", desks => make_edit(edit desks))
+  })
+}
+
+// The same for a change that records these events in the user's name.
+fn event_rule(user: Str, events: [Event], before: State = sample_state()) -> Text {
+  topic_rule(user, before, desks => {
+    for event in events { desks.record(entry(user, event)) }
   })
 }
 
@@ -70,19 +86,32 @@ test "what has been posted stays as it is" {
 
 test "a topic is closed only by its owner, once it has heard everyone" {
   expect topic_rule("ann", desks => desks.record(entry("ann", :closed))).contains("heard")
-  var heard = sample_state()
-  _ = heard.topics.update("desks", desks => desks.record(entry("cy", :reply)))
+  heard = sample_after([("cy", :reply)])
   expect topic_rule("ann", heard, desks => desks.record(entry("ann", :closed))) == ""
   expect topic_rule("bo", heard, desks => desks.record(entry("bo", :closed))).contains("close")
 }
 
 test "after a recap, only those who have left can be taken off a topic by its owner" {
-  expect topic_rule("cy", desks => desks.concerned.truncate(2)) == ""
   expect topic_rule("ann", desks => desks.concerned.truncate(2)).contains("taken off")
   var without_cy = sample_state()
   without_cy.colleagues.put("cy", Colleague { name: "Cy", has_left: true })
   expect topic_rule("ann", without_cy, desks => desks.concerned.truncate(2)) == ""
   expect topic_rule("bo", without_cy, desks => desks.concerned.truncate(2)).contains("taken off")
+}
+
+test "nobody steps off while it's their turn" {
+  expect event_rule("bo", [:removed("bo")]) == ""
+  expect event_rule("cy", [:removed("cy")], sample_after([("cy", :reply)])) == ""
+  expect event_rule("cy", [:removed("cy")]).contains("their turn")
+  expect event_rule("bo", [:correction(0), :removed("bo")]).contains("their turn")
+}
+
+test "a topic concerns its owner" {
+  expect event_rule("ann", [:handed_to("bo"), :removed("ann")]) == ""
+  expect event_rule("ann", [:removed("ann")]).contains("concerns its owner")
+  expect event_rule("ann", [:handed_to("di")]).contains("concerns its owner")
+  for_others = Topic { ..topic_after([("di", :started)]), owner: "di" }
+  expect broken_rule("di", db => db.topics.put("new", for_others)).contains("concerns its owner")
 }
 
 test "a topic isn't taken from its owner" {
@@ -94,4 +123,9 @@ test "a private topic stays private" {
   expect topic_rule("ann", desks => desks.concerned.push("di")) == ""
   expect topic_rule(each("bo", "di"), desks => desks.concerned.push("di")).contains("private")
   expect topic_rule("ann", desks => { desks.is_private = false }).contains("private")
+}
+
+test "no outsider is ticked in a private topic" {
+  expect event_rule("bo", [lunch_with(["bo", "cy"])]) == ""
+  expect event_rule(each("ann", "bo"), [lunch_with(["bo", "di"])]).contains("no outsider")
 }

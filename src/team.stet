@@ -25,6 +25,10 @@ export query everyone(_user: User, db: State) -> List<Teammate> {
 
 // Returns each of the colleagues that a form has chosen, once.
 pub fn chosen(db: State, ids: [Text]) -> List<Text> {
+  claim if succeeds {
+    every id: Text { result.has(id) == ids.has(id) }
+  }
+
   var people = List<Text>()
   for id in ids {
     if not db.is_on_team(id) {

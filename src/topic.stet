@@ -87,8 +87,10 @@ fn Entry.is_response_by(self, person: Text) -> Bool {
 }
 
 // Whether it's their turn.
-pub fn Topic.awaits(self, person: Text) -> Bool {
-  if not @concerns(person) { return false }
+pub fn Topic.awaits(self, person: Text) -> Bool { @concerns(person) and @has_unanswered(person) }
+
+// Whether they've missed a recap since they last responded, even if the topic doesn't concern them.
+pub fn Topic.has_unanswered(self, person: Text) -> Bool {
   latest = @latest_missed(person) else return false
   not @entries[latest + 1..].any(entry => entry.is_response_by(person))
 }

@@ -25,6 +25,12 @@ pub fn silences_nobody(db: State, before: Topic, after: Topic, user: Str) -> Boo
   })
 }
 
+// This looks at the topic afterward, so it also covers a turn that begins in the same change.
+pub fn skips_no_turn(before: Topic, after: Topic, user: Text) -> Bool {
+  has_stepped_off = before.concerns(user) and not after.concerns(user)
+  not (has_stepped_off and after.has_unanswered(user))
+}
+
 pub fn changes_hands_fairly(db: State, before: Topic, after: Topic, user: Str) -> Bool {
   after.owner == before.owner or before.owner == user or not db.is_on_team(before.owner)
 }
@@ -32,4 +38,13 @@ pub fn changes_hands_fairly(db: State, before: Topic, after: Topic, user: Str) -
 pub fn stays_private(before: Topic, after: Topic, user: Str) -> Bool {
   adds_nobody = after.concerned.all(person => before.concerns(person))
   not before.is_private or (after.is_private and (adds_nobody or before.owner == user))
+}
+
+// A tick lets someone read a private topic, so it would be another way to let an outsider in.
+pub fn ticks_no_outsider(known: Size, after: Topic) -> Bool {
+  if not after.is_private or known > after.entries.size { return true }
+  after.entries[known..].all(entry => {
+    :recap(recap) = entry.event else return true
+    recap.ticked.all(person => after.concerns(person))
+  })
 }
