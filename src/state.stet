@@ -116,6 +116,20 @@ pub State is saved_state.Stored {
 
     kept_ticks = tx.keeps_rule("no outsider is ticked in a private topic", ticks_inside)
     proved require kept_ticks
+
+    is_shown = all_edits(before, after, (was, now) => topic_rules.agrees_with_history(was, now))
+    kept_history =
+      tx.keeps_rule("a topic's owner, people and closed state follow its history", is_shown)
+    proved require kept_history
+
+    rewording_shown = subjects.all_changes(before.subjects, (id, old_subject, _) => {
+      topic = topics.get(id) else return false
+      old_subject is none
+        or topic_rules.adds_rewording(before.topics.get(id)?.entries.size else 0, topic)
+    })
+
+    kept_rewording = tx.keeps_rule("rewording a topic shows in its history", rewording_shown)
+    proved require kept_rewording
   }
 
   // A new release also tests this on all the topics that it starts with.

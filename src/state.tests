@@ -95,7 +95,7 @@ test "after a recap, only those who have left can be taken off a topic by its ow
   expect topic_rule("ann", desks => desks.concerned.truncate(2)).contains("taken off")
   var without_cy = sample_state()
   without_cy.colleagues.put("cy", Colleague { name: "Cy", has_left: true })
-  expect topic_rule("ann", without_cy, desks => desks.concerned.truncate(2)) == ""
+  expect event_rule("ann", [:removed("cy")], without_cy) == ""
   expect topic_rule("bo", without_cy, desks => desks.concerned.truncate(2)).contains("taken off")
 }
 
@@ -115,12 +115,12 @@ test "a topic concerns its owner" {
 }
 
 test "a topic isn't taken from its owner" {
-  expect topic_rule("ann", desks => { desks.owner = "bo" }) == ""
+  expect event_rule("ann", [:handed_to("bo")]) == ""
   expect topic_rule("bo", desks => { desks.owner = "bo" }).contains("taken from")
 }
 
 test "a private topic stays private" {
-  expect topic_rule("ann", desks => desks.concerned.push("di")) == ""
+  expect event_rule("ann", [:added(["di"])]) == ""
   expect topic_rule(each("bo", "di"), desks => desks.concerned.push("di")).contains("private")
   expect topic_rule("ann", desks => { desks.is_private = false }).contains("private")
 }
@@ -128,4 +128,47 @@ test "a private topic stays private" {
 test "no outsider is ticked in a private topic" {
   expect event_rule("bo", [lunch_with(["bo", "cy"])]) == ""
   expect event_rule(each("ann", "bo"), [lunch_with(["bo", "di"])]).contains("no outsider")
+}
+
+test "a change of owner, people or closed state is saved with its entry, or not at all" {
+  event = each(
+    Event.handed_to("bo"),
+    Event.added(["di"]),
+    Event.removed("cy"),
+    Event.closed,
+    Event.reopened,
+  )
+  var before =
+    sample_after([("cy", :reply), ("ann", if event is :reopened { :closed } else { :reply })])
+  before.colleagues.put("cy", Colleague { name: "Cy", has_left: true })
+  expect event_rule("ann", [event], before) == ""
+
+  without_entry = topic_rule("ann", before, desks => {
+    desks.record(entry("ann", event))
+    _ = desks.entries.pop()
+  })
+
+  with_wrong_entry = topic_rule("ann", before, desks => {
+    desks.record(entry("ann", event))
+    desks.entries[desks.entries.size - 1].event = :reminded
+  })
+
+  without_change = topic_rule("ann", before, desks => desks.entries.push(entry("ann", event)))
+  for rule in [without_entry, with_wrong_entry, without_change] {
+    expect rule.contains("follow its history")
+  }
+}
+
+test "rewording a topic shows in its history" {
+  var before = sample_after([("ann", :reworded)])
+  before.subjects.put("desks", Private("desks", Subject { title: "Desks", background: "" }))
+  is_recorded = each(true, false)
+  rule = broken_rule("ann", before: before, db => {
+    db.subjects.put("desks", Private("desks", Subject { title: "Chairs", background: "" }))
+    if is_recorded {
+      _ = db.topics.update("desks", desks => desks.record(entry("ann", :reworded)))
+    }
+  })
+
+  expect if is_recorded { rule == "" } else { rule.contains("rewording") }
 }

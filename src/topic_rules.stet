@@ -1,7 +1,7 @@
 // How a saved topic may change, from `before` to `after`, in a change that's made by `user`.
 // `State.rules` holds every change to each of these.
 import ./state { State }
-import ./topic { Topic }
+import ./topic { Entry, Topic }
 
 pub fn keeps_the_record(before: Topic, after: Topic) -> Bool {
   size = before.entries.size
@@ -11,6 +11,10 @@ pub fn keeps_the_record(before: Topic, after: Topic) -> Bool {
 // `known` is how many entries the topic had before.
 pub fn adds_only_own_entries(known: Size, after: Topic, user: Str) -> Bool {
   known > after.entries.size or after.entries[known..].all(entry => entry.author == user)
+}
+
+pub fn adds_rewording(known: Size, after: Topic) -> Bool {
+  known <= after.entries.size and after.entries[known..].any(entry => entry.event is :reworded)
 }
 
 pub fn closes_by_owner(before: Topic, after: Topic, user: Str) -> Bool {
@@ -47,4 +51,46 @@ pub fn ticks_no_outsider(known: Size, after: Topic) -> Bool {
     :recap(recap) = entry.event else return true
     recap.ticked.all(person => after.concerns(person))
   })
+}
+
+// Whether the owner, the people and the closed state are just what the new entries say they are.
+// This doesn't call `Topic.record`, so that it would catch a slip there.
+pub fn agrees_with_history(before: Topic, after: Topic) -> Bool {
+  if before.entries.size > after.entries.size { return false }
+  news = after.entries[before.entries.size..]
+  after.owner == owner_after(before, news)
+    and after.is_closed == is_closed_after(before, news)
+    and are_seated_as_told(before.concerned, before, after, news)
+    and are_seated_as_told(after.concerned, before, after, news)
+    and news.all(entry => {
+      :added(people) = entry.event else return true
+      are_seated_as_told(people, before, after, news)
+    })
+}
+
+fn owner_after(before: Topic, news: [Entry]) -> Text {
+  latest = news.last_where(entry => entry.event is :handed_to(_))
+  if latest is some(entry) and entry.event is :handed_to(person) { person } else { before.owner }
+}
+
+fn is_closed_after(before: Topic, news: [Entry]) -> Bool {
+  latest = news.last_where(entry => entry.event is :closed | :reopened) else return before.is_closed
+  latest.event is :closed
+}
+
+fn are_seated_as_told(people: [Text], before: Topic, after: Topic, news: [Entry]) -> Bool {
+  people.all(person => after.concerns(person) == is_concerned_after(before, news, person))
+}
+
+fn is_concerned_after(before: Topic, news: [Entry], person: Text) -> Bool {
+  latest = news.last_where(entry => moves(entry, person)) else return before.concerns(person)
+  latest.event is :added(_)
+}
+
+fn moves(entry: Entry, person: Text) -> Bool {
+  match entry.event {
+    :added(people) => people.has(person)
+    :removed(other) => other == person
+    else => false
+  }
 }
