@@ -1,0 +1,134 @@
+// A plain model of the team's topics, written from SPEC.md and NOTES.md. It uses none of the app's
+// code, and keeps the rules in a different way. model_runs.tests compares the server with it.
+
+// A person is their position in this list, which is in the order that screens show names.
+pub const names: List<Text> = ["Ann", "Bo", "Cy", "Di"]
+pub const everyone: List<Int> = [0, 1, 2, 3]
+
+pub type Move =
+  | recap(ticked: List<Int>, days_ago: Int)
+  | reply
+  | add_nothing
+  | correct(position: Int)
+  | close
+  | reopen
+  | join
+  | step_off
+  | add(List<Int>)
+  | take_off(Int)
+  | hand_over(Int)
+  | take_over
+
+pub data ModelRecap {
+  position: Int,
+  days_ago: Int,
+  concerned: List<Int>,
+  ticked: List<Int>,
+  present: List<Int>,
+  heard_since: List<Int> = [],
+}
+
+pub data ModelTopic {
+  owner: Int,
+  concerned: List<Int>,
+  is_private: Bool,
+  is_closed: Bool = false,
+  recaps: List<ModelRecap> = [],
+  post_count: Int = 1,
+}
+
+pub data Model { topics: List<ModelTopic>, leavers: List<Int> = [] }
+
+pub fn ModelTopic.shows_to(self, who: Int) -> Bool {
+  not @is_private or @concerned.has(who) or @recaps.any(it => it.ticked.has(who))
+}
+
+pub fn ModelTopic.unanswered(self, who: Int) -> List<Int> {
+  @recaps
+    .filter(it => @concerned.has(who) and not it.present.has(who) and not it.heard_since.has(who))
+    .map(it => it.position)
+}
+
+pub fn ModelTopic.awaits(self, who: Int) -> Bool { not @unanswered(who).is_empty() }
+
+pub fn ModelTopic.awaited(self) -> List<Int> { everyone.filter(who => @awaits(who)) }
+
+fn ModelTopic.last_missed(self, who: Int) -> Int? {
+  @recaps.last_where(it => not it.present.has(who))?.position
+}
+
+// `shown` is the topic as it was when their screen last loaded.
+pub fn Model.allows(self, who: Int, number: Int, move: Move, shown: ModelTopic) -> Bool {
+  if @leavers.has(who) { return false }
+  topic = @topics[number]
+  is_owner = topic.owner == who
+  may_post = topic.concerned.has(who) and not topic.is_closed
+  may_manage = is_owner and not topic.is_closed
+  may_respond = may_post and shown.last_missed(who) == topic.last_missed(who)
+  match move {
+    :recap(ticked, _) =>
+      may_post and not ticked.is_empty() and ticked.all(it => @may_tick(topic, it))
+    :reply => may_respond
+    :add_nothing => may_respond and topic.awaits(who)
+    :correct(position) => topic.recaps.any(it => it.position == position and it.present.has(who))
+    :close => may_manage and topic.awaited().is_empty() and shown == topic
+    :reopen => is_owner and topic.is_closed and shown == topic
+    :join => not (topic.is_closed or topic.is_private or topic.concerned.has(who))
+    :step_off => may_post and not is_owner and not topic.awaits(who)
+    :add(people) => may_manage
+      and people.any(it => not topic.concerned.has(it))
+      and not people.any(it => @leavers.has(it))
+    :take_off(other) => may_manage
+      and other != who
+      and topic.concerned.has(other)
+      and (topic.recaps.is_empty() or @leavers.has(other))
+    :hand_over(other) =>
+      may_manage and other != who and topic.concerned.has(other) and not @leavers.has(other)
+    :take_over => topic.concerned.has(who) and @leavers.has(topic.owner)
+  }
+}
+
+fn Model.may_tick(self, topic: ModelTopic, who: Int) -> Bool {
+  topic.concerned.has(who) or not (topic.is_private or @leavers.has(who))
+}
+
+pub fn ModelTopic.apply(edit self, who: Int, move: Move) {
+  position = @post_count
+  @post_count += 1
+  match move {
+    :recap(ticked, days_ago) => @recaps.push(ModelRecap {
+      position,
+      days_ago,
+      concerned: @concerned,
+      ticked,
+      present: ticked,
+    })
+    :reply | :add_nothing => {
+      for edit recap in @recaps { recap.heard_since.push(who) }
+    }
+    :correct(corrected) => {
+      for edit recap in @recaps {
+        if recap.position == corrected { recap.present.retain(other => other != who) }
+      }
+
+      if @awaits(who) { @reopen_if_closed() }
+    }
+    :close => @is_closed = true
+    :reopen => @is_closed = false
+    :join => @concerned.push(who)
+    :step_off => @concerned.retain(it => it != who)
+    :add(people) => @concerned.extend(people)
+    :take_off(other) => @concerned.retain(it => it != other)
+    :hand_over(other) => @owner = other
+    :take_over => {
+      @owner = who
+      @reopen_if_closed()
+    }
+  }
+}
+
+// The reopening is a post of its own.
+fn ModelTopic.reopen_if_closed(edit self) {
+  if @is_closed { @post_count += 1 }
+  @is_closed = false
+}
