@@ -132,3 +132,21 @@ fn ModelTopic.reopen_if_closed(edit self) {
   if @is_closed { @post_count += 1 }
   @is_closed = false
 }
+
+// ## The grid
+
+// The conversations in a period of this many days, which includes today.
+pub fn Model.conversations(self, days: Int) -> List<ModelRecap> {
+  @topics.flat_map(topic => topic.recaps.filter(it => it.days_ago < days))
+}
+
+// Returns how many of these they missed, and how many concerned them.
+pub fn misses(recaps: [ModelRecap], who: Int) -> (Int, Int) {
+  theirs = recaps.filter(it => it.concerned.has(who))
+  (theirs.count(it => not it.present.has(who)), theirs.size)
+}
+
+// The same, among the conversations that someone else was at.
+pub fn misses_with(recaps: [ModelRecap], who: Int, other: Int) -> (Int, Int) {
+  misses(recaps.filter(it => other != who and it.present.has(other)), who)
+}

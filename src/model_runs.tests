@@ -2,10 +2,13 @@
 import calls { ExportCall, Seen }
 import random
 import server/scenarios { TestClient }
+import ./absences { Tally }
 import ./account { signed_in }
+import ./board { Card, Shelf }
 import ./closing { Revision }
+import ./grid { Period }
 import ./main { play }
-import ./model { Model, ModelTopic, Move, everyone, names }
+import ./model { Model, ModelTopic, Move, everyone, misses, misses_with, names }
 import ./office { Actor, hire, lunch, on_day }
 import ./people
 import ./recaps
@@ -81,7 +84,11 @@ fn World.draw_call(self, edit rng: random.Rng) -> Call {
   (people, other) = (some_people(edit rng), rng.below(everyone.size))
   positions = [0] + @model.topics[topic].recaps.map(it => it.position)
   days_ago = [0, 29, 30, 89, 90][rng.below(5)]  // These are at the edges of the grid's periods.
+
+  // Ticking everyone lets a topic close at once, and a correction then has to open it again.
+  listed = everyone.filter(who => @model.topics[topic].concerned.has(who))
   moves: List<Move> = [
+    :recap(listed, days_ago),
     :recap(people, days_ago),
     :reply,
     :add_nothing,
@@ -102,7 +109,7 @@ fn World.draw_call(self, edit rng: random.Rng) -> Call {
 fn some_people(edit rng: random.Rng) -> List<Int> { everyone.filter(_ => rng.below(2) == 0) }
 
 // Returns where a run starts, and its steps.
-fn draw_run(seed: u16) -> (World, List<Step>) {
+fn draw_run(seed: Size) -> (World, List<Step>) {
   var rng = random.new(seed), steps = List<Step>()
   first = World.draw(edit rng)
   var world = copy first
@@ -193,7 +200,60 @@ fn Office.compare_thread(self, world: World, who: Int, number: Int) {
   }
 }
 
-fn play_run(seed: u16) {
+fn Office.compare_board(self, model: Model, who: Int) {
+  client = @team[who].client
+  duties = client.send(Server.board.duties())
+  expect ids_of(duties.to_answer) == @ids_where(model, it => it.awaits(who))
+  expect ids_of(duties.to_close) == @ids_where(model, it => {
+    it.owner == who and not it.is_closed and not it.recaps.is_empty() and it.awaited().is_empty()
+  })
+
+  for shelf in Shelf.all {
+    expected = @ids_where(model, it => match shelf {
+      :open => it.shows_to(who) and not it.is_closed
+      :mine => it.concerned.has(who) and not it.is_closed
+      :closed => it.shows_to(who) and it.is_closed
+    })
+
+    expect ids_of(client.send(Server.board.list(shelf, "", 1)).cards) == expected
+  }
+}
+
+fn ids_of(cards: [Card]) -> List<Text> { cards.map(card => card.id).sorted() }
+
+fn Office.ids_where(self, model: Model, is_wanted: fn(ModelTopic) -> Bool) -> List<Text> {
+  [0, 1].filter(topic => is_wanted(model.topics[topic])).map(topic => @ids[topic]).sorted()
+}
+
+fn Office.compare_grid(self, model: Model, period: Period, days: Int) {
+  (grid, talks) = (@admin.send(Server.grid.get(period)), model.conversations(days))
+  expect grid.conversations == talks.size
+  expect grid.corrected_ticks == talks.sum(it => it.ticked.size - it.present.size)
+  expect grid.with_someone_missing
+    == talks.count(it => not it.concerned.all(who => it.present.has(who)))
+
+  current = everyone.filter(who => not model.leavers.has(who))
+  rows = current.filter(who => misses(talks, who).1 > 0)
+  columns = current.filter(other => everyone.any(who => misses_with(talks, who, other).1 > 0))
+  expect grid.rows.map(row => row.name) == rows.map(who => names[who])
+  expect grid.columns.map(column => column.name) == columns.map(who => names[who])
+
+  var gaps = List<(Text, Text, (Int, Int))>()
+  for i, who in rows {
+    expect counts(grid.rows[i].total) == misses(talks, who)
+    expect grid.rows[i].cells.map(counts) == columns.map(other => misses_with(talks, who, other))
+    gaps.extend(columns.map(other => (names[who], names[other], misses_with(talks, who, other))))
+  }
+
+  gaps.retain(((_, _, (missed, _))) => missed > 0)
+  gaps.sort_by(((_, _, (missed, out_of))) => (-missed, out_of))
+  gaps.truncate(3)
+  expect grid.widest_gaps.map(gap => (gap.absent, gap.present, counts(gap.tally))) == gaps
+}
+
+fn counts(tally: Tally) -> (Int, Int) { (tally.missed, tally.out_of) }
+
+fn play_run(seed: Size) {
   (first, steps) = draw_run(seed)
   play(() => {
     var office = Office(first.model), world = copy first
@@ -202,6 +262,11 @@ fn play_run(seed: u16) {
       world.apply(step)
       if step is :call(call) {
         for who in everyone { office.compare_thread(world, who, call.topic) }
+        if not world.model.leavers.has(call.who) { office.compare_board(world.model, call.who) }
+      }
+
+      for (period, days) in [(Period.month, 30), (Period.quarter, 90), (Period.all_time, 1000)] {
+        office.compare_grid(world.model, period, days)
       }
     }
   })
@@ -210,4 +275,72 @@ fn play_run(seed: u16) {
 test "the server allows, and shows, just what the model does" (seed: u16) {
   set_time_limit(5m)
   play_run(seed)
+}
+
+// ## What the runs reach
+// A run can't find a bug in a situation that it never gets to, so these seeds are always played.
+
+const kept_seeds = 24
+
+test "the server agrees with the model on the kept seeds" {
+  set_time_limit(5m)
+  play_run(each(0..kept_seeds))
+}
+
+type Situation =
+  | correction_reopens
+  | correction_of_an_earlier_recap
+  | correction_from_off_a_private_topic
+  | stale_response
+  | stale_close
+  | close_after_a_recap
+  | close_too_soon
+  | stepping_off_in_turn
+  | late_addition
+  | awaited_leaver_taken_off
+  | handing_over
+  | closed_topic_taken_over
+  | outsider_calls
+
+fn World.is_in(self, situation: Situation, call: Call) -> Bool {
+  (who, move, topic) = (call.who, call.move, @model.topics[call.topic])
+  if @model.leavers.has(who) { return false }
+  works = @allows(call)
+  is_behind = not works and @allows(Call { ..call, is_stale: false })
+  var next = copy topic
+  next.apply(who, move)
+  match situation {
+    :correction_reopens => works and move is :correct(_) and topic.is_closed and not next.is_closed
+    :correction_of_an_earlier_recap =>
+      works and move is :correct(position) and topic.recaps.last()?.position != position
+    :correction_from_off_a_private_topic =>
+      works and move is :correct(_) and topic.is_private and not topic.concerned.has(who)
+    :stale_response => is_behind and move is :reply | :add_nothing
+    :stale_close => is_behind and move is :close
+    :close_after_a_recap => works and move is :close and not topic.recaps.is_empty()
+    :close_too_soon => move is :close and topic.owner == who and not topic.awaited().is_empty()
+    :stepping_off_in_turn => move is :step_off and topic.owner != who and topic.awaits(who)
+    :late_addition => works and move is :add(_) and next.awaited() != topic.awaited()
+    :awaited_leaver_taken_off => works and move is :take_off(other) and topic.awaits(other)
+    :handing_over => works and move is :hand_over(_)
+    :closed_topic_taken_over => works and move is :take_over and topic.is_closed
+    :outsider_calls => not topic.shows_to(who)
+  }
+}
+
+test "the kept seeds reach each situation that matters" {
+  var unreached: List<Situation> = copy Situation.all
+  for seed in 0..kept_seeds {
+    (first, steps) = draw_run(seed)
+    var world = copy first
+    for step in steps {
+      if step is :call(call) {
+        unreached.retain(situation => not world.is_in(situation, call))
+      }
+
+      world.apply(step)
+    }
+  }
+
+  expect unreached == []
 }
