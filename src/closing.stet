@@ -6,6 +6,7 @@ import ./history
 import ./state { State }
 import ./team
 import ./topic { Topic }
+import ./turn_claims { is_owed_a_turn }
 import ./words { Words }
 
 // A topic as it stood at some point. Every change adds an entry, so their count never repeats.
@@ -15,6 +16,14 @@ pub fn Revision.new(id: Str, topic: Topic) -> Revision {
   Revision { id, entry_count: topic.entries.size }
 }
 
+spec fn may_close(topic: Topic, person: Text, shown: Revision) -> Bool {
+  topic.owner == person
+    and topic.concerned.has(person)
+    and not topic.is_closed
+    and shown.entry_count == topic.entries.size
+    and every listed in topic.concerned { not is_owed_a_turn(topic, listed) }
+}
+
 export mutation close(
   user: User,
   edit db: State,
@@ -22,6 +31,13 @@ export mutation close(
   seen: Seen<Revision>,
   decision: Words,
 ) {
+  // `State.invariants` sees to it that every saved topic concerns its owner.
+  claim if (old db).topics.row(seen.value.id) is some(was) and was.concerns(was.owner) {
+    succeeds == may_close(was, user.id, seen.value)
+  }
+
+  claim if succeeds { db.topics.row(seen.value.id)?.is_closed == true }
+
   id = seen.value.id
   var topic = access.topic_to(db, user, id, :manage)
   check_everyone_heard(db, topic)

@@ -5,6 +5,7 @@ import ./access
 import ./history
 import ./state { State }
 import ./topic { Topic }
+import ./turn_claims { is_owed_a_turn, was_absent }
 import ./words { Words }
 
 // What someone is responding to: a topic, and the position of the latest recap that they missed.
@@ -14,12 +15,40 @@ pub fn Prompt.new(id: Str, topic: Topic, person: Text) -> Prompt {
   Prompt { id, latest_missed: topic.latest_missed(person).map(position => Int(position)) }
 }
 
+// The topic is open and concerns them, and their screen showed the latest recap that they missed.
+spec fn may_respond(topic: Topic, person: Text, shown: Prompt) -> Bool {
+  topic.concerned.has(person)
+    and not topic.is_closed
+    and (if shown.latest_missed is some(latest) { was_absent(topic, person, latest) })
+    and every later in ((shown.latest_missed else -1) + 1)..topic.entries.size {
+      not was_absent(topic, person, later)
+    }
+}
+
 export mutation reply(user: User, edit db: State, edit tx: Tx, seen: Seen<Prompt>, words: Words) {
+  require tx.user_id == user.id
+  claim if (old db).topics.row(seen.value.id) is some(was) and was.concerns(was.owner) {
+    succeeds == may_respond(was, user.id, seen.value)
+  }
+
+  claim if succeeds {
+    db.topics.row(seen.value.id) is some(now) and not is_owed_a_turn(now, user.id)
+  }
+
   var topic = topic_as_seen(db, user, seen)
   history.post(edit db, edit tx, seen.value.id, edit topic, :reply, words)
 }
 
 export mutation add_nothing(user: User, edit db: State, edit tx: Tx, seen: Seen<Prompt>) {
+  require tx.user_id == user.id
+  claim if (old db).topics.row(seen.value.id) is some(was) and was.concerns(was.owner) {
+    succeeds == (may_respond(was, user.id, seen.value) and is_owed_a_turn(was, user.id))
+  }
+
+  claim if succeeds {
+    db.topics.row(seen.value.id) is some(now) and not is_owed_a_turn(now, user.id)
+  }
+
   var topic = topic_as_seen(db, user, seen)
   if not topic.awaits(user.id) { fail calls.invalid("This topic isn't waiting for you.") }
   history.record(edit db, edit tx, seen.value.id, edit topic, :nothing_to_add)
