@@ -70,10 +70,16 @@ fn World.draw_step(self, edit rng: random.Rng) -> Step {
     return :set_disabled(who, not @model.leavers.has(who))
   }
 
+  // Now and then the caller doesn't know that anyone has left.
+  belief = World {
+    ..self,
+    model: if rng.below(4) == 0 { Model { topics: @model.topics } } else { @model },
+  }
+
   var call = @draw_call(edit rng)
   retries = if rng.below(4) == 0 { 0 } else { 50 }
   for _ in 0..retries {
-    if not @allows(call) { call = @draw_call(edit rng) }
+    if not belief.allows(call) { call = @draw_call(edit rng) }
   }
 
   :call(Call { ..call, is_stale: rng.below(4) == 0 })
@@ -299,6 +305,7 @@ type Situation =
   | late_addition
   | awaited_leaver_taken_off
   | handing_over
+  | handing_to_a_leaver
   | closed_topic_taken_over
   | outsider_calls
 
@@ -323,6 +330,9 @@ fn World.is_in(self, situation: Situation, call: Call) -> Bool {
     :late_addition => works and move is :add(_) and next.awaited() != topic.awaited()
     :awaited_leaver_taken_off => works and move is :take_off(other) and topic.awaits(other)
     :handing_over => works and move is :hand_over(_)
+    :handing_to_a_leaver => move is :hand_over(_)
+      and not works
+      and Model { topics: @model.topics }.allows(who, call.topic, move, topic)
     :closed_topic_taken_over => works and move is :take_over and topic.is_closed
     :outsider_calls => not topic.shows_to(who)
   }
