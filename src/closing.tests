@@ -116,3 +116,18 @@ test "when a close, a recap and a response race, the recap is either refused or 
     })
   })
 }
+
+test "when a correction races a close, it's saved, and the topic is left waiting" {
+  play(() => {
+    (ann, bo) = (hire("Ann"), hire("Bo"))
+    desks = ann.start("Desks", [bo])
+    ann.recap(desks, [ann, bo])
+    close = Server.closing.close(Seen.of(ann.thread(desks).revision), "The window.")
+    racers = [(copy ann, close), (bo, Server.recaps.correct(desks, 1))]
+    simulate(only: [], () => {
+      statuses = tasks.map_index(2, i => racers[i].0.client.post_call(racers[i].1).status())
+      expect statuses[0] < 500 and statuses[1] == 200
+      expect not ann.thread(desks).is_closed and ann.awaited(desks) == ["Bo"]
+    })
+  })
+}

@@ -31,14 +31,18 @@ fn send(mailer: Mailer, site_url: Href, notice: Notice) {
   db = database.state()
   colleague = db.colleagues.get(notice.person) else return
   if colleague.has_left or not colleague.wants_mail { return }
-  reading = access.find(db, notice.person, notice.topic) else return
-  if notice.reason is :your_turn | :reminder and not reading.topic.awaits(notice.person) { return }
+
+  // Someone who is taken off a private topic can't read it any more, but still has to be told.
+  reading = access.find(db, notice.person, notice.topic)
+  if reading is none and notice.reason is not :taken_off { return }
+  is_awaited = reading is some(found) and found.topic.awaits(notice.person)
+  if notice.reason is :your_turn | :reminder and not is_awaited { return }
 
   member = database.members().get(notice.person) else return
   address =
     smtp.Address.parse_international(member.name) else fail jobs.give_up(error.other("bad address"))
   (headline, sentence) = wording(notice.reason)
-  link: Href = "{site_url}/topics/{notice.topic}"
+  link: Href = if reading is none { site_url } else { "{site_url}/topics/{notice.topic}" }
   message = smtp.Mail {
     sender: smtp.Mailbox { name: "What Was Said at Lunch", address: mailer.sender },
     to: [smtp.Mailbox { name: "", address }],
@@ -49,13 +53,15 @@ fn send(mailer: Mailer, site_url: Href, notice: Notice) {
   jobs.require_sent(mail.try_send_smtp(mailer.relay, "", message))
 }
 
+const private_title = "A private topic"
 const closing = "You can turn these emails off on your account's page.\n"
 
 // None of a private topic's words leave by mail. A control character would spoil the mail's header.
-fn title_for_mail(db: State, reading: Reading) -> Text {
-  claim if reading.topic.is_private { result == "A private topic" }
+fn title_for_mail(db: State, found: Reading?) -> Text {
+  claim found?.topic.is_private == false or result == private_title
 
-  if reading.topic.is_private { return "A private topic" }
+  reading = found else return private_title
+  if reading.topic.is_private { return private_title }
   var title = ""
   for character in reading.subject(db).title.chars {
     title.push_char(if character < ' ' or character == '\u{7f}' { ' ' } else { character })

@@ -85,3 +85,30 @@ test "someone who is added after a recap is told that it's their turn" {
       == ["Desks: You missed a conversation. Reply, or say you have nothing to add."]
   })
 }
+
+test "someone who is taken off is told, even if they can no longer read the topic" {
+  play(() => {
+    (ann, bo) = (hire("Ann"), hire("Bo"))
+    (is_private, title) = each((false, "Desks"), (true, "A private topic"))
+    desks = ann.start("Desks", [bo], is_private)
+    wait(1m)
+    since = checkpoint()
+    ann.client.send(Server.seating.remove(desks, bo.id))
+    expect mail_to("Bo", since) == ["{title}: This topic will no longer wait for you."]
+  })
+}
+
+test "people are told when they're handed a topic, and when a correction reopens it" {
+  play(() => {
+    (ann, bo) = (hire("Ann"), hire("Bo"))
+    desks = ann.start("Desks", [bo])
+    ann.recap(desks, [ann, bo])
+    wait(1m)
+    since = checkpoint()
+    ann.client.send(Server.seating.hand_over(desks, bo.id))
+    expect mail_to("Bo", since) == ["Desks: This topic has been handed to you."]
+    bo.close(desks)
+    ann.correct(desks, 1)
+    expect mail_to("Bo", since)[1..] == ["Desks: This topic has been reopened."]
+  })
+}
