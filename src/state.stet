@@ -101,7 +101,8 @@ pub State is saved_state.Stored {
       after,
       (was, now) => topic_rules.changes_hands_fairly(before, was, now, user),
     )
-    kept_owners = tx.keeps_rule("a topic isn't taken from an owner who is on the team", is_fair)
+    kept_owners =
+      tx.keeps_rule("a topic is only taken from an owner who has left, by someone on it", is_fair)
     proved require kept_owners
 
     is_hidden = all_edits(before, after, (was, now) => topic_rules.stays_private(was, now, user))

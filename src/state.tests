@@ -119,6 +119,14 @@ test "a topic isn't taken from its owner" {
   expect topic_rule("bo", desks => { desks.owner = "bo" }).contains("taken from")
 }
 
+test "when an owner has left, only someone on the topic takes it over, and for themselves" {
+  var without_ann = sample_state()
+  without_ann.colleagues.put("ann", Colleague { name: "Ann", has_left: true })
+  expect event_rule("bo", [:handed_to("bo")], without_ann) == ""
+  expect event_rule("bo", [:handed_to("cy")], without_ann).contains("taken from")
+  expect event_rule("di", [:added(["di"]), :handed_to("di")], without_ann).contains("taken from")
+}
+
 test "a private topic stays private" {
   expect event_rule("ann", [:added(["di"])]) == ""
   expect topic_rule(each("bo", "di"), desks => desks.concerned.push("di")).contains("private")
