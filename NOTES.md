@@ -16,9 +16,12 @@ Each has the answer that the app gives today.
 4. Recaps, responses and decisions are never edited or removed, so what people answered is what stays on the record.
 5. Only its owner can close a topic, or change its title or background.
 6. Once a topic has a recap, nobody can be taken off it by someone else, unless they've left the team.
-7. A topic only changes hands if its owner hands it over or has left the team.
+7. A topic only changes hands if its owner hands it over, or has left the team and someone it concerns takes it over.
 8. A private topic stays private. It can be read only by those it concerns and those who were ticked in one of its recaps.
 9. Only coordinators and admins see the grid and people's email addresses.
+10. A topic always concerns its owner.
+11. Nobody steps off a topic while it's their turn.
+12. Every change to a topic's owner, people, wording or closed state shows in its history.
 
 | Who | May |
 |-|-|
@@ -30,10 +33,9 @@ Each has the answer that the app gives today.
 | An admin | Also give out roles |
 
 ## Other rules
-- A topic always concerns its owner.
 - "Latest" goes by when a recap was posted, and not by the day of the conversation.
 - One response covers every recap before it. Posting a recap isn't a response.
-- A response is refused if the person has missed another recap that their screen hadn't shown. Closing is refused if anything has happened that the owner's screen hadn't shown.
+- A response is refused unless the person's screen had shown the latest recap that they missed, as one that they missed. Closing or reopening is refused if anything has happened that the owner's screen hadn't shown.
 - A recap's day can't be in the future or over a year ago. It needs at least one tick, and its writer needn't be ticked. Any colleague can be ticked, but in a private topic only those it concerns.
 - The grid goes by the day of each conversation, and its periods start by the date in UTC. It counts private topics, without their words, and leaves out people who have left.
 - Nobody can choose, or be invited under, a current colleague's name, since people are ticked by name.

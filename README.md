@@ -8,24 +8,45 @@ A discussion board for a hybrid team. After a conversation in the office, someon
 
 That needs Node 22.15 or later. Open http://127.0.0.1:8081, sign in, set your name under "Your account", and invite the team under "People". Nobody can join without an invitation. `stet run` prints each mail, with its link, and so does a built server if you set SMTP=log. Admins give out roles, and can demote or disable each other.
 
-To check it, run `stet prove --thorough` and `stet test --thorough --scripts`.
+To check it, run `stet prove --thorough` and `stet test --thorough --scripts`. Two of the privacy proofs take a long search, whose results are kept in proofs/.
 
 ## What's proved
-These hold for every mutation (src/state.stet), and are also checked at every save.
+**Every mutation keeps these** (src/state.stet), and they're also checked at every save.
 - A closed topic has had a response from each person it concerns, after every recap that they missed.
 - A reply, a "nothing to add" or a correction is only ever saved in the name of whoever sent it.
 - Recaps, responses and decisions are never edited or removed.
-- Only its owner can close or reword a topic. It isn't taken from an owner who is still on the team.
-- Once a topic has a recap, nobody who is still on the team is taken off it by someone else.
-- A private topic is never made public, and only its owner can add people to it.
+- Only its owner can close or reword a topic. It changes hands only if they hand it over, or if they've left and someone it concerns takes it.
+- A topic concerns its owner.
+- Nobody steps off while it's their turn. Once a topic has a recap, nobody who is still on the team is taken off it by someone else.
+- Each change to a topic's owner, people or closed state is in its saved history, and no entry there tells of one that didn't happen. Each rewording is in it too.
+- A private topic is never made public, only its owner can add people to it, and only those it concerns can be ticked in it.
 
-src/turn_claims.stet also proves that a topic waits for just the people whom the spec says it should, that an earlier answer never covers a new recap, and that one response always ends a turn.
+**These calls are accepted just when they should be** (src/recaps.stet, responses.stet and closing.stet).
+- Anyone who is ticked in a recap can correct that, whether the topic is open, closed or private, and whether or not it still concerns them. They then count as absent, and a closed topic opens again just if someone on it is owed a turn.
+- Someone an open topic concerns can reply, if their screen showed the latest recap that they missed. They can say "nothing to add" if it's their turn too. Either ends their turn.
+- The owner can close an open topic from an up-to-date screen, once everyone has been heard.
+
+**Whose turn it is** (src/turn_claims.stet). A topic waits for just the people whom the spec says it should, an earlier answer never covers a new recap, and nobody else's post counts as your response.
+
+**Who can read a topic** (src/access.stet and privacy_claims.stet). An outsider is someone whom a private topic doesn't concern, and who was never ticked in it.
+- A topic is found for everyone but an outsider, whatever their role. When an outsider opens it, they're answered as if it didn't exist.
+- Its title, background and posts make no difference to what an outsider gets from any topic's screen, the board or the search. No topic's words make any difference to the grid.
+
+### Where the proofs stop
+- They trust Stet's libraries to say who is calling, and to store rows. "Has left" means that the app has marked them so. That this follows a disabled account is only tested.
+- They're about calls that return, so they say nothing of timing, a failed disk or a panic. A correction alone is also proved not to panic, outside Stet's store.
+- The privacy proofs name four queries, so a new one needs its own. They don't cover what a mutation answers, or the mail, beyond the function that hides a private title.
+- That a private topic exists isn't a proved secret. The grid counts its conversations, and ids begin with a counter.
+- None of them covers the page.
+
+## What's only checked at run time
+- That only a coordinator or an admin changes someone else's details. Every save checks it.
 
 ## What's only tested
-- That the calls which should work do, such as correcting a wrong tick or closing once everyone is heard. Random runs of calls are compared with a plain model.
-- That outsiders can't read a private topic, and that members can't see the grid or email addresses.
-- Out-of-date screens, races, lost replies, crashes and restarts.
-- The grid's counts, the board, the search, the mail, accounts, and everything on the page.
+- That the other calls which should work do. Random runs on a public and a private topic are compared with a plain model (src/model.tests), along with the threads, the board and the grid. They add, take off, hand over, take over, disable accounts, correct any recap and send from out-of-date screens. Rewording and reminders have only examples.
+- That no other route tells an outsider what a private topic says, that a member's board gives no sign of one, and that members can't see the grid or email addresses.
+- Races, lost replies, crashes and restarts.
+- The grid's counts, the board, the search, the wording of a topic's history, the mail, accounts, and everything on the page.
 - Its size: 50 people, 1,000 topics and 3,200 recaps. The board and the grid read every topic, so this is for a team and not a whole company.
 
 ## Reading the code
