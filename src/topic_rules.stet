@@ -36,7 +36,8 @@ pub fn skips_no_turn(before: Topic, after: Topic, user: Text) -> Bool {
 }
 
 pub fn changes_hands_fairly(db: State, before: Topic, after: Topic, user: Str) -> Bool {
-  takes_over = after.owner == user and before.concerns(after.owner) and not db.is_on_team(before.owner)
+  takes_over =
+    after.owner == user and before.concerns(after.owner) and not db.is_on_team(before.owner)
   after.owner == before.owner or before.owner == user or takes_over
 }
 
