@@ -42,3 +42,17 @@ test "a response from a screen that hasn't shown the latest missed recap is refu
     expect ann.awaited(desks) == ["Bo"]
   })
 }
+
+test "a response can't slip in behind a recap that ticks its sender, since the tick may be wrong" {
+  play(() => {
+    (ann, bo) = (hire("Ann"), hire("Bo"))
+    desks = ann.start("Desks", [bo])
+    ann.recap(desks, [ann])
+    behind = Seen.of(bo.thread(desks).prompt)
+    ann.recap(desks, [ann, bo])
+    response = each(Server.responses.add_nothing(behind), Server.responses.reply(behind, "Fine."))
+    expect bo.client.send(response) fails e and e.message.contains("new recap")
+    bo.correct(desks, 2)
+    expect ann.awaited(desks) == ["Bo"]
+  })
+}
