@@ -64,7 +64,8 @@ pub fn Model.allows(self, who: Int, number: Int, move: Move, shown: ModelTopic) 
   is_owner = topic.owner == who
   may_post = topic.concerned.has(who) and not topic.is_closed
   may_manage = is_owner and not topic.is_closed
-  may_respond = may_post and shown.last_missed(who) == topic.last_missed(who)
+  has_read_all = shown.recaps.size == topic.recaps.size
+  may_respond = may_post and has_read_all and shown.last_missed(who) == topic.last_missed(who)
   match move {
     :recap(ticked, _) =>
       may_post and not ticked.is_empty() and ticked.all(it => @may_tick(topic, it))

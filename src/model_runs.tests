@@ -298,6 +298,7 @@ type Situation =
   | correction_of_an_earlier_recap
   | correction_from_off_a_private_topic
   | stale_response
+  | response_behind_a_tick
   | stale_close
   | close_after_a_recap
   | close_too_soon
@@ -323,6 +324,13 @@ fn World.is_in(self, situation: Situation, call: Call) -> Bool {
     :correction_from_off_a_private_topic =>
       works and move is :correct(_) and topic.is_private and not topic.concerned.has(who)
     :stale_response => is_behind and move is :reply | :add_nothing
+    :response_behind_a_tick => {
+      unseen = topic.recaps[@screens[who][call.topic].recaps.size..]
+      is_behind
+        and move is :reply | :add_nothing
+        and not unseen.is_empty()
+        and unseen.all(it => it.present.has(who))
+    }
     :stale_close => is_behind and move is :close
     :close_after_a_recap => works and move is :close and not topic.recaps.is_empty()
     :close_too_soon => move is :close and topic.owner == who and not topic.awaited().is_empty()

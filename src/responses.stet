@@ -15,6 +15,16 @@ pub fn Prompt.new(id: Str, topic: Topic, person: Text) -> Prompt {
   Prompt { id, latest_missed: topic.latest_missed(person).map(position => Int(position)) }
 }
 
+// Any tick may be corrected later, so a response could come to count for any recap before it. So
+// the prompt from an earlier screen only still fits if no recap has been posted since.
+pub proof fn no_recap_leaves_a_prompt_as_it_was(id: Str, earlier: Topic, now: Topic, person: Text) {
+  require earlier.entries.size <= now.entries.size
+  require Prompt(id, earlier, person) == Prompt(id, now, person)
+  claim every position in earlier.entries.size..now.entries.size {
+    now.entries[position].event is not :recap(_)
+  }
+}
+
 // The topic is open and concerns them, and their screen showed the latest recap that they missed.
 spec fn may_respond(topic: Topic, person: Text, shown: Prompt) -> Bool {
   topic.concerned.has(person)
