@@ -35,7 +35,7 @@ Each has the answer that the app gives today.
 ## Other rules
 - "Latest" goes by when a recap was posted, and not by the day of the conversation.
 - One response covers every recap before it. Posting a recap isn't a response.
-- A response is refused unless the person's screen had shown the latest recap that they missed, as one that they missed. Closing or reopening is refused if anything has happened that the owner's screen hadn't shown.
+- A response is refused unless the person's screen had shown every recap, and which was the latest that they missed. It still counts if they later correct a tick in one of those recaps. Closing or reopening is refused if anything has happened that the owner's screen hadn't shown.
 - A recap's day can't be in the future or over a year ago. It needs at least one tick, and its writer needn't be ticked. Any colleague can be ticked, but in a private topic only those it concerns.
 - The grid goes by the day of each conversation, and its periods start by the date in UTC. It counts private topics, without their words, and leaves out people who have left.
 - Nobody can choose, or be invited under, a current colleague's name, since people are ticked by name.

@@ -23,7 +23,7 @@ To check it, run `stet prove --thorough` and `stet test --thorough --scripts`. T
 
 **These calls are accepted just when they should be** (src/recaps.stet, responses.stet and closing.stet).
 - Anyone who is ticked in a recap can correct that, whether the topic is open, closed or private, and whether or not it still concerns them. They then count as absent, and a closed topic opens again just if someone on it is owed a turn.
-- Someone an open topic concerns can reply, if their screen showed the latest recap that they missed. They can say "nothing to add" if it's their turn too. Either ends their turn.
+- Someone an open topic concerns can reply, if their screen showed every recap and which was the latest that they missed. They can say "nothing to add" if it's their turn too. Either ends their turn.
 - The owner can close an open topic from an up-to-date screen, once everyone has been heard.
 
 **Whose turn it is** (src/turn_claims.stet). A topic waits for just the people whom the spec says it should, an earlier answer never covers a new recap, and nobody else's post counts as your response.

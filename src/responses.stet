@@ -8,11 +8,16 @@ import ./topic { Topic }
 import ./turn_claims { is_owed_a_turn, was_absent }
 import ./words { Words }
 
-// What someone is responding to: a topic, and the position of the latest recap that they missed.
-pub data Prompt { id: Text, latest_missed: Int? }
+// What someone is responding to: a topic, and the positions of its latest recap and of the latest
+// that they missed.
+pub data Prompt { id: Text, latest_recap: Int?, latest_missed: Int? }
 
 pub fn Prompt.new(id: Str, topic: Topic, person: Text) -> Prompt {
-  Prompt { id, latest_missed: topic.latest_missed(person).map(position => Int(position)) }
+  Prompt {
+    id,
+    latest_recap: topic.latest_recap().map(position => Int(position)),
+    latest_missed: topic.latest_missed(person).map(position => Int(position)),
+  }
 }
 
 // Any tick may be corrected later, so a response could come to count for any recap before it. So
@@ -25,14 +30,23 @@ pub proof fn no_recap_leaves_a_prompt_as_it_was(id: Str, earlier: Topic, now: To
   }
 }
 
-// The topic is open and concerns them, and their screen showed the latest recap that they missed.
+// The topic is open and concerns them. Their screen showed every recap, and which was the latest
+// that they missed.
 spec fn may_respond(topic: Topic, person: Text, shown: Prompt) -> Bool {
   topic.concerned.has(person)
     and not topic.is_closed
+    and (if shown.latest_recap is some(latest) { is_recap(topic, latest) })
+    and (every later in ((shown.latest_recap else -1) + 1)..topic.entries.size {
+      not is_recap(topic, later)
+    })
     and (if shown.latest_missed is some(latest) { was_absent(topic, person, latest) })
     and every later in ((shown.latest_missed else -1) + 1)..topic.entries.size {
       not was_absent(topic, person, later)
     }
+}
+
+spec fn is_recap(topic: Topic, position: Int) -> Bool {
+  0 <= position < topic.entries.size and topic.entries[position].event is :recap(_)
 }
 
 export mutation reply(user: User, edit db: State, edit tx: Tx, seen: Seen<Prompt>, words: Words) {
@@ -69,7 +83,7 @@ fn topic_as_seen(db: State, user: User, seen: Seen<Prompt>) -> Topic {
   topic = access.topic_to(db, user, seen.value.id, :post)
   seen.check_unchanged(
     Prompt(seen.value.id, topic, user.id),
-    message: "There's a new recap that you missed. Read it, and then respond again.",
+    message: "There's a new recap. Read it, and then respond again.",
   )
   topic
 }

@@ -52,6 +52,10 @@ pub fn Topic.positions(self) -> List<Int> { List.filled_by(@entries.size, positi
 
 pub fn Topic.has_recap(self) -> Bool { @entries.any(entry => entry.event is :recap(_)) }
 
+pub fn Topic.latest_recap(self) -> Size? {
+  @entries.find_last_where(entry => entry.event is :recap(_))
+}
+
 pub fn Topic.recap_at(self, position: Int) -> read Recap? {
   :recap(recap) = (try @entries.get(position)).event else return none
   recap
