@@ -86,6 +86,18 @@ test "someone who is added after a recap is told that it's their turn" {
   })
 }
 
+test "someone who is added after a conversation that they were at is told that they're listed" {
+  play(() => {
+    (ann, bo) = (hire("Ann"), hire("Bo"))
+    desks = ann.start("Desks", [])
+    ann.recap(desks, [ann, bo])
+    wait(1m)
+    since = checkpoint()
+    ann.client.send(Server.seating.add(desks, [bo.id]))
+    expect mail_to("Bo", since) == ["Desks: You've been listed on a topic."]
+  })
+}
+
 test "someone who is taken off is told, even if they can no longer read the topic" {
   play(() => {
     (ann, bo) = (hire("Ann"), hire("Bo"))
