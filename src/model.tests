@@ -134,6 +134,28 @@ fn ModelTopic.reopen_if_closed(edit self) {
   @is_closed = false
 }
 
+// ## The mail
+
+// The headlines of what someone is sent when another person's move takes a topic from `was` to `now`.
+pub fn mail_for(who: Int, was: ModelTopic, now: ModelTopic) -> List<Text> {
+  (was_on, is_on) = (was.concerned.has(who), now.concerned.has(who))
+  has_new_turn = now.unanswered(who).size > was.unanswered(who).size
+  is_ticked = now.recaps[was.recaps.size..].any(it => it.ticked.has(who))
+  is_ready = now.awaited().is_empty() and not was.awaited().is_empty()
+  mails: List<(Text, Bool)> = [
+    ("Decided", is_on and now.is_closed and not was.is_closed),
+    ("Now yours", now.owner == who and was.owner != who),
+    ("Open again", is_on and was.is_closed and not now.is_closed),
+    ("Ready to close", now.owner == who and is_ready),
+    ("This concerns you", is_on and not was_on and not has_new_turn),
+    ("Ticked as present", is_ticked),
+    ("You've been taken off", was_on and not is_on),
+    ("Your turn", has_new_turn),
+  ]
+
+  mails.filter(((_, is_due)) => is_due).map(((headline, _)) => headline)
+}
+
 // ## The grid
 
 // The conversations in a period of this many days, which includes today.

@@ -1,14 +1,14 @@
 // Random runs of calls, each of which the server has to treat as the model in model.tests does.
 import calls { ExportCall, Seen }
 import random
-import server/scenarios { TestClient }
+import server/scenarios { Checkpoint, TestClient, checkpoint, wait }
 import ./absences { Tally }
 import ./account { signed_in }
 import ./board { Card, Shelf }
 import ./closing { Revision }
 import ./grid { Period }
 import ./main { play }
-import ./model { Model, ModelTopic, Move, everyone, misses, misses_with, names }
+import ./model { Model, ModelTopic, Move, everyone, mail_for, misses, misses_with, names }
 import ./office { Actor, hire, lunch, on_day }
 import ./people
 import ./recaps
@@ -231,6 +231,18 @@ fn Office.ids_where(self, model: Model, is_wanted: fn(ModelTopic) -> Bool) -> Li
   [0, 1].filter(topic => is_wanted(model.topics[topic])).map(topic => @ids[topic]).sorted()
 }
 
+fn compare_mail(since: Checkpoint, call: Call, before: Model, after: Model) {
+  wait(mail_delay)
+  for who in everyone {
+    is_told = who != call.who and not after.leavers.has(who)
+    due = mail_for(who, before.topics[call.topic], after.topics[call.topic]).filter(_ => is_told)
+    sent = since.outgoing_calls("MAIL {names[who]}@example.com")
+    expect sent.map(mail => Text(mail.header("subject").cut(':').0)).sorted() == due
+  }
+}
+
+const mail_delay = 2s
+
 fn Office.compare_grid(self, model: Model, period: Period, days: Int) {
   (grid, talks) = (@admin.send(Server.grid.get(period)), model.conversations(days))
   expect grid.conversations == talks.size
@@ -263,10 +275,13 @@ fn play_run(seed: Size) {
   (first, steps) = draw_run(seed)
   play(() => {
     var office = Office(first.model), world = copy first
+    wait(mail_delay)
     for step in steps {
+      (since, before) = (checkpoint(), copy world.model)
       office.play_step(step, world)
       world.apply(step)
       if step is :call(call) {
+        compare_mail(since, call, before, world.model)
         for who in everyone { office.compare_thread(world, who, call.topic) }
         if not world.model.leavers.has(call.who) { office.compare_board(world.model, call.who) }
       }
@@ -304,6 +319,7 @@ type Situation =
   | close_too_soon
   | stepping_off_in_turn
   | late_addition
+  | late_addition_with_no_turn
   | awaited_leaver_taken_off
   | handing_over
   | handing_to_a_leaver
@@ -336,6 +352,10 @@ fn World.is_in(self, situation: Situation, call: Call) -> Bool {
     :close_too_soon => move is :close and topic.owner == who and not topic.awaited().is_empty()
     :stepping_off_in_turn => move is :step_off and topic.owner != who and topic.awaits(who)
     :late_addition => works and move is :add(_) and next.awaited() != topic.awaited()
+    :late_addition_with_no_turn => works
+      and move is :add(people)
+      and not topic.recaps.is_empty()
+      and people.any(it => not topic.concerned.has(it) and not next.awaits(it))
     :awaited_leaver_taken_off => works and move is :take_off(other) and topic.awaits(other)
     :handing_over => works and move is :hand_over(_)
     :handing_to_a_leaver => move is :hand_over(_)
