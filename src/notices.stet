@@ -48,7 +48,8 @@ fn told_of(topic: Topic, event: Event) -> List<(Text, Reason)> {
       // Those who were ticked are told too, or they'd never notice a mistake.
       tell(absent, :your_turn) + tell(recap.ticked, :ticked)
     }
-    :added(people) => tell(people, if topic.has_recap() { :your_turn } else { :listed })
+    :added(people) =>
+      people.map(person => (person, if topic.awaits(person) { :your_turn } else { :listed }))
     :removed(person) => tell([person], :taken_off)
     :handed_to(person) => tell([person], :handed_over)
     :reminded => tell(topic.awaited(), :reminder)
