@@ -1,4 +1,4 @@
-import server/scenarios
+import server/scenarios { start }
 import ./account { signed_in }
 import ./main { play }
 import ./people { invited }
@@ -26,6 +26,27 @@ test "no two colleagues share a name" with scenarios {
     expect bo.send(Server.account.rename(calls.Edit.of("Bo", " Ann "))) == "Ann"
     expect admin.send(Server.people.set_disabled(ann_id, false)) fails e
       and e.message.contains("is now called Ann")
+  })
+}
+
+test "nobody takes a name that's drawn just as a colleague's is" with scenarios {
+  play(() => {
+    (admin, (bo, _)) = (signed_in("admin"), invited("Bo"))
+    admin.send(Server.people.invite("Ann Lee", "ann@example.com", :member))
+    disguised: UserName = each("Ann  Lee", "Ann\u{a0}Lee", "Ann Lee\u{200b}")
+    expect bo.send(Server.account.rename(calls.Edit.of("Bo", disguised))) fails e
+      and e.field == "name"
+    expect admin.send(Server.people.invite(disguised, "other@example.com", :member)) fails e
+      and e.field == "name"
+  })
+}
+
+test "each admin that the settings add has a name of their own" with scenarios {
+  play(() => {
+    start(["ADMIN_EMAIL=second@example.com"])
+    start(["ADMIN_EMAIL=third@example.com"])
+    expect signed_in("third").send(Server.team.everyone()).map(it => it.name)
+      == ["Admin", "Admin 2", "Admin 3"]
   })
 }
 
