@@ -6,6 +6,7 @@ import server/saved_state
 import server/store
 import ./colleague { Colleague }
 import ./roles { Role }
+import ./team
 import ./topic { Topic }
 import ./topic_rules
 import ./words { Subject }
@@ -56,6 +57,15 @@ pub State is saved_state.Stored {
       "only a coordinator can change someone else's details",
       only_own_details or tx.role >= Role.coordinator.rank(),
     )
+
+    // This isn't an invariant, since a store that already has such a pair has to start.
+    names_differ = colleagues.all_changes(before.colleagues, (id, old_details, new_details) => {
+      details = new_details else return true
+      had_it = old_details is some(was) and was.name == details.name and not was.has_left
+      details.has_left or had_it or not team.is_name_taken(after, id, details.name)
+    })
+
+    tx.guard_rule("nobody is given a current colleague's name", names_differ)
 
     edited_by_owner =
       subjects.all_changes(before.subjects, (id, _, _) => topics.get(id)?.owner == user)

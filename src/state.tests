@@ -60,6 +60,22 @@ test "only a coordinator can change someone else's details" {
   expect broken_rule("bo", :member, db => db.colleagues.put("ann", gone)).contains("coordinator")
 }
 
+test "nobody is given a current colleague's name, or comes back with one" {
+  var before = sample_state()
+  before.colleagues.put("bo", Colleague { name: "Bo" })
+  before.colleagues.put("old-bo", Colleague { name: "Bo", has_left: true })
+  id = each("ann", "new", "old-bo")
+  rule_for_bo =
+    broken_rule("ann", before: before, db => db.colleagues.put(id, Colleague { name: "Bo" }))
+  expect rule_for_bo.contains("colleague's name")
+  expect broken_rule("ann", before: before, db => db.colleagues.put(id, Colleague { name: "Al" }))
+    == ""
+
+  // Ann already shares hers, which doesn't stop her other changes.
+  quiet = Colleague { name: "Someone", wants_mail: false }
+  expect broken_rule("ann", db => db.colleagues.put("ann", quiet)) == ""
+}
+
 test "only its owner can say what a topic is about" {
   subject = Private("desks", Subject { title: "Desks", background: "" })
   expect broken_rule("ann", db => db.subjects.put("desks", subject)) == ""

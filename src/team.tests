@@ -1,5 +1,6 @@
 import server/scenarios { start }
 import ./account { signed_in }
+import ./colleague { Colleague }
 import ./main { play }
 import ./people { invited }
 
@@ -39,6 +40,37 @@ test "nobody takes a name that's drawn just as a colleague's is" with scenarios 
     expect admin.send(Server.people.invite(disguised, "other@example.com", :member)) fails e
       and e.field == "name"
   })
+}
+
+// A page draws any run of the first as one gap, and the second as nothing.
+const gaps = characters_where(it => it.is_space())
+
+const unseen = characters_where(it => {
+  unicode.is_default_ignorable(it) or (unicode.category(it) is :control and not it.is_space())
+})
+
+fn characters_where(is_wanted: fn(Char) -> Bool) -> List<Char> {
+  List.filled_by(0x10000, code => Char.of(u32(code))).filter_map(it => it).filter(is_wanted)
+}
+
+fn team_of_ann() -> State {
+  var db = State {}
+  db.colleagues.insert("ann", Colleague { name: "Ann Lee" })
+  db
+}
+
+test "a name is taken, whatever gaps and unseen characters it's typed with" (
+  gap: u16,
+  more_gaps: [u16; 2],
+  hidden: List<(u8, u16)>,
+) {
+  var parts: List<Text> = ["A", "n", "n", "{gaps[gap % gaps.size]}", "L", "e", "e"]
+  for choice in more_gaps { parts[3].push_char(gaps[choice % gaps.size]) }
+  for (place, choice) in hidden {
+    parts[place % parts.size].push_char(unseen[choice % unseen.size])
+  }
+
+  expect is_name_taken(team_of_ann(), "bo", parts.join(""))
 }
 
 test "each admin that the settings add has a name of their own" with scenarios {
