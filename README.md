@@ -40,7 +40,9 @@ To check it, run `stet prove --thorough` and `stet test --thorough --scripts`. T
 - None of them covers the page.
 
 ## What's only checked at run time
-- That only a coordinator or an admin changes someone else's details. Every save checks it.
+Every save checks these.
+- Only a coordinator or an admin changes someone else's details.
+- Nobody is given a current colleague's name.
 
 ## What's only tested
 - That the other calls which should work do. Random runs on a public and a private topic are compared with a plain model (src/model.tests), along with the threads, the board and the grid. They add, take off, hand over, take over, disable accounts, correct any recap and send from out-of-date screens. Rewording and reminders have only examples.

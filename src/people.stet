@@ -24,9 +24,21 @@ pub fn add_first_admin() {
     database,
     Role.admin.rank(),
     (draft, admin) => {
-      draft.state.colleagues.insert(admin.id, Colleague { name: "Admin" })
+      name = admin_name(draft.state, admin.id)
+      draft.state.colleagues.insert(admin.id, Colleague { name })
     },
   )
+}
+
+// Returns the first that's free of "Admin", "Admin 2" and so on.
+fn admin_name(db: State, id: Str) -> UserName {
+  var name = "Admin", number = 1
+  while team.is_name_taken(db, id, name) {
+    number += 1
+    name = "Admin {number}"
+  }
+
+  UserName.of(name) else panic("such a name is short")
 }
 
 pub data Person {

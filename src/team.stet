@@ -43,15 +43,33 @@ pub fn chosen(db: State, ids: [Text]) -> List<Text> {
 
 // People are ticked by name, so if two shared one, the wrong one could lose their turn.
 pub fn is_name_taken(db: State, id: Str, name: Str) -> Bool {
+  wanted = look_of(name)
   others = db.colleagues.all().keys().filter(other => other != id and db.is_on_team(other))
-  others.any(other => unicode.name_key(db.name_of(other)) == unicode.name_key(name))
+  others.any(other => look_of(db.name_of(other)) == wanted)
 }
 
-// Returns the name for `id` to have, without any spaces around it.
-pub fn free_name(db: State, id: Str, wanted: Str) -> UserName {
+// Returns the name for `id` to have, tidied.
+pub fn free_name(db: State, id: Str, wanted: UserName) -> UserName {
+  if look_of(wanted).is_empty() { fail calls.invalid("Enter a name.", field: "name") }
   if is_name_taken(db, id, wanted) {
     fail calls.invalid("A colleague has that name. Add a surname or an initial.", field: "name")
   }
 
-  UserName.of(Text(unicode.trim(wanted))) else fail calls.invalid("Enter a name.", field: "name")
+  UserName.of(tidied(wanted)) else panic("a name that shows something still does once it's tidied")
+}
+
+// This is the same for two names that differ only in case, spacing or what can't be seen.
+fn look_of(name: Str) -> Text {
+  visible = unicode.split_where(name, unicode.is_default_ignorable).join("")
+  unicode.name_key(unicode.nfkc(tidied(visible)))
+}
+
+// Leaves single spaces, and no controls. One that sets a direction could draw "nnA" as "Ann".
+fn tidied(name: Str) -> Text {
+  kept = unicode.split_where(name, character => {
+    (unicode.category(character) is :control and not character.is_space())
+      or character is '\u{202a}'..='\u{202e}' | '\u{2066}'..='\u{2069}'
+  })
+
+  unicode.words(kept.join("")).join(" ")
 }

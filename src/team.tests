@@ -73,6 +73,15 @@ test "a name is taken, whatever gaps and unseen characters it's typed with" (
   expect is_name_taken(team_of_ann(), "bo", parts.join(""))
 }
 
+test "a name is saved tidied, and keeps what its script needs" {
+  db = team_of_ann()
+  expect free_name(db, "bo", " Bo \n Lee\u{0}") == "Bo Lee"
+  expect free_name(db, "bo", "\u{202e}eeL nnA") == "eeL nnA"
+  expect free_name(db, "bo", "علی\u{200c}رضا") == "علی\u{200c}رضا"
+  expect free_name(db, "bo", "Änn Lee") == "Änn Lee"
+  expect free_name(db, "bo", "\u{200e}") fails e and e.message == "Enter a name."
+}
+
 test "each admin that the settings add has a name of their own" with scenarios {
   play(() => {
     start(["ADMIN_EMAIL=second@example.com"])
