@@ -112,3 +112,26 @@ test "a recap's words are kept when its dialog is closed, until they're posted" 
     expect tab.value("What was said?") == ""
   })
 }
+
+test "a recap that's put aside is posted with the day, place and ticks that it had" with test_tabs {
+  play(() => {
+    (ann, bo, _) = (hire("Ann"), hire("Bo"), hire("Ed"))
+    tab = ann.client.open_tab("/topics/{ann.start("Desks", [bo])}")
+    tab.click("Post a recap")
+    tab.type("What was said?", "Window seats rotate.")
+    tab.click("Coffee")
+    tab.type("When?", "2027-02-26")
+    tab.click("Ann was there")
+    tab.click("Bo was there")
+    tab.type("Was anyone else there?", "ed")
+    tab.click(css("[role=option]"))
+    tab.click("Cancel")
+
+    tab.click("Post a recap")
+    tab.click("Post the recap")
+    expect tab.is_visible("What was said over coffee")
+    expect tab.has_text(css(".recap"), "Feb 26, 2027")
+    expect tab.texts(css(".present .name")) == ["Bo", "Ed"]
+    expect tab.texts(css(".absent .name")) == ["Ann"]
+  })
+}
