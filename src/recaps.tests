@@ -1,7 +1,8 @@
-import test_tabs { css }
+import test_tabs { BrowserTab, css }
 import server/scenarios
+import ../share/place { Place }
 import ./main { play }
-import ./office { hire }
+import ./office { hire, on_day }
 import ./seating
 
 with scenarios
@@ -133,5 +134,56 @@ test "a recap that's put aside is posted with the day, place and ticks that it h
     expect tab.has_text(css(".recap"), "Feb 26, 2027")
     expect tab.texts(css(".present .name")) == ["Bo", "Ed"]
     expect tab.texts(css(".absent .name")) == ["Ann"]
+  })
+}
+
+type Input = words(u8) | place(Place) | days_ago(u8) | tick_writer | tick_colleague | pick_other
+
+fn enter(tab: BrowserTab, input: Input) {
+  match input {
+    :words(number) => tab.type("What was said?", "We need {number} desks.")
+    :place(place) => tab.click(place.label)
+    :days_ago(days) => {
+      day = on_day("2027-03-01").plus_days(-Int(days)) else panic("that isn't a date")
+      tab.type("When?", "{day}")
+    }
+    :tick_writer => tab.click("Ann was there")
+    :tick_colleague => tab.click("Bo was there")
+    :pick_other => {
+      tab.type("Was anyone else there?", "ed")
+      tab.click(css("[role=option]"))
+    }
+  }
+}
+
+// All that the recap's form would send.
+fn filled_in(tab: BrowserTab) -> (Text, Text, List<Bool>, Int) {
+  boxes = Place.all.map(place => Text(place.label)) + ["Ann was there", "Bo was there"]
+  others = tab.count(css("input[name=others]"))
+  (tab.value("What was said?"), tab.value("When?"), boxes.map(it => tab.is_checked(it)), others)
+}
+
+test "a recap's form stays as it was left until it's posted, and then starts afresh" (
+  inputs: [Input; 5],
+) with test_tabs {
+  set_time_limit(2m)
+  play(() => {
+    (ann, bo, _) = (hire("Ann"), hire("Bo"), hire("Ed"))
+    tab = ann.client.open_tab("/topics/{ann.start("Desks", [bo])}")
+    tab.click("Post a recap")
+    fresh = filled_in(tab)
+    for input in inputs {
+      enter(tab, input)
+      left = filled_in(tab)
+      tab.click("Cancel")
+      tab.click("Post a recap")
+      expect filled_in(tab) == left
+    }
+
+    enter(tab, :words(1))
+    if not tab.is_checked("Bo was there") { enter(tab, :tick_colleague) }
+    tab.click("Post the recap")
+    tab.click("Post a recap")
+    expect filled_in(tab) == fresh
   })
 }
