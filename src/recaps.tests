@@ -149,6 +149,8 @@ fn enter(tab: BrowserTab, input: Input) {
     }
     :tick_writer => tab.click("Ann was there")
     :tick_colleague => tab.click("Bo was there")
+    :pick_other if tab.count(css("input[name=others]")) > 0 =>
+      tab.press_in("Was anyone else there?", "backspace")
     :pick_other => {
       tab.type("Was anyone else there?", "ed")
       tab.click(css("[role=option]"))
@@ -163,10 +165,20 @@ fn filled_in(tab: BrowserTab) -> (Text, Text, List<Bool>, Int) {
   (tab.value("What was said?"), tab.value("When?"), boxes.map(it => tab.is_checked(it)), others)
 }
 
-test "a recap's form stays as it was left until it's posted, and then starts afresh" (
-  inputs: [Input; 5],
-) with test_tabs {
+test "a recap's form stays as it was left until it's posted, and then starts afresh"
+    with test_tabs {
   set_time_limit(2m)
+  inputs = [
+    each(
+      Input.words(2),
+      Input.place(:desk),
+      Input.days_ago(3),
+      Input.tick_writer,
+      Input.pick_other,
+    ),
+    each(Input.place(:lunch), Input.days_ago(0), Input.tick_colleague, Input.pick_other),
+  ]
+
   play(() => {
     (ann, bo, _) = (hire("Ann"), hire("Bo"), hire("Ed"))
     tab = ann.client.open_tab("/topics/{ann.start("Desks", [bo])}")

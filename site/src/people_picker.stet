@@ -3,10 +3,16 @@ import text_search
 import widgets/combobox { Option }
 import ../../src/team
 
-pub view PeoplePicker(name: HtmlName, label: Str, leave_out: [Text]) {
+pub view PeoplePicker(
+  name: HtmlName,
+  label: Str,
+  leave_out: [Text],
+  initial: [Option] = [],
+  on.change: List<Option>,
+) {
   live everyone = Server.team.everyone()
   var typed = ""
-  var chosen: List<Option> = []
+  var chosen: List<Option> = copy initial
   live options = @everyone.map(people => {
     people
       .filter(person => not leave_out.has(person.id) and text_search.contains(person.name, @typed))
@@ -23,7 +29,10 @@ pub view PeoplePicker(name: HtmlName, label: Str, leave_out: [Text]) {
       chosen={@chosen}
       options={@options}
       on.search={@typed = value}
-      on.change={@chosen = value}
+      on.change={
+        @chosen = value
+        on.change(@chosen)
+      }
     />
   </div>
 }

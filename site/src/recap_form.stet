@@ -2,6 +2,7 @@
 import avatar { Avatar }
 import locale
 import time
+import widgets/combobox { Option }
 import widgets/dialog
 import ../../share/place { Place }
 import ../../src/recaps { Report }
@@ -11,9 +12,21 @@ import ./layout { Field }
 import ./people_picker { PeoplePicker }
 import ./timeline_view { PlaceIcon }
 
-// The caller keeps `typed`, so that the writer can close this to reread the topic.
-pub view RecapDialog(topic: Thread, edit typed: Text, on.close) {
-  var today = locale.local_date(Clock.now()) else time.date(Clock.now())
+// What has been entered so far. The day is none until they choose one, and the form shows today.
+pub data RecapDraft {
+  words: Text = "",
+  place: Place = :lunch,
+  day: time.Date? = none,
+  ticked: List<Text>,
+  others: List<Option> = [],
+}
+
+// Only the writer starts out ticked, so that a slip gives someone a turn and doesn't take one away.
+pub fn RecapDraft.new(writer: Str) -> RecapDraft { RecapDraft { ticked: [writer] } }
+
+// The caller keeps `draft`, so that the writer can close this to reread the topic.
+pub view RecapDialog(topic: Thread, edit draft: RecapDraft, on.close) {
+  var first_day = @draft.day else locale.local_date(Clock.now()) else time.date(Clock.now())
 
   fn send(words: Words, day: time.Date, place: Place, ticked: List<Text>, others: List<Text>) {
     await Server.recaps.post(topic.id, Report { words, day, place, ticked: ticked + others })
@@ -24,7 +37,7 @@ pub view RecapDialog(topic: Thread, edit typed: Text, on.close) {
       on.submit={
         // allow(unchecked-edit): This only adds a recap, and suggests today's date.
         await send(form)
-        @typed = ""
+        @draft = RecapDraft(topic.reader)
         on.close()
       }
     >
@@ -34,7 +47,7 @@ pub view RecapDialog(topic: Thread, edit typed: Text, on.close) {
           "What was said?"
           <textarea
             name="words"
-            value={edit @typed}
+            value={edit @draft.words}
             rows="4"
             required
             autofocus
@@ -42,14 +55,23 @@ pub view RecapDialog(topic: Thread, edit typed: Text, on.close) {
           ></textarea>
         </label>
       </div>
-      <PlaceChoices/>
-      <Field label="When?" name="day" type="date" value="{@today}" required/>
-      <Ticks topic={topic}/>
+      <PlaceChoices chosen={edit @draft.place}/>
+      <Field
+        label="When?"
+        name="day"
+        type="date"
+        value="{@first_day}"
+        on.change={@draft.day = time.Date.parse(value)}
+        required
+      />
+      <Ticks topic={topic} ticked={edit @draft.ticked}/>
       if not topic.is_private {
         <PeoplePicker
           name="others"
           label="Was anyone else there?"
           leave_out={topic.seats.map(seat => seat.person.id)}
+          initial={@draft.others}
+          on.change={@draft.others = value}
         />
       }
       <footer>
@@ -60,7 +82,7 @@ pub view RecapDialog(topic: Thread, edit typed: Text, on.close) {
   </dialog.AlertDialog>
 }
 
-view PlaceChoices() {
+view PlaceChoices(edit chosen: Place) {
   <fieldset class="places">
     <legend>"Where?"</legend>
     for place in Place.all {
@@ -70,7 +92,8 @@ view PlaceChoices() {
           type="radio"
           name="place"
           value={place.name}
-          checked={place is :lunch}
+          checked={place == @chosen}
+          on.change={@chosen = place}
         />
         <PlaceIcon place={place}/>
         {place.label}
@@ -79,9 +102,7 @@ view PlaceChoices() {
   </fieldset>
 }
 
-// Only the writer starts out ticked, so that a slip gives someone a turn and doesn't take one away.
-view Ticks(topic: Thread) {
-  var ticked: List<Text> = [topic.reader]
+view Ticks(topic: Thread, edit ticked: List<Text>) {
   live absent = topic.seats.filter(seat => not @ticked.has(seat.person.id))
 
   fn tick(person: Str, is_ticked: Bool) {

@@ -4,7 +4,7 @@ import ../../src/thread { Thread }
 import ./closing_panel { ClosingPanel }
 import ./details_form { DetailsDialog }
 import ./layout { Shell }
-import ./recap_form { RecapDialog }
+import ./recap_form { RecapDialog, RecapDraft }
 import ./response_form { ResponseForm }
 import ./seats { Seats }
 import ./timeline_view { Timeline }
@@ -49,7 +49,7 @@ view YourTurn(unanswered: [Int]) {
 view Heading(topic: Thread) {
   var is_editing = false
   var is_reporting = false
-  var typed_recap = ""
+  var recap = RecapDraft(topic.reader)
 
   <header>
     <hgroup>
@@ -77,6 +77,6 @@ view Heading(topic: Thread) {
     <DetailsDialog topic={topic} on.close={@is_editing = false}/>
   }
   if @is_reporting {
-    <RecapDialog topic={topic} typed={edit @typed_recap} on.close={@is_reporting = false}/>
+    <RecapDialog topic={topic} draft={edit @recap} on.close={@is_reporting = false}/>
   }
 }
