@@ -73,3 +73,17 @@ test "a member can't see the grid" with test_tabs {
     expect ann.client.send(Server.grid.get(:all_time)) fails e and e.kind is :forbidden
   })
 }
+
+test "someone who has left isn't counted as missing, or as wrongly ticked" {
+  play(() => {
+    (ann, bo, cy) = (hire("Ann", :coordinator), hire("Bo"), hire("Cy"))
+    desks = ann.start("Desks", [bo, cy])
+    ann.recap(desks, [ann, bo, cy])
+    bo.correct(desks, 1)
+    ann.client.send(Server.people.set_disabled(bo.id, true))
+    ann.recap(desks, [ann, cy])
+    grid = ann.client.send(Server.grid.get(:all_time))
+    expect grid.rows.map(row => row.total.missed) == [0, 0]
+    expect (grid.conversations, grid.with_someone_missing, grid.corrected_ticks) == (2, 0, 0)
+  })
+}
