@@ -158,9 +158,17 @@ pub fn mail_for(who: Int, was: ModelTopic, now: ModelTopic) -> List<Text> {
 
 // ## The grid
 
-// The conversations in a period of this many days, which includes today.
+// The conversations in a period of this many days, which includes today, as if those who have left
+// had never been on the team.
 pub fn Model.conversations(self, days: Int) -> List<ModelRecap> {
-  @topics.flat_map(topic => topic.recaps.filter(it => it.days_ago < days))
+  var recaps = @topics.flat_map(topic => topic.recaps.filter(it => it.days_ago < days))
+  for edit recap in recaps {
+    recap.concerned.retain(who => not @leavers.has(who))
+    recap.ticked.retain(who => not @leavers.has(who))
+    recap.present.retain(who => not @leavers.has(who))
+  }
+
+  recaps
 }
 
 // Returns how many of these they missed, and how many concerned them.

@@ -250,9 +250,11 @@ fn Office.compare_grid(self, model: Model, period: Period, days: Int) {
   expect grid.with_someone_missing
     == talks.count(it => not it.concerned.all(who => it.present.has(who)))
 
-  current = everyone.filter(who => not model.leavers.has(who))
-  rows = current.filter(who => misses(talks, who).1 > 0)
-  columns = current.filter(other => everyone.any(who => misses_with(talks, who, other).1 > 0))
+  // Whatever the model says, the total can't tell of an absence that no row shows.
+  expect grid.with_someone_missing <= grid.rows.sum(row => row.total.missed)
+
+  rows = everyone.filter(who => misses(talks, who).1 > 0)
+  columns = everyone.filter(other => everyone.any(who => misses_with(talks, who, other).1 > 0))
   expect grid.rows.map(row => row.name) == rows.map(who => names[who])
   expect grid.columns.map(column => column.name) == columns.map(who => names[who])
 
