@@ -37,7 +37,7 @@ Each has the answer that the app gives today.
 - One response covers every recap before it. Posting a recap isn't a response.
 - A response is refused unless the person's screen had shown every recap, and which was the latest that they missed. It still counts if they later correct a tick in one of those recaps. Closing or reopening is refused if anything has happened that the owner's screen hadn't shown.
 - A recap's day can't be in the future or over a year ago. It needs at least one tick, and its writer needn't be ticked. Any colleague can be ticked, but in a private topic only those it concerns.
-- The grid goes by the day of each conversation, and its periods start by the date in UTC. It counts private topics, without their words, and leaves out people who have left.
+- The grid goes by the day of each conversation, and its periods start by the date in UTC. It counts private topics, without their words, and leaves people who have left out of all its figures.
 - Nobody can choose, or be invited under, a current colleague's name, since people are ticked by name. Case, spacing and invisible characters don't make a name different. An admin whom the settings add is called "Admin", or "Admin 2" and so on if that's taken.
 - People are emailed when they're listed, taken off, ticked, handed a topic or owed a turn, and when a topic closes or reopens. An owner is also told when everyone has been heard. Anyone can turn these off, and none has a private topic's title.
 - An owner can send one reminder in 24 hours.

@@ -1,6 +1,6 @@
 // Counting who was missing from whose conversations. This only sees who was where, and no words.
 import time
-import ./topic { Recap, Topic }
+import ./topic { Topic }
 
 // Someone missed this many of the conversations that concerned them.
 pub data Tally { missed: Int = 0, out_of: Int = 0 }
@@ -20,25 +20,28 @@ pub data Absences {
   by_pair: Map<(Text, Text), Tally> = Map(),
 }
 
-// Counts the conversations that were held on the day `since` or later, or else all of them.
-pub fn count(topics: [Topic], since: time.Date?) -> Absences {
+// Counts the conversations that were held on the day `since` or later, or else all of them. Anyone
+// who isn't in `team` is left out.
+pub fn count(topics: [Topic], team: Set<Text>, since: time.Date?) -> Absences {
   var absences = Absences {}
   for topic in topics {
     for position in 0..topic.entries.size {
       recap = topic.recap_at(position) else continue
       if since is some(first_day) and recap.day < first_day { continue }
-      absences.add(recap, recap.ticked.filter(person => topic.was_there(person, position)))
+      ticked = recap.ticked.filter(person => team.has(person))
+      present = ticked.filter(person => topic.was_there(person, position))
+      absences.corrected_ticks += ticked.size - present.size
+      absences.add(recap.concerned.filter(person => team.has(person)), present)
     }
   }
 
   absences
 }
 
-fn Absences.add(edit self, recap: Recap, present: [Text]) {
+fn Absences.add(edit self, concerned: [Text], present: [Text]) {
   @conversations += 1
-  @corrected_ticks += recap.ticked.size - present.size
-  if recap.concerned.any(person => not present.has(person)) { @with_someone_missing += 1 }
-  for person in recap.concerned {
+  if concerned.any(person => not present.has(person)) { @with_someone_missing += 1 }
+  for person in concerned {
     was_missed = not present.has(person)
     @by_person.get_or_insert(person, Tally {}).count(was_missed)
     for other in present {

@@ -26,9 +26,11 @@ pub data Grid {
 }
 
 export query get(_staff: Staff, db: State, now: Now, period: Period) -> Grid {
-  counts = absences.count(db.topics.all().values(), first_day(period, now))
-  columns = current(db, counts.by_pair.keys().map(pair => pair.1))
-  rows = current(db, counts.by_person.keys()).map(person => row_for(person, columns, counts))
+  current = db.colleagues.all().keys().filter(id => db.is_on_team(id))
+  counts = absences.count(db.topics.all().values(), Set.of(current), first_day(period, now))
+  present = Set.of(counts.by_pair.keys().map(pair => pair.1))
+  columns = team.teammates(db, current.filter(id => present.has(id)))
+  rows = team.teammates(db, counts.by_person.keys()).map(person => row_for(person, columns, counts))
   Grid {
     conversations: counts.conversations,
     with_someone_missing: counts.with_someone_missing,
@@ -46,12 +48,6 @@ fn first_day(period: Period, now: Moment) -> time.Date? {
     :quarter => time.date(now - 24h * 89)
     :all_time => none
   }
-}
-
-// Returns each of these people once, if they're still on the team.
-fn current(db: State, ids: [Text]) -> List<Teammate> {
-  wanted = Set.of(ids)
-  team.teammates(db, db.colleagues.all().keys().filter(id => wanted.has(id) and db.is_on_team(id)))
 }
 
 fn row_for(person: Teammate, columns: [Teammate], counts: Absences) -> Row {
