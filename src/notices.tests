@@ -2,6 +2,7 @@ import test_tabs
 import server/scenarios { Checkpoint, checkpoint, wait }
 import ./main { play }
 import ./office { hire }
+import ./people
 import ./reminders
 import ./seating
 
@@ -71,6 +72,21 @@ test "the owner can remind those who are awaited once a day, if they want mail" 
     wait(23h)
     expect ann.client.send(reminder) fails e and e.message.contains("less than a day")
     wait(1h)
+    ann.client.send(reminder)
+  })
+}
+
+test "there's no reminder while a topic waits only for its owner, or for those who have left" {
+  play(() => {
+    (ann, bo, cy) = (hire("Ann", :coordinator), hire("Bo"), hire("Cy"))
+    desks = ann.start("Desks", [bo, cy])
+    ann.client.send(Server.people.set_disabled(cy.id, true))
+    bo.recap(desks, [copy bo, each(copy ann, copy cy)])
+    reminder = Server.reminders.send(desks)
+    expect ann.client.send(reminder) fails e and e.message == "Nobody is left to remind."
+    expect not ann.thread(desks).may_remind
+
+    ann.recap(desks, [ann])
     ann.client.send(reminder)
   })
 }
