@@ -5,6 +5,7 @@ import ./access
 import ./history
 import ./state { State }
 import ./topic { Topic }
+import ./turn_claims { is_owed_a_turn }
 
 // Returns why a reminder can't be sent now, or none if it can.
 pub fn refusal(topic: Topic, now: Moment) -> Str? {
@@ -14,6 +15,13 @@ pub fn refusal(topic: Topic, now: Moment) -> Str? {
 }
 
 export mutation send(user: User, edit db: State, edit tx: Tx, id: Text) {
+  // Otherwise the history would tell of a reminder that nobody could get.
+  claim if succeeds and (old db).topics.row(id) is some(was) {
+    any person in was.concerned {
+      person != user.id and (old db).is_on_team(person) and is_owed_a_turn(was, person)
+    }
+  }
+
   var topic = access.topic_to(db, user, id, :manage)
   if refusal(topic, tx.now) is some(reason) { fail calls.invalid(reason) }
   history.record(edit db, edit tx, id, edit topic, :reminded)
