@@ -40,5 +40,5 @@ Each has the answer that the app gives today.
 - The grid goes by the day of each conversation, and its periods start by the date in UTC. It counts private topics, without their words, and leaves people who have left out of all its figures.
 - Nobody can choose, or be invited under, a current colleague's name, since people are ticked by name. Case, spacing and invisible characters don't make a name different. An admin whom the settings add is called "Admin", or "Admin 2" and so on if that's taken.
 - People are emailed when they're listed, taken off, ticked, handed a topic or owed a turn, and when a topic closes or reopens. An owner is also told when everyone has been heard. Anyone can turn these off, and none has a private topic's title.
-- An owner can send one reminder in 24 hours.
+- An owner can send one reminder on a topic in 24 hours, if it's waiting for someone else who is still on the team.
 - Closing takes a written decision. A topic that has no recap can be closed at any time.

@@ -8,8 +8,11 @@ import ./topic { Topic }
 import ./turn_claims { is_owed_a_turn }
 
 // Returns why a reminder can't be sent now, or none if it can.
-pub fn refusal(topic: Topic, now: Moment) -> Str? {
-  if topic.has_heard_everyone() { return "Nobody is left to remind." }
+pub fn refusal(db: State, topic: Topic, now: Moment) -> Str? {
+  has_anyone = topic.concerned.any(
+    person => person != topic.owner and db.is_on_team(person) and topic.awaits(person)
+  )
+  if not has_anyone { return "Nobody is left to remind." }
   is_too_soon = topic.entries.any(entry => entry.event is :reminded and now < entry.at + 24h)
   if is_too_soon { "They were reminded less than a day ago." } else { none }
 }
@@ -23,6 +26,6 @@ export mutation send(user: User, edit db: State, edit tx: Tx, id: Text) {
   }
 
   var topic = access.topic_to(db, user, id, :manage)
-  if refusal(topic, tx.now) is some(reason) { fail calls.invalid(reason) }
+  if refusal(db, topic, tx.now) is some(reason) { fail calls.invalid(reason) }
   history.record(edit db, edit tx, id, edit topic, :reminded)
 }

@@ -67,7 +67,7 @@ fn around_words(
     unanswered: topic.unanswered_by(reader),
     prompt: Prompt(id, topic, reader),
     allowed,
-    may_remind: allowed.has(:manage) and reminders.refusal(topic, now) is none,
+    may_remind: allowed.has(:manage) and reminders.refusal(db, topic, now) is none,
     removable: managed.filter(person => access.removal_refusal(db, topic, person) is none),
     possible_owners: managed.filter(person => access.may_be_handed(db, topic, person)),
   }
