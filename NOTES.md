@@ -1,10 +1,17 @@
 # Notes
 
 ## Open questions
-Each has the answer that the app gives today.
+Each has the answer that the app gives today. The first five let someone do harm within the rules, so settle them before a release.
 
+- **Should a coordinator be trusted to say who has left?** They are. Once an account is disabled, a topic's owner can take that person off it, and anyone on a topic of theirs can take it over. So a coordinator can join any open, public topic, disable the members who own it or are owed a turn, take it over, take them off, close it and enable them again. That also works on a private topic that they're on. The topic's history shows all but the disabling. But a disabled person gets no email, and one who was taken off a private topic can't open it unless they were ticked. The alternatives are that only admins disable, or that someone who is enabled again gets their place and their turn back.
+- **Can an owner close before the recap is written?** Yes. Until the first recap they can also take anyone off, and then post it and close. That person is emailed, but can't rejoin a closed topic. The alternative is a waiting time before either.
+- **Can an owner reword a topic that people have answered?** Yes, and close it straight away. The history says that it was edited, but the old wording is gone and nobody is asked again. The alternative is to keep each wording, or to fix it at the first recap.
+- **Should one tick let someone read a private topic for good?** It does, even once they've corrected it and stepped off, and that includes what's written afterward. The alternative is to show them only the recaps that ticked them.
+- **Should there be a limit on how much one colleague posts?** There's none, and nothing can be deleted. A script with one member's password filled a 512 MB server in half a minute, after which nobody could post or load the board. Disabling them frees nothing, so the server then needs more memory. The alternative is a daily quota.
+- **May a coordinator tell who talks in a private topic?** Yes. The grid counts its conversations, so comparing it from day to day shows who was at one and who missed it. The alternative is to leave private topics out.
+- **How different do two names have to be?** A letter that only looks the same, such as a Cyrillic "А", is enough. A leaver's name is free too, and old posts show their author's name as it is today.
 - **Whose conversation is it, in the grid?** Everyone's who was there, and not just the person's who wrote the recap or owns the topic.
-- **What if a topic waits for someone who has left the company?** Once a coordinator has disabled their account, the topic's owner can take them off it. The topic shows that, and it isn't counted as their answer. A coordinator who owns a topic could misuse this, but not unseen.
+- **What if a topic waits for someone who has left the company?** Once their account is disabled, the topic's owner can take them off it. The topic shows that, and it isn't counted as their answer.
 - **What if a wrong tick is noticed after the topic has closed?** It can still be corrected. If that leaves the person owed a turn, the topic opens again.
 - **Does someone who is added late owe an answer to earlier recaps?** Yes, since they missed them. The grid doesn't count those, since nobody knew to ask them along.
 - **Who may read a topic?** The whole team, unless it was started as private. So people join by invitation only.
@@ -29,16 +36,16 @@ Each has the answer that the app gives today.
 | Any colleague | Start a topic. Read any that isn't private, and add themselves while it's open. Correct a tick of their own |
 | Someone a topic concerns | Post a recap, reply, say that they have nothing to add when it's their turn, and step off when it isn't. Take it over if its owner has left |
 | A topic's owner | Also edit, close, reopen and hand over the topic, add people, take them off as rule 6 allows, and send a reminder. They have to hand it over before they step off |
-| A coordinator | Also see the grid, and invite and disable members. They have no say in other people's topics |
+| A coordinator | Also see the grid, and invite and disable members. Their role gives them no say in other people's topics, but see the first open question |
 | An admin | Also give out roles |
 
 ## Other rules
 - "Latest" goes by when a recap was posted, and not by the day of the conversation.
 - One response covers every recap before it. Posting a recap isn't a response.
 - A response is refused unless the person's screen had shown every recap, and which was the latest that they missed. It still counts if they later correct a tick in one of those recaps. Closing or reopening is refused if anything has happened that the owner's screen hadn't shown.
-- A recap's day can't be in the future or over a year ago. It needs at least one tick, and its writer needn't be ticked. Any colleague can be ticked, but in a private topic only those it concerns.
+- A recap's day can't be in the future or over a year ago. It needs at least one tick, and its writer needn't be ticked. Any colleague can be ticked, but in a private topic only those it concerns. Its form keeps what was entered if it's closed, until the writer leaves the topic's screen.
 - The grid goes by the day of each conversation, and its periods start by the date in UTC. It counts private topics, without their words, and leaves people who have left out of all its figures.
 - Nobody can choose, or be invited under, a current colleague's name, since people are ticked by name. Case, spacing and invisible characters don't make a name different. An admin whom the settings add is called "Admin", or "Admin 2" and so on if that's taken.
-- People are emailed when they're listed, taken off, ticked, handed a topic or owed a turn, and when a topic closes or reopens. An owner is also told when everyone has been heard. Anyone can turn these off, and none has a private topic's title.
+- People are emailed when they're listed, taken off, ticked, handed a topic or owed a turn, and when a topic closes or reopens. An owner is also told when everyone has been heard. Nobody is emailed about their own action, or once they've left. Anyone can turn these off, and none has a private topic's title.
 - An owner can send one reminder on a topic in 24 hours, if it's waiting for someone else who is still on the team.
 - Closing takes a written decision. A topic that has no recap can be closed at any time.

@@ -26,6 +26,8 @@ To check it, run `stet prove --thorough` and `stet test --thorough --scripts`. T
 - Someone an open topic concerns can reply, if their screen showed every recap and which was the latest that they missed. They can say "nothing to add" if it's their turn too. Either ends their turn.
 - The owner can close an open topic from an up-to-date screen, once everyone has been heard.
 
+**Two more harms can't happen** (src/responses.stet and reminders.stet). A response from a screen that's behind never covers a recap that was posted since, even one that ticks its sender. A reminder is only recorded if another current colleague is owed a turn.
+
 **Whose turn it is** (src/turn_claims.stet). A topic waits for just the people whom the spec says it should, an earlier answer never covers a new recap, and nobody else's post counts as your response.
 
 **Who can read a topic** (src/access.stet and privacy_claims.stet). An outsider is someone whom a private topic doesn't concern, and who was never ticked in it.
@@ -33,7 +35,8 @@ To check it, run `stet prove --thorough` and `stet test --thorough --scripts`. T
 - Its title, background and posts make no difference to what an outsider gets from any topic's screen, the board or the search. No topic's words make any difference to the grid.
 
 ### Where the proofs stop
-- They trust Stet's libraries to say who is calling, and to store rows. "Has left" means that the app has marked them so. That this follows a disabled account is only tested.
+- They trust Stet's libraries to say who is calling, and to store rows. "Has left" means that the app has marked them so. That this follows a disabled account is only tested. A coordinator can disable a member who hasn't really left, and so get round the rules on taking people off and taking over (NOTES.md).
+- They go by the recaps as they were saved. That a recap is saved with the ticks that its writer gave, and any post with its words, is only tested.
 - They're about calls that return, so they say nothing of timing, a failed disk or a panic. A correction alone is also proved not to panic, outside Stet's store.
 - The privacy proofs name four queries, so a new one needs its own. They don't cover what a mutation answers, or the mail, beyond the function that hides a private title.
 - That a private topic exists isn't a proved secret. The grid counts its conversations, and ids begin with a counter.
@@ -45,7 +48,7 @@ Every save checks these.
 - Nobody is given a current colleague's name.
 
 ## What's only tested
-- That the other calls which should work do. Random runs on a public and a private topic are compared with a plain model (src/model.tests), along with the threads, the board and the grid. They add, take off, hand over, take over, disable accounts, correct any recap and send from out-of-date screens. Rewording and reminders have only examples.
+- Just when the other calls are accepted, such as who may post a recap, reopen a topic or add people to a public one. Random runs on a public and a private topic are compared with a plain model (src/model.tests), along with the threads, the board, the grid and who gets which email. They add, take off, hand over, take over, disable accounts, correct any recap and send from out-of-date screens. They leave out rewording and reminders, which have examples.
 - That no other route tells an outsider what a private topic says, that a member's board gives no sign of one, and that members can't see the grid or email addresses.
 - Races, lost replies, crashes and restarts.
 - The grid's counts, the board, the search, the wording of a topic's history, the mail, accounts, and everything on the page.
