@@ -98,7 +98,9 @@ fn work_on_private_topics(name: Str, user: Actor, admin: TestClient, colleague: 
   user.client.send(Server.seating.remove(id, former.id))
   user.close(id)
   user.reopen(id)
-  user.client.send(Server.seating.add(id, [colleague]))
+
+  // The test disables `colleague`, and a reminder needs someone else to wait for.
+  user.client.send(Server.seating.add(id, [colleague, hire("absent-{name}").id]))
   position = user.thread(id).posts.size
   user.recap(id, [user])
   user.correct(id, position)
