@@ -136,7 +136,8 @@ fn ModelTopic.reopen_if_closed(edit self) {
 
 // ## The mail
 
-// The headlines of what someone is sent when another person's move takes a topic from `was` to `now`.
+// The headlines of what someone is sent when another person's move takes a topic from `was` to
+// `now`.
 pub fn mail_for(who: Int, was: ModelTopic, now: ModelTopic) -> List<Text> {
   (was_on, is_on) = (was.concerned.has(who), now.concerned.has(who))
   has_new_turn = now.unanswered(who).size > was.unanswered(who).size
