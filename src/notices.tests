@@ -9,7 +9,7 @@ import ./seating
 with scenarios
 
 // The title and the sentence of each mail to them.
-fn mail_to(name: Str, since: Checkpoint) -> List<Text> {
+pub fn mail_to(name: Str, since: Checkpoint) -> List<Text> {
   wait(20s)
   since.outgoing_calls("MAIL {name}@example.com")
     .map(call => scenarios.last_as_reply([call]).body.lines()[..2].join(": "))

@@ -2,11 +2,13 @@
 import calls { ExportCall, Seen }
 import time
 import server/scenarios { TestClient }
+import ./account { signed_in }
 import ./closing
 import ./people { invited }
 import ./recaps { Report }
 import ./responses
 import ./roles { Role }
+import ./seating
 import ./thread { Thread }
 import ./topics
 
@@ -57,6 +59,20 @@ pub fn Actor.close(self, topic: Str) {
 
 pub fn Actor.reopen(self, topic: Str) {
   @client.send(Server.closing.reopen(Seen.of(@thread(topic).revision)))
+}
+
+pub fn Actor.step_off(self, topic: Str) { @client.send(Server.seating.step_off(topic)) }
+
+pub fn Actor.take_off(self, topic: Str, other: Actor) {
+  @client.send(Server.seating.remove(topic, other.id))
+}
+
+pub fn Actor.disable(self, other: Actor) { @client.send(Server.people.set_disabled(other.id, true)) }
+
+// Disabling signed them out, so they sign in again.
+pub fn Actor.enable(self, edit other: Actor, name: Str) {
+  @client.send(Server.people.set_disabled(other.id, false))
+  other.client = signed_in(name)
 }
 
 // The names of those whom the topic is waiting for.
