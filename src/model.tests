@@ -35,6 +35,7 @@ pub data ModelTopic {
   is_closed: Bool = false,
   recaps: List<ModelRecap> = [],
   post_count: Int = 1,
+  due_back: List<Int> = [],  // Someone else took them off after a recap.
 }
 
 pub data Model { topics: List<ModelTopic>, leavers: List<Int> = [] }
@@ -119,12 +120,26 @@ pub fn ModelTopic.apply(edit self, who: Int, move: Move) {
     :join => @concerned.push(who)
     :step_off => @concerned.retain(it => it != who)
     :add(people) => @concerned.extend(people)
-    :take_off(other) => @concerned.retain(it => it != other)
+    :take_off(other) => {
+      @concerned.retain(it => it != other)
+      if not @recaps.is_empty() { @due_back.push(other) }
+    }
     :hand_over(other) => @owner = other
     :take_over => {
       @owner = who
       @reopen_if_closed()
     }
+  }
+}
+
+pub fn Model.enable(edit self, who: Int) {
+  @leavers.retain(it => it != who)
+  for edit topic in @topics {
+    if not topic.due_back.has(who) { continue }
+    topic.due_back.retain(it => it != who)
+    topic.concerned.push(who)
+    topic.post_count += 1
+    if topic.awaits(who) { topic.reopen_if_closed() }
   }
 }
 

@@ -58,7 +58,7 @@ fn World.apply(edit self, step: Step) {
       if @allows(call) { @model.topics[call.topic].apply(call.who, call.move) }
     }
     :set_disabled(who, true) => @model.leavers.push(who)
-    :set_disabled(who, false) => @model.leavers.retain(it => it != who)
+    :set_disabled(who, false) => @model.enable(who)
   }
 }
 
@@ -69,6 +69,8 @@ fn World.draw_step(self, edit rng: random.Rng) -> Step {
     who = if @model.leavers.size < 2 { rng.below(everyone.size) } else { @model.leavers[0] }
     return :set_disabled(who, not @model.leavers.has(who))
   }
+
+  if rng.below(3) == 0 and @next_to_shut_out() is some(call) { return :call(call) }
 
   // Now and then the caller doesn't know that anyone has left.
   belief = World {
@@ -83,6 +85,22 @@ fn World.draw_step(self, edit rng: random.Rng) -> Step {
   }
 
   :call(Call { ..call, is_stale: rng.below(4) == 0 })
+}
+
+// An owner who takes off someone who is disabled, and tries to close, is too rare to leave to
+// chance.
+fn World.next_to_shut_out(self) -> Call? {
+  for number, topic in @model.topics {
+    if topic.is_closed or topic.recaps.is_empty() or @model.leavers.has(topic.owner) { continue }
+    closing = Call { who: topic.owner, topic: number, move: :close, is_stale: false }
+    if @model.leavers.first_where(who => topic.concerned.has(who)) is some(leaver) {
+      return Call { ..closing, move: :take_off(leaver) }
+    }
+
+    if not topic.due_back.is_empty() { return closing }
+  }
+
+  none
 }
 
 fn World.draw_call(self, edit rng: random.Rng) -> Call {
@@ -231,11 +249,14 @@ fn Office.ids_where(self, model: Model, is_wanted: fn(ModelTopic) -> Bool) -> Li
   [0, 1].filter(topic => is_wanted(model.topics[topic])).map(topic => @ids[topic]).sorted()
 }
 
-fn compare_mail(since: Checkpoint, call: Call, before: Model, after: Model) {
+fn compare_mail(since: Checkpoint, step: Step, before: Model, after: Model) {
   wait(mail_delay)
   for who in everyone {
-    is_told = who != call.who and not after.leavers.has(who)
-    due = mail_for(who, before.topics[call.topic], after.topics[call.topic]).filter(_ => is_told)
+    is_told = not (step is :call(call) and call.who == who) and not after.leavers.has(who)
+    due = [0, 1]
+      .flat_map(topic => mail_for(who, before.topics[topic], after.topics[topic]))
+      .filter(_ => is_told)
+      .sorted()
     sent = since.outgoing_calls("MAIL {names[who]}@example.com")
     expect sent.map(mail => Text(mail.header("subject").cut(':').0)).sorted() == due
   }
@@ -282,12 +303,17 @@ fn play_run(seed: Size) {
       (since, before) = (checkpoint(), copy world.model)
       office.play_step(step, world)
       world.apply(step)
-      if step is :call(call) {
-        compare_mail(since, call, before, world.model)
-        for who in everyone { office.compare_thread(world, who, call.topic) }
-        if not world.model.leavers.has(call.who) { office.compare_board(world.model, call.who) }
+      compare_mail(since, step, before, world.model)
+      (subject, topics): (Int, List<Int>) = match step {
+        :call(call) => (call.who, [call.topic])
+        :set_disabled(who, _) => (who, [0, 1])
       }
 
+      for topic in topics {
+        for who in everyone { office.compare_thread(world, who, topic) }
+      }
+
+      if not world.model.leavers.has(subject) { office.compare_board(world.model, subject) }
       for (period, days) in [(Period.month, 30), (Period.quarter, 90), (Period.all_time, 1000)] {
         office.compare_grid(world.model, period, days)
       }
@@ -368,8 +394,26 @@ fn World.is_in(self, situation: Situation, call: Call) -> Bool {
   }
 }
 
+// What becomes of a topic when someone who was taken off it is enabled again.
+type Return = to_a_turn | to_no_turn | reopening | staying_closed | to_a_private_topic
+
+fn World.has_return(self, kind: Return, who: Int) -> Bool {
+  var next = copy @model
+  next.enable(who)
+  [0, 1].any(number => {
+    (was, now) = (@model.topics[number], next.topics[number])
+    was.due_back.has(who) and match kind {
+      :to_a_turn => not was.is_closed and now.awaits(who)
+      :to_no_turn => not was.is_closed and not now.awaits(who)
+      :reopening => was.is_closed and not now.is_closed
+      :staying_closed => now.is_closed
+      :to_a_private_topic => was.is_private
+    }
+  })
+}
+
 test "the kept seeds reach each situation that matters" {
-  var unreached: List<Situation> = copy Situation.all
+  var unreached: List<Situation> = copy Situation.all, returns: List<Return> = copy Return.all
   for seed in 0..kept_seeds {
     (first, steps) = draw_run(seed)
     var world = copy first
@@ -378,9 +422,13 @@ test "the kept seeds reach each situation that matters" {
         unreached.retain(situation => not world.is_in(situation, call))
       }
 
+      if step is :set_disabled(who, false) {
+        returns.retain(kind => not world.has_return(kind, who))
+      }
+
       world.apply(step)
     }
   }
 
-  expect unreached == []
+  expect unreached == [] and returns == []
 }

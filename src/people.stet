@@ -14,6 +14,7 @@ import ./colleague { Colleague, UserName }
 import ./roles { Role }
 import ./state { database, State }
 import ./team
+import ./turn_claims { is_owed_a_turn }
 
 // If the role went to whoever joined first, a stranger could take over a new server. If no admin
 // can sign in, a new ADMIN_EMAIL adds another, who can then disable the old ones.
@@ -104,6 +105,15 @@ export mutation set_disabled(
   id: Text,
   is_disabled: Bool,
 ) {
+  // Once they're enabled, each turn that they were owed is theirs to take, in an open topic.
+  claim if succeeds and not is_disabled and (old db).colleagues.row(id)?.has_left == true {
+    every topic_id: Text {
+      if (old db).topics.row(topic_id) is some(was) and was.keeps_a_seat_for(id) and is_owed_a_turn(was, id) {
+        db.topics.row(topic_id) is some(now) and now.concerned.has(id) and is_owed_a_turn(now, id) and not now.is_closed
+      }
+    }
+  }
+
   if is_disabled {
     members.disable(edit tx, id, members.as_staff(staff), database)
   } else {

@@ -102,6 +102,13 @@ pub State is saved_state.Stored {
       tx.keeps_rule("after a recap, no colleague is taken off a topic by another", all_stay)
     proved require kept_people
 
+    all_are_back = colleagues.all_changes(before.colleagues, (id, _, _) => {
+      not topic_rules.comes_back(before, after, id)
+        or topics.all().values().all(topic => not topic.keeps_a_seat_for(id))
+    })
+
+    tx.guard_rule("whoever comes back to the team is put back on their topics", all_are_back)
+
     turns_taken = all_edits(before, after, (was, now) => topic_rules.skips_no_turn(was, now, user))
     kept_stepping_off = tx.keeps_rule("nobody steps off a topic while it's their turn", turns_taken)
     proved require kept_stepping_off

@@ -115,6 +115,25 @@ test "after a recap, only those who have left can be taken off a topic by its ow
   expect topic_rule("bo", without_cy, desks => desks.concerned.truncate(2)).contains("taken off")
 }
 
+// Ann has taken Cy off, who has left.
+fn sample_without_cy() -> State {
+  var sample = sample_after([("ann", :removed("cy"))])
+  sample.colleagues.put("cy", Colleague { name: "Cy", has_left: true })
+  sample
+}
+
+test "whoever comes back to the team is put back on their topics" {
+  is_put_back = each(true, false)
+  rule = broken_rule("ann", before: sample_without_cy(), db => {
+    db.colleagues.put("cy", Colleague { name: "Cy" })
+    if is_put_back {
+      _ = db.topics.update("desks", desks => desks.record(entry("ann", :added(["cy"]))))
+    }
+  })
+
+  expect if is_put_back { rule == "" } else { rule.contains("put back") }
+}
+
 test "nobody steps off while it's their turn" {
   expect event_rule("bo", [:removed("bo")]) == ""
   expect event_rule("cy", [:removed("cy")], sample_after([("cy", :reply)])) == ""

@@ -48,6 +48,15 @@ pub fn Topic.record(edit self, take entry: Entry) {
 
 pub fn Topic.concerns(self, person: Text) -> Bool { @concerned.has(person) }
 
+// Whether someone else took them off after a recap, and they haven't been on it since. That's only
+// allowed once they've left the team, so it's undone if they come back.
+pub fn Topic.keeps_a_seat_for(self, person: Text) -> Bool {
+  if @concerns(person) { return false }
+  latest =
+    @entries.find_last_where(entry => entry.event is :removed(other) and other == person) else return false
+  @entries[latest].author != person and @entries[..latest].any(entry => entry.event is :recap(_))
+}
+
 pub fn Topic.positions(self) -> List<Int> { List.filled_by(@entries.size, position => position) }
 
 pub fn Topic.has_recap(self) -> Bool { @entries.any(entry => entry.event is :recap(_)) }

@@ -29,6 +29,10 @@ pub fn silences_nobody(db: State, before: Topic, after: Topic, user: Str) -> Boo
   })
 }
 
+pub fn comes_back(db_before: State, db_after: State, person: Str) -> Bool {
+  db_before.colleagues.get(person)?.has_left == true and db_after.is_on_team(person)
+}
+
 // This looks at the topic afterward, so it also covers a turn that begins in the same change.
 pub fn skips_no_turn(before: Topic, after: Topic, user: Text) -> Bool {
   has_stepped_off = before.concerns(user) and not after.concerns(user)

@@ -63,3 +63,11 @@ pub proof fn one_response_is_always_enough(topic: Topic, entry: Entry) {
   require entry.event is :reply | :nothing_to_add
   claim not with_entry(topic, entry).awaits(entry.author)
 }
+
+// So a turn that they're owed is still theirs when they're enabled, whatever happened meanwhile.
+pub proof fn nobody_else_can_give_up_your_seat(topic: Topic, person: Text, entry: Entry) {
+  require is_owed_a_turn(topic, person) and entry.author != person
+  require topic.concerned.has(person) or topic.keeps_a_seat_for(person)
+  spec next = with_entry(topic, entry)
+  claim next.concerned.has(person) or next.keeps_a_seat_for(person)
+}
