@@ -1,9 +1,8 @@
 # Notes
 
 ## Open questions
-Each has the answer that the app gives today. The first five let someone do harm within the rules, so settle them before a release.
+Each has the answer that the app gives today. The first four let someone do harm within the rules, so settle them before a release.
 
-- **Should a coordinator be trusted to say who has left?** They are. Once an account is disabled, a topic's owner can take that person off it, and anyone on a topic of theirs can take it over. So a coordinator can join any open, public topic, disable the members who own it or are owed a turn, take it over, take them off, close it and enable them again. That also works on a private topic that they're on. The topic's history shows all but the disabling. But a disabled person gets no email, and one who was taken off a private topic can't open it unless they were ticked. The alternatives are that only admins disable, or that someone who is enabled again gets their place and their turn back.
 - **Can an owner close before the recap is written?** Yes. Until the first recap they can also take anyone off, and then post it and close. That person is emailed, but can't rejoin a closed topic. The alternative is a waiting time before either.
 - **Can an owner reword a topic that people have answered?** Yes, and close it straight away. The history says that it was edited, but the old wording is gone and nobody is asked again. The alternative is to keep each wording, or to fix it at the first recap.
 - **Should one tick let someone read a private topic for good?** It does, even once they've corrected it and stepped off, and that includes what's written afterward. The alternative is to show them only the recaps that ticked them.
@@ -29,6 +28,7 @@ Each has the answer that the app gives today. The first five let someone do harm
 10. A topic always concerns its owner.
 11. Nobody steps off a topic while it's their turn.
 12. Every change to a topic's owner, people, wording or closed state shows in its history.
+13. Being disabled and enabled again never costs anyone a turn that they were owed.
 
 | Who | May |
 |-|-|
@@ -36,13 +36,14 @@ Each has the answer that the app gives today. The first five let someone do harm
 | Any colleague | Start a topic. Read any that isn't private, and add themselves while it's open. Correct a tick of their own |
 | Someone a topic concerns | Post a recap, reply, say that they have nothing to add when it's their turn, and step off when it isn't. Take it over if its owner has left |
 | A topic's owner | Also edit, close, reopen and hand over the topic, add people, take them off as rule 6 allows, and send a reminder. They have to hand it over before they step off |
-| A coordinator | Also see the grid, and invite and disable members. Their role gives them no say in other people's topics, but see the first open question |
+| A coordinator | Also see the grid, and invite, disable and enable members. They're trusted to say who has left, and their role gives them no other say in people's topics |
 | An admin | Also give out roles |
 
 ## Other rules
 - "Latest" goes by when a recap was posted, and not by the day of the conversation.
 - One response covers every recap before it. Posting a recap isn't a response.
 - A response is refused unless the person's screen had shown every recap, and which was the latest that they missed. It still counts if they later correct a tick in one of those recaps. Closing or reopening is refused if anything has happened that the owner's screen hadn't shown.
+- Enabling an account puts that person back on each topic that someone else took them off after its first recap, unless they've been on it since. That includes closed and private topics, and whoever enables them learns nothing of those that they can't read. Recaps posted meanwhile count toward their turn, but not in the grid, and a closed topic opens again just if they're owed one. The history shows the return and any reopening in the enabler's name, and the emails are those for being added and for a reopening. A topic that was taken over stays with its new owner.
 - A recap's day can't be in the future or over a year ago. It needs at least one tick, and its writer needn't be ticked. Any colleague can be ticked, but in a private topic only those it concerns. Its form keeps what was entered if it's closed, until the writer leaves the topic's screen.
 - The grid goes by the day of each conversation, and its periods start by the date in UTC. It counts private topics, without their words, and leaves people who have left out of all its figures.
 - Nobody can choose, or be invited under, a current colleague's name, since people are ticked by name. Case, spacing and invisible characters don't make a name different. An admin whom the settings add is called "Admin", or "Admin 2" and so on if that's taken.

@@ -19,7 +19,7 @@ To check it, run `stet prove --thorough` and `stet test --thorough --scripts`. T
 - A topic concerns its owner.
 - Nobody steps off while it's their turn. Once a topic has a recap, nobody who is still on the team is taken off it by someone else.
 - Each change to a topic's owner, people or closed state is in its saved history, and no entry there tells of one that didn't happen. Each rewording is in it too.
-- A private topic is never made public, only its owner can add people to it, and only those it concerns can be ticked in it.
+- A private topic is never made public, only its owner can add people to it (apart from putting back someone who is enabled again), and only those it concerns can be ticked in it.
 
 **These calls are accepted just when they should be** (src/recaps.stet, responses.stet and closing.stet).
 - Anyone who is ticked in a recap can correct that, whether the topic is open, closed or private, and whether or not it still concerns them. They then count as absent, and a closed topic opens again just if someone on it is owed a turn.
@@ -28,6 +28,8 @@ To check it, run `stet prove --thorough` and `stet test --thorough --scripts`. T
 
 **Two more harms can't happen** (src/responses.stet and reminders.stet). A response from a screen that's behind never covers a recap that was posted since, even one that ticks its sender. A reminder is only recorded if another current colleague is owed a turn.
 
+**Being disabled costs nobody a turn** (src/turn_claims.stet, seating.stet and people.stet). Whatever others do to a topic, someone who is owed a turn there stays owed it, and either stays on the topic or has their seat kept. Enabling them puts them back on each topic that kept their seat, which keeps its owner, and is open if they're owed a turn. No other topic changes. That no seat is kept for someone who stepped off, or was taken off before the first recap, is only tested.
+
 **Whose turn it is** (src/turn_claims.stet). A topic waits for just the people whom the spec says it should, an earlier answer never covers a new recap, and nobody else's post counts as your response.
 
 **Who can read a topic** (src/access.stet and privacy_claims.stet). An outsider is someone whom a private topic doesn't concern, and who was never ticked in it.
@@ -35,7 +37,7 @@ To check it, run `stet prove --thorough` and `stet test --thorough --scripts`. T
 - Its title, background and posts make no difference to what an outsider gets from any topic's screen, the board or the search. No topic's words make any difference to the grid.
 
 ### Where the proofs stop
-- They trust Stet's libraries to say who is calling, and to store rows. "Has left" means that the app has marked them so. That this follows a disabled account is only tested. A coordinator can disable a member who hasn't really left, and so get round the rules on taking people off and taking over (NOTES.md).
+- They trust Stet's libraries to say who is calling, and to store rows. "Has left" means that the app has marked them so. That this follows a disabled account is only tested. A coordinator can disable a member who hasn't really left, and so take over their topic for good, or have one closed without them until they're enabled.
 - They go by the recaps as they were saved. That a recap is saved with the ticks that its writer gave, and any post with its words, is only tested.
 - They're about calls that return, so they say nothing of timing, a failed disk or a panic. A correction alone is also proved not to panic, outside Stet's store.
 - The privacy proofs name four queries, so a new one needs its own. They don't cover what a mutation answers, or the mail, beyond the function that hides a private title.
@@ -46,9 +48,10 @@ To check it, run `stet prove --thorough` and `stet test --thorough --scripts`. T
 Every save checks these.
 - Only a coordinator or an admin changes someone else's details.
 - Nobody is given a current colleague's name.
+- Whoever comes back to the team, by any route, is on each topic that kept their seat.
 
 ## What's only tested
-- Just when the other calls are accepted, such as who may post a recap, reopen a topic or add people to a public one. Random runs on a public and a private topic are compared with a plain model (src/model.tests), along with the threads, the board, the grid and who gets which email. They add, take off, hand over, take over, disable accounts, correct any recap and send from out-of-date screens. They leave out rewording and reminders, which have examples.
+- Just when the other calls are accepted, such as who may post a recap, reopen a topic or add people to a public one. Random runs on a public and a private topic are compared with a plain model (src/model.tests), along with the threads, the board, the grid and who gets which email. They add, take off, hand over, take over, disable and enable accounts, correct any recap and send from out-of-date screens. They leave out rewording and reminders, which have examples.
 - That no other route tells an outsider what a private topic says, that a member's board gives no sign of one, and that members can't see the grid or email addresses.
 - Races, lost replies, crashes and restarts.
 - The grid's counts, the board, the search, the wording of a topic's history, the mail, accounts, and everything on the page.

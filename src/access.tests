@@ -1,7 +1,9 @@
+import calls { Seen }
 import server/access_test { Customer }
 import server/scenarios { Reply, TestClient, anonymous }
 import server/two_worlds
 import ./account { signed_in }
+import ./closing
 import ./main { play }
 import ./office { Actor, hire, lunch }
 import ./people { invited }
@@ -58,6 +60,23 @@ test "no member outside a private topic can tell that it's there" with scenarios
   two_worlds.run(play, worlds => {
     (ann, bo) = (hire("Ann"), hire("Bo"))
     _ = worlds.secretly(owner: ann.client, outsiders: [bo.client], () => confide(ann, "raises"))
+  })
+}
+
+test "whoever enables an account can't tell that it was put back on a private topic"
+    with scenarios {
+  set_time_limit(5m)
+  two_worlds.run(play, worlds => {
+    (ann, cy, coco) = (hire("Ann"), hire("Cy"), hire("Coco", :coordinator))
+    pay = ann.start("Pay", [cy], is_private: true)
+    ann.recap(pay, [ann])
+    coco.disable(cy)
+    _ = worlds.secretly(owner: ann.client, outsiders: [coco.client], () => {
+      ann.take_off(pay, cy)
+      ann.client.post_call(Server.closing.close(Seen.of(ann.thread(pay).revision), "Done."))
+    })
+
+    coco.client.send(Server.people.set_disabled(cy.id, false))
   })
 }
 

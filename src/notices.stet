@@ -48,8 +48,8 @@ fn told_of(topic: Topic, event: Event) -> List<(Text, Reason)> {
       // Those who were ticked are told too, or they'd never notice a mistake.
       tell(absent, :your_turn) + tell(recap.ticked, :ticked)
     }
-    :added(people) =>
-      people.map(person => (person, if topic.awaits(person) { :your_turn } else { :listed }))
+    :added(people) => welcome(topic, people)
+    :returned(person) => welcome(topic, [person])
     :removed(person) => tell([person], :taken_off)
     :handed_to(person) => tell([person], :handed_over)
     :reminded => tell(topic.awaited(), :reminder)
@@ -57,6 +57,10 @@ fn told_of(topic: Topic, event: Event) -> List<(Text, Reason)> {
     :reopened => tell(topic.concerned, :reopened)
     :reworded | :reply | :nothing_to_add | :correction(_) => []
   }
+}
+
+fn welcome(topic: Topic, people: [Text]) -> List<(Text, Reason)> {
+  people.map(person => (person, if topic.awaits(person) { :your_turn } else { :listed }))
 }
 
 fn tell(people: [Text], reason: Reason) -> List<(Text, Reason)> {

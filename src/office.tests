@@ -67,7 +67,9 @@ pub fn Actor.take_off(self, topic: Str, other: Actor) {
   @client.send(Server.seating.remove(topic, other.id))
 }
 
-pub fn Actor.disable(self, other: Actor) { @client.send(Server.people.set_disabled(other.id, true)) }
+pub fn Actor.disable(self, other: Actor) {
+  @client.send(Server.people.set_disabled(other.id, true))
+}
 
 // Disabling signed them out, so they sign in again.
 pub fn Actor.enable(self, edit other: Actor, name: Str) {

@@ -12,6 +12,7 @@ import server/password_reset
 import ./account_mail
 import ./colleague { Colleague, UserName }
 import ./roles { Role }
+import ./seating
 import ./state { database, State }
 import ./team
 import ./turn_claims { is_owed_a_turn }
@@ -98,6 +99,7 @@ export mutation set_role(staff: Staff, edit _db: State, edit tx: Tx, id: Text, r
 }
 
 // For someone who has left. They're signed out and can't sign in, and their rows stay.
+// Enabling them again puts them back on the topics that they were taken off meanwhile.
 export mutation set_disabled(
   staff: Staff,
   edit db: State,
@@ -108,8 +110,13 @@ export mutation set_disabled(
   // Once they're enabled, each turn that they were owed is theirs to take, in an open topic.
   claim if succeeds and not is_disabled and (old db).colleagues.row(id)?.has_left == true {
     every topic_id: Text {
-      if (old db).topics.row(topic_id) is some(was) and was.keeps_a_seat_for(id) and is_owed_a_turn(was, id) {
-        db.topics.row(topic_id) is some(now) and now.concerned.has(id) and is_owed_a_turn(now, id) and not now.is_closed
+      if (old db).topics.row(topic_id) is some(was)
+          and was.keeps_a_seat_for(id)
+          and is_owed_a_turn(was, id) {
+        db.topics.row(topic_id) is some(now)
+          and now.concerned.has(id)
+          and is_owed_a_turn(now, id)
+          and not now.is_closed
       }
     }
   }
@@ -122,6 +129,8 @@ export mutation set_disabled(
     if team.is_name_taken(db, id, name) {
       fail calls.invalid("Someone else is now called {name}. Ask them to change their name first.")
     }
+
+    if db.colleagues.get(id)?.has_left == true { seating.put_back(edit db, edit tx, id) }
   }
 
   _ = db.colleagues.update(id, details => { details.has_left = is_disabled })

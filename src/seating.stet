@@ -5,6 +5,9 @@ import ./access
 import ./history
 import ./state { State }
 import ./team
+import ./topic { Topic }
+import ./topic_rules
+import ./turn_claims { is_owed_a_turn }
 
 export mutation add(user: User, edit db: State, edit tx: Tx, id: Text, colleagues: List<Text>) {
   var topic = access.topic_to(db, user, id, :manage)
@@ -46,4 +49,52 @@ export mutation take_over(user: User, edit db: State, edit tx: Tx, id: Text) {
   var topic = access.topic_to(db, user, id, :take_over)
   history.record(edit db, edit tx, id, edit topic, :handed_to(user.id))
   if topic.is_closed { history.record(edit db, edit tx, id, edit topic, :reopened) }
+}
+
+// For someone whose account is enabled again. This covers topics that the caller may not read, so
+// it returns nothing and refuses nothing.
+pub fn put_back(edit db: State, edit tx: Tx, person: Text) {
+  claim every id: Text {
+    is_put_back((old db).topics.row(id), db.topics.row(id), person)
+  }
+
+  ids = db.topics.all().keys()
+  for done, id in ids {
+    invariant every i in 0..done {
+      is_put_back((old db).topics.row(ids[i]), db.topics.row(ids[i]), person)
+    }
+
+    invariant every other: Text {
+      ids[..done].has(other) or identical(db.topics.row(other), (old db).topics.row(other))
+    }
+
+    put_back_on(edit db, edit tx, id, person)
+  }
+}
+
+fn put_back_on(edit db: State, edit tx: Tx, id: Text, person: Text) {
+  claim db.topics.differs_only_at((old db).topics, id)
+  claim is_put_back((old db).topics.row(id), db.topics.row(id), person)
+
+  var topic = db.topics.get(id) else return
+  if not topic.keeps_a_seat_for(person) { return }
+  history.record(edit db, edit tx, id, edit topic, :returned(person))
+  if topic.is_closed and not topic.has_heard_everyone() {
+    history.record(edit db, edit tx, id, edit topic, :reopened)
+  }
+}
+
+// A topic that kept their seat has them back, and stays closed just if nobody on it is owed a turn.
+// Any other is left alone.
+spec fn is_put_back(before: Topic?, after: Topic?, person: Text) -> Bool {
+  was = before else return after is none
+  if not was.keeps_a_seat_for(person) { return identical(after, before) }
+  after is some(now)
+    and now.owner == was.owner
+    and now.is_private == was.is_private
+    and now.concerned[..] == was.concerned + [person]
+    and topic_rules.agrees_with_history(was, now)
+    and is_owed_a_turn(now, person) == is_owed_a_turn(was, person)
+    and now.is_closed
+      == (was.is_closed and every listed in now.concerned { not is_owed_a_turn(now, listed) })
 }

@@ -122,9 +122,13 @@ pub State is saved_state.Stored {
       tx.keeps_rule("a topic is only taken from an owner who has left, by someone on it", is_fair)
     proved require kept_owners
 
-    is_hidden = all_edits(before, after, (was, now) => topic_rules.stays_private(was, now, user))
+    is_hidden = all_edits(
+      before,
+      after,
+      (was, now) => topic_rules.stays_private(before, after, was, now, user),
+    )
     kept_privacy =
-      tx.keeps_rule("a private topic stays so, and only its owner adds people", is_hidden)
+      tx.keeps_rule("a private topic stays so, and only its owner adds new people", is_hidden)
     proved require kept_privacy
 
     ticks_inside = topics.all_changes(before.topics, (_, old_topic, new_topic) => {

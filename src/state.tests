@@ -127,7 +127,7 @@ test "whoever comes back to the team is put back on their topics" {
   rule = broken_rule("ann", before: sample_without_cy(), db => {
     db.colleagues.put("cy", Colleague { name: "Cy" })
     if is_put_back {
-      _ = db.topics.update("desks", desks => desks.record(entry("ann", :added(["cy"]))))
+      _ = db.topics.update("desks", desks => desks.record(entry("ann", :returned("cy"))))
     }
   })
 
@@ -168,6 +168,18 @@ test "a private topic stays private" {
   expect topic_rule("ann", desks => { desks.is_private = false }).contains("private")
 }
 
+test "anyone but its owner can only put back on a private topic someone who is being enabled" {
+  (person, is_enabled) = (each("cy", "di"), each(true, false))
+  var before = sample_without_cy()
+  before.colleagues.put("di", Colleague { name: "Di", has_left: true })
+  rule = broken_rule("bo", before: before, db => {
+    _ = db.colleagues.update(person, details => { details.has_left = not is_enabled })
+    _ = db.topics.update("desks", desks => desks.record(entry("bo", :returned(person))))
+  })
+
+  expect if person == "cy" and is_enabled { rule == "" } else { rule.contains("private") }
+}
+
 test "no outsider is ticked in a private topic" {
   expect event_rule("bo", [lunch_with(["bo", "cy"])]) == ""
   expect event_rule(each("ann", "bo"), [lunch_with(["bo", "di"])]).contains("no outsider")
@@ -177,6 +189,7 @@ test "a change of owner, people or closed state is saved with its entry, or not 
   event = each(
     Event.handed_to("bo"),
     Event.added(["di"]),
+    Event.returned("di"),
     Event.removed("cy"),
     Event.closed,
     Event.reopened,

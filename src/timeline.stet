@@ -49,6 +49,8 @@ fn describe(db: State, reading: Reading, position: Int, entry: Entry) -> Happeni
     :added(people) => :note("added {people.map(person => db.name_of(person)).join(", ")}")
     :removed(person) if person == entry.author => :note("stepped off")
     :removed(person) => :note("took {db.name_of(person)} off the topic")
+    :returned(person) =>
+      :note("enabled {db.name_of(person)}'s account, which put them back on the topic")
     :handed_to(person) if person == entry.author => :note("took over as owner")
     :handed_to(person) => :note("handed the topic to {db.name_of(person)}")
     :reminded => :note("sent a reminder")

@@ -22,6 +22,7 @@ pub type Event =
   | reminded
   | closed
   | reopened
+  | returned(Text)  // Its author enabled this person's account, which gave them back their seat.
 
 pub data Entry { author: Text, at: Moment, event: Event }
 
@@ -36,6 +37,7 @@ pub data Topic {
 pub fn Topic.record(edit self, take entry: Entry) {
   match entry.event {
     :added(people) => @concerned.extend(people)
+    :returned(person) => @concerned.push(person)
     :removed(person) => @concerned.retain(other => other != person)
     :handed_to(person) => @owner = person
     :closed => @is_closed = true
@@ -52,8 +54,8 @@ pub fn Topic.concerns(self, person: Text) -> Bool { @concerned.has(person) }
 // allowed once they've left the team, so it's undone if they come back.
 pub fn Topic.keeps_a_seat_for(self, person: Text) -> Bool {
   if @concerns(person) { return false }
-  latest =
-    @entries.find_last_where(entry => entry.event is :removed(other) and other == person) else return false
+  latest = @entries.find_last_where(entry => entry.event is :removed(other) and other == person)
+    else return false
   @entries[latest].author != person and @entries[..latest].any(entry => entry.event is :recap(_))
 }
 

@@ -45,9 +45,19 @@ pub fn changes_hands_fairly(db: State, before: Topic, after: Topic, user: Str) -
   after.owner == before.owner or before.owner == user or takes_over
 }
 
-pub fn stays_private(before: Topic, after: Topic, user: Str) -> Bool {
-  adds_nobody = after.concerned.all(person => before.concerns(person))
-  not before.is_private or (after.is_private and (adds_nobody or before.owner == user))
+pub fn stays_private(
+  db_before: State,
+  db_after: State,
+  before: Topic,
+  after: Topic,
+  user: Str,
+) -> Bool {
+  adds_nobody_new = after.concerned.all(person => {
+    before.concerns(person)
+      or (before.keeps_a_seat_for(person) and comes_back(db_before, db_after, person))
+  })
+
+  not before.is_private or (after.is_private and (adds_nobody_new or before.owner == user))
 }
 
 // A tick lets someone read a private topic, so it would be another way to let an outsider in.
@@ -68,9 +78,10 @@ pub fn agrees_with_history(before: Topic, after: Topic) -> Bool {
     and after.is_closed == is_closed_after(before, news)
     and are_seated_as_told(before.concerned, before, after, news)
     and are_seated_as_told(after.concerned, before, after, news)
-    and news.all(entry => {
-      :added(people) = entry.event else return true
-      are_seated_as_told(people, before, after, news)
+    and news.all(entry => match entry.event {
+      :added(people) => are_seated_as_told(people, before, after, news)
+      :returned(person) => after.concerns(person) == is_concerned_after(before, news, person)
+      else => true
     })
 }
 
@@ -90,13 +101,13 @@ fn are_seated_as_told(people: [Text], before: Topic, after: Topic, news: [Entry]
 
 fn is_concerned_after(before: Topic, news: [Entry], person: Text) -> Bool {
   latest = news.last_where(entry => moves(entry, person)) else return before.concerns(person)
-  latest.event is :added(_)
+  latest.event is :added(_) | :returned(_)
 }
 
 fn moves(entry: Entry, person: Text) -> Bool {
   match entry.event {
     :added(people) => people.has(person)
-    :removed(other) => other == person
+    :removed(other) | :returned(other) => other == person
     else => false
   }
 }

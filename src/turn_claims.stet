@@ -68,6 +68,7 @@ pub proof fn one_response_is_always_enough(topic: Topic, entry: Entry) {
 pub proof fn nobody_else_can_give_up_your_seat(topic: Topic, person: Text, entry: Entry) {
   require is_owed_a_turn(topic, person) and entry.author != person
   require topic.concerned.has(person) or topic.keeps_a_seat_for(person)
+
   spec next = with_entry(topic, entry)
   claim next.concerned.has(person) or next.keeps_a_seat_for(person)
 }
