@@ -18,6 +18,17 @@ pub spec fn is_outsider(topic: Topic, person: Text) -> Bool {
     }
 }
 
+// It's a private topic that doesn't concern them, whether or not it once did.
+pub spec fn is_off(topic: Topic, person: Text) -> Bool {
+  topic.is_private and every listed in topic.concerned { listed != person }
+}
+
+pub spec fn is_ticked(topic: Topic, person: Text, position: Int) -> Bool {
+  0 <= position < topic.entries.size
+    and topic.entries[position].event is :recap(recap)
+    and recap.ticked.has(person)
+}
+
 pub spec fn is_readable(db: State, person: Text, id: Str) -> Bool {
   db.topics.row(id) is some(topic) and not is_outsider(topic, person)
 }

@@ -1,4 +1,4 @@
-// What's proved about an outsider's view of a private topic. None of this runs.
+// What's proved about a private topic, as seen by someone who isn't on it. None of this runs.
 //
 // Each function asks a query, changes the topic's words, and asks again. So a leak through a
 // search, a count or a refusal would make its claim false too.
@@ -7,11 +7,12 @@
 // their table. That's why these queries read them in a `map`, apart from the rest of their work.
 import server/backend { Now, Staff, User }
 import server/private_rows { Private }
-import ./access { is_outsider }
+import ./access { Action, is_off, is_outsider, is_ticked }
 import ./board { Shelf }
 import ./grid { Period }
 import ./state { State }
 import ./thread
+import ./topic { Entry }
 import ./words { Subject }
 
 // A topic's title and background, or the words of the entry at some position.
@@ -31,7 +32,13 @@ fn outcome<T, E>(ask: fn() -> T fails E) -> Outcome<T, E> {
 }
 
 spec fn is_hidden(db: State, id: Text, user: User) -> Bool {
-  db.topics.row(id) is some(topic) and is_outsider(topic, user.id)
+  db.topics.row(id) is some(topic) and is_off(topic, user.id)
+}
+
+spec fn is_their_recap(db: State, id: Text, user: User, secret: Secret) -> Bool {
+  secret is :post(position, _)
+    and db.topics.row(id) is some(topic)
+    and is_ticked(topic, user.id, position)
 }
 
 pub fn no_thread_tells(
@@ -42,7 +49,7 @@ pub fn no_thread_tells(
   now: Now,
   asked_id: Text,
 ) -> ProofOnly<Bool> fails nothing {
-  proved require is_hidden(db, id, user)
+  proved require is_hidden(db, id, user) and not is_their_recap(db, id, user, secret)
   claim result
 
   before = outcome(() => thread.get(user, db, now, asked_id))
@@ -103,11 +110,43 @@ pub fn a_hidden_thread_looks_missing(
   id: Text,
   now: Now,
 ) -> ProofOnly<Bool> fails nothing {
-  proved require is_hidden(db, id, user)
+  proved require db.topics.row(id) is some(topic) and is_outsider(topic, user.id)
   claim result
 
   before = outcome(() => thread.get(user, db, now, id))
   db.topics.remove(id)
   after = outcome(() => thread.get(user, db, now, id))
+  proof_only(identical(before, after))
+}
+
+// Nor does anything that the others go on to do, such as closing it, until they're put back on it.
+pub fn no_later_entry_tells(
+  edit db: State,
+  user: User,
+  id: Text,
+  entry: Entry,
+  now: Now,
+) -> ProofOnly<Bool> fails nothing {
+  proved require is_hidden(db, id, user) and entry.author != user.id
+
+  // `State.rules` sees to it that only those on a private topic are ticked in it.
+  proved require if entry.event is :recap(recap) { not recap.ticked.has(user.id) }
+  claim result or not is_hidden(db, id, user)
+
+  before = outcome(() => thread.get(user, db, now, id))
+  _ = db.topics.update(id, topic => topic.record(entry))
+  after = outcome(() => thread.get(user, db, now, id))
+  proof_only(identical(before, after))
+}
+
+// Whatever else they try but a correction, they're refused as if the topic weren't there.
+pub fn no_refusal_tells(edit db: State, user: User, id: Text, action: Action) -> ProofOnly<Bool>
+    fails nothing {
+  proved require is_hidden(db, id, user) and action is not :correct
+  claim result
+
+  before = outcome(() => access.topic_to(db, user, id, action))
+  db.topics.remove(id)
+  after = outcome(() => access.topic_to(db, user, id, action))
   proof_only(identical(before, after))
 }
