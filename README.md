@@ -32,16 +32,18 @@ To check it, run `stet prove --thorough` and `stet test --thorough --scripts`. T
 
 **Whose turn it is** (src/turn_claims.stet). A topic waits for just the people whom the spec says it should, an earlier answer never covers a new recap, and nobody else's post counts as your response.
 
-**Who can read a topic** (src/access.stet and privacy_claims.stet). An outsider is someone whom a private topic doesn't concern, and who was never ticked in it.
-- A topic is found for everyone but an outsider, whatever their role. When an outsider opens it, they're answered as if it didn't exist.
-- Its title, background and posts make no difference to what an outsider gets from any topic's screen, the board or the search. No topic's words make any difference to the grid.
+**Who can read a topic** (src/access.stet, thread.stet and privacy_claims.stet). Someone is *off* a private topic if it doesn't concern them, and an *outsider* if they were never ticked in it either.
+- Everyone gets the whole of a topic unless they're off it, whatever their role. When an outsider opens it, they're answered as if it didn't exist. Anyone else who is off it gets only recaps that ticked them.
+- For anyone who is off it, its title, background and posts make no difference to the board or the search. Nor do they to any topic's screen, apart from the words of those recaps. No topic's words make any difference to the grid.
+- Nothing that others add to its history, such as a correction or its closing, changes what such a person gets at its link, until they're put back on it.
+- The check that each of a topic's mutations begins with refuses them as if it didn't exist, unless they're correcting a tick.
 
 ### Where the proofs stop
 - They trust Stet's libraries to say who is calling, and to store rows. "Has left" means that the app has marked them so. That this follows a disabled account is only tested. A coordinator can disable a member who hasn't really left, and so take over their topic for good, or have one closed without them until they're enabled.
 - They go by the recaps as they were saved. That a recap is saved with the ticks that its writer gave, and any post with its words, is only tested.
 - They're about calls that return, so they say nothing of timing, a failed disk or a panic. A correction alone is also proved not to panic, outside Stet's store.
 - The privacy proofs name four queries, so a new one needs its own. They don't cover what a mutation answers, or the mail, beyond the function that hides a private title.
-- That a private topic exists isn't a proved secret. The grid counts its conversations, and ids begin with a counter.
+- That a private topic exists isn't a proved secret. The grid counts its conversations, and ids begin with a counter. A recap is sent with its position, so someone who has stepped off can tell how many entries came before it, which they could read at the time.
 - None of them covers the page.
 
 ## What's only checked at run time
@@ -52,7 +54,8 @@ Every save checks these.
 
 ## What's only tested
 - Just when the other calls are accepted, such as who may post a recap, reopen a topic or add people to a public one. Random runs on a public and a private topic are compared with a plain model (src/model.tests), along with the threads, the board, the grid and who gets which email. They add, take off, hand over, take over, disable and enable accounts, correct any recap and send from out-of-date screens. They leave out rewording and reminders, which have examples.
-- That no other route tells an outsider what a private topic says, that a member's board gives no sign of one, and that members can't see the grid or email addresses.
+- Just what someone who has stepped off a private topic is shown of each recap that ticked them, and that it isn't listed on their board.
+- That no other route tells them or an outsider what a private topic says, that a member's board gives no sign of one, and that members can't see the grid or email addresses.
 - Races, lost replies, crashes and restarts.
 - The grid's counts, the board, the search, the wording of a topic's history, the mail, accounts, and everything on the page.
 - Its size: 50 people, 1,000 topics and 3,200 recaps. The board and the grid read every topic, so this is for a team and not a whole company.

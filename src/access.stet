@@ -4,10 +4,12 @@ import calls
 import server/backend { User }
 import server/private_rows { Private }
 import ./state { State }
-import ./topic { Topic }
+import ./topic { Entry, Recap, Topic }
 import ./words { Subject }
 
-// This is the rule as NOTES.md gives it. It shares no helper with `may_read`, which it checks.
+// These are the rules as NOTES.md gives them. They share no helper with the code that they check.
+
+// It's a private topic of which they may read nothing at all.
 pub spec fn is_outsider(topic: Topic, person: Text) -> Bool {
   topic.is_private
     and (every listed in topic.concerned { listed != person })
@@ -30,18 +32,13 @@ pub spec fn is_ticked(topic: Topic, person: Text, position: Int) -> Bool {
 }
 
 pub spec fn is_readable(db: State, person: Text, id: Str) -> Bool {
-  db.topics.row(id) is some(topic) and not is_outsider(topic, person)
+  db.topics.row(id) is some(topic) and not is_off(topic, person)
 }
 
-// A topic, and someone who may read it. Only this module can make one.
+// A topic, and someone who may read all of it. Only this module can make one.
 pub check Reading { pub readonly id: Text, pub readonly topic: Topic, pub readonly reader: Text }
 
-// Someone who has stepped off a private topic can still see, and correct, where they were ticked.
-fn may_read(topic: Topic, person: Text) -> Bool {
-  not topic.is_private
-    or topic.concerns(person)
-    or topic.entries.any(entry => entry.event is :recap(recap) and recap.ticked.has(person))
-}
+fn may_read(topic: Topic, person: Text) -> Bool { not topic.is_private or topic.concerns(person) }
 
 pub fn find(db: State, person: Text, id: Str) -> Reading? {
   claim (result is not none) == is_readable(db, person, id)
@@ -54,16 +51,19 @@ pub fn find(db: State, person: Text, id: Str) -> Reading? {
 }
 
 // A private topic gets the same answer as one that doesn't exist.
+const missing = "That topic doesn't exist, or it's private."
+
 pub fn reading(db: State, user: User, id: Str) -> Reading {
   claim succeeds == is_readable(db, user.id, id)
   claim if succeeds {
     result.id == id and result.reader == user.id and db.topics.row(id) == result.topic
   }
 
-  find(db, user.id, id) else fail calls.not_found("That topic doesn't exist, or it's private.")
+  find(db, user.id, id) else fail calls.not_found(missing)
 }
 
-// This is the only way into a private row. It gives none for a row of any other topic.
+// This and `Tick.words` are the only ways into a private row. It gives none for a row of any other
+// topic.
 pub fn read_words<T>(reading: Reading, stored: Private<T>) -> read T? {
   from stored
 
@@ -80,6 +80,65 @@ pub fn Reading.subject(self, db: State) -> Subject {
 pub fn Reading.words_at(self, db: State, position: Int) -> Text {
   stored = db.posts.get((@id, position)) else panic("such an entry is saved with its words")
   read_words(self, stored) else panic("words belong to their topic")
+}
+
+// A recap that ticked someone, which they may read and correct even once they're off the topic.
+// Only this module can make one.
+pub check Tick {
+  pub readonly id: Text,
+  pub readonly position: Int,
+  pub readonly writer: Text,
+  pub readonly recap: Recap,
+  pub readonly is_corrected: Bool,
+}
+
+// If no recap ticked them, it's as if the topic didn't exist.
+pub fn ticks(db: State, user: User, id: Str) -> List<Tick> {
+  claim succeeds
+    == (db.topics.row(id) is some(topic)
+      and any position in 0..topic.entries.size { is_ticked(topic, user.id, position) })
+  claim if succeeds and db.topics.row(id) is some(topic) {
+    every tick in result { tick.id == id and is_ticked(topic, user.id, tick.position) }
+  }
+
+  topic = db.topics.get(id) else fail calls.not_found(missing)
+  found = ticks_in(id, topic, user.id)
+  if found.is_empty() { fail calls.not_found(missing) }
+  found
+}
+
+fn ticks_in(id: Str, topic: Topic, person: Text) -> List<Tick> {
+  topic.recaps_ticking(person).map(position => tick_at(id, topic, person, position))
+}
+
+fn tick_at(id: Str, topic: Topic, person: Text, position: Int) -> Tick {
+  recap = topic.recap_at(position) else panic("only a recap has ticks")
+  writer = topic.entries[position].author
+  Tick { id, position, writer, recap, is_corrected: not topic.was_there(person, position) }
+}
+
+pub proof fn others_leave_ticks_alone(id: Str, was: Topic, now: Topic, person: Text, entry: Entry) {
+  require now.entries[..] == was.entries + [entry] and entry.author != person
+  require not is_ticked(now, person, was.entries.size)
+  claim identical(ticks_in(id, now, person), ticks_in(id, was, person))
+
+  prove now.positions()[..] == was.positions() + [was.entries.size]
+
+  filter_join(was.positions(), [was.entries.size], position => now.ticks(person, position))
+  filter_same(
+    was.positions(),
+    position => now.ticks(person, position),
+    position => was.ticks(person, position),
+  )
+  prove now.recaps_ticking(person) == was.recaps_ticking(person)
+  prove every position in was.recaps_ticking(person) {
+    identical(tick_at(id, now, person, position), tick_at(id, was, person, position))
+  }
+}
+
+pub fn Tick.words(self, db: State) -> Text {
+  stored = db.posts.get((@id, @position)) else panic("a recap is saved with its words")
+  stored.read(private_rows.read_as(@id)) else panic("words belong to their topic")
 }
 
 // Whoever is ticked has to be able to read the recap, or they couldn't correct it.
@@ -143,7 +202,14 @@ pub fn may_be_handed(db: State, topic: Topic, person: Text) -> Bool {
 }
 
 // Returns the topic if `user` may do `action` to it. Otherwise the page shows why they may not.
+// A tick can be corrected by someone who may no longer read the topic, so don't show them this.
 pub fn topic_to(db: State, user: User, id: Str, action: Action) -> Topic {
+  if action is :correct
+      and db.topics.get(id) is some(topic)
+      and not topic.recaps_ticking(user.id).is_empty() {
+    return topic
+  }
+
   topic = copy reading(db, user, id).topic
   if refusal(db, topic, user.id, action) is some(reason) { fail calls.forbidden(reason) }
   topic

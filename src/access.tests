@@ -63,6 +63,25 @@ test "no member outside a private topic can tell that it's there" with scenarios
   })
 }
 
+test "someone who has stepped off a private topic can't tell what happens there next"
+    with scenarios {
+  set_time_limit(5m)
+  two_worlds.run(play, worlds => {
+    (ann, bo) = (hire("Ann"), hire("Bo"))
+    pay = ann.start("Pay", [bo], is_private: true)
+    ann.recap(pay, [ann, bo])
+    bo.step_off(pay)
+    _ = worlds.secretly(owner: ann.client, outsiders: [bo.client], () => {
+      ann.correct(pay, 1)
+      ann.reply(pay, "layoff")
+      ann.recap(pay, [ann])
+      ann.client.post_call(Server.closing.close(Seen.of(ann.thread(pay).revision), "Done."))
+    })
+
+    bo.correct(pay, 1)
+  })
+}
+
 test "whoever enables an account can't tell that it was put back on a private topic"
     with scenarios {
   set_time_limit(5m)

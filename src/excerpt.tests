@@ -1,10 +1,11 @@
 // What's left of a private topic for someone who has stepped off it.
 import calls { Edit, Seen }
 import test_tabs { css }
-import server/scenarios
+import server/scenarios { checkpoint, wait }
 import ./board { Shelf }
 import ./closing
 import ./main { play }
+import ./notices { mail_to }
 import ./office { Actor, hire, lunch }
 import ./recaps { Report }
 import ./reminders
@@ -95,5 +96,23 @@ test "no refusal tells them whether it's closed" {
     for call in attempts { expect bo.client.send(call) fails e and e.kind is :not_found }
     rewording = Server.topics.reword(id, Edit.of(shown.details, shown.details))
     expect bo.client.send(rewording) fails e and e.kind is :not_found
+  })
+}
+
+test "mail that was delayed until they'd stepped off tells them only of their tick" {
+  play(() => {
+    (ann, bo) = (hire("Ann"), hire("Bo"))
+    since = checkpoint()
+    scenarios.set_peer("smtp", :down)
+    id = ann.start("Rota", [bo], is_private: true)
+    ann.recap(id, [ann, bo])
+    ann.close(id)
+    ann.reopen(id)
+    bo.step_off(id)
+    scenarios.set_peer("smtp", :ok)
+    wait(15m)
+    expect mail_to("Bo", since)
+      == ["A private topic: A recap has you as present. If that's wrong, correct it."]
+    expect scenarios.last_as_reply(since.outgoing_calls("MAIL")).contains("/topics/{id}")
   })
 }

@@ -19,8 +19,8 @@ import ./routes
 import ./state { database }
 import ./turn_claims  // and these
 
-// Only access.read_words can look at what people have written. This doesn't cover a copy of it.
-claim never uses private_rows.read_as except [access.read_words]
+// Only these two can look at what people have written. This doesn't cover a copy of it.
+claim never uses private_rows.read_as except [access.read_words, access.Tick.words]
 
 fn main() {
   system.private_file_modes()  // so that this machine's other users can't read what it saves

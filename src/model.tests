@@ -21,6 +21,7 @@ pub type Move =
 
 pub data ModelRecap {
   position: Int,
+  writer: Int,
   days_ago: Int,
   concerned: List<Int>,
   ticked: List<Int>,
@@ -40,8 +41,11 @@ pub data ModelTopic {
 
 pub data Model { topics: List<ModelTopic>, leavers: List<Int> = [] }
 
-pub fn ModelTopic.shows_to(self, who: Int) -> Bool {
-  not @is_private or @concerned.has(who) or @recaps.any(it => it.ticked.has(who))
+pub fn ModelTopic.shows_to(self, who: Int) -> Bool { not @is_private or @concerned.has(who) }
+
+// All that they can read of a topic that isn't shown to them.
+pub fn ModelTopic.excerpt(self, who: Int) -> List<ModelRecap> {
+  @recaps.filter(it => it.ticked.has(who))
 }
 
 pub fn ModelTopic.unanswered(self, who: Int) -> List<Int> {
@@ -100,6 +104,7 @@ pub fn ModelTopic.apply(edit self, who: Int, move: Move) {
   match move {
     :recap(ticked, days_ago) => @recaps.push(ModelRecap {
       position,
+      writer: who,
       days_ago,
       concerned: @concerned,
       ticked,

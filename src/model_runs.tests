@@ -1,6 +1,7 @@
 // Random runs of calls, each of which the server has to treat as the model in model.tests does.
 import calls { ExportCall, Seen }
 import random
+import time
 import server/scenarios { Checkpoint, TestClient, checkpoint, wait }
 import ./absences { Tally }
 import ./account { signed_in }
@@ -8,7 +9,9 @@ import ./board { Card, Shelf }
 import ./closing { Revision }
 import ./grid { Period }
 import ./main { play }
-import ./model { Model, ModelTopic, Move, everyone, mail_for, misses, misses_with, names }
+import ./model {
+  Model, ModelRecap, ModelTopic, Move, everyone, mail_for, misses, misses_with, names,
+}
 import ./office { Actor, hire, lunch, on_day }
 import ./people
 import ./recaps
@@ -165,13 +168,15 @@ fn Office.new(model: Model) -> Office {
   Office { admin: signed_in("admin"), team, ids, screens: everyone.map(_ => copy screens) }
 }
 
+fn day_of(days_ago: Int) -> time.Date {
+  on_day("2027-03-01").plus_days(-days_ago) else panic("that isn't a date")
+}
+
 fn Office.request_for(self, call: Call) -> ExportCall<()> {
   (id, screen) = (@ids[call.topic], @screens[call.who][call.topic])
   match call.move {
-    :recap(ticked, days_ago) => {
-      day = on_day("2027-03-01").plus_days(-days_ago) else panic("that isn't a date")
-      Server.recaps.post(id, lunch(ticked.map(who => @team[who]), "{day}"))
-    }
+    :recap(ticked, days_ago) =>
+      Server.recaps.post(id, lunch(ticked.map(who => @team[who]), "{day_of(days_ago)}"))
     :reply => Server.responses.reply(Seen.of(screen.prompt), "Good.")
     :add_nothing => Server.responses.add_nothing(Seen.of(screen.prompt))
     :correct(position) => Server.recaps.correct(id, position)
@@ -196,6 +201,9 @@ fn Office.play_step(edit self, step: Step, world: World) {
 
       status = @team[call.who].client.post_call(@request_for(call)).status()
       expect status < 500 and (status == 200) == world.allows(call)
+      is_off =
+        not (world.model.topics[call.topic].shows_to(call.who) or world.model.leavers.has(call.who))
+      if is_off and call.move is not :correct(_) { expect status == 404 }
     }
     :set_disabled(who, is_disabled) => {
       @admin.send(Server.people.set_disabled(@team[who].id, is_disabled))
@@ -206,6 +214,11 @@ fn Office.play_step(edit self, step: Step, world: World) {
 
 fn Office.compare_thread(self, world: World, who: Int, number: Int) {
   if not world.can_load(who, number) {
+    excerpt = world.model.topics[number].excerpt(who)
+    if not excerpt.is_empty() and not world.model.leavers.has(who) {
+      return @compare_excerpt(excerpt, who, number)
+    }
+
     expect @team[who].thread(@ids[number]) fails e
       and e.kind == if world.model.leavers.has(who) { :signed_out } else { :not_found }
     return
@@ -222,6 +235,22 @@ fn Office.compare_thread(self, world: World, who: Int, number: Int) {
       and conversation.present.map(it => it.name) == recap.present.map(it => names[it])
       and conversation.may_correct == recap.present.has(who)
   }
+}
+
+fn Office.compare_excerpt(self, expected: [ModelRecap], who: Int, number: Int) {
+  expect @team[who].client.send(Server.thread.get(@ids[number])) is :excerpt(shown)
+    and shown.map(
+      it => (it.position, it.writer, it.day, it.ticked.map(person => person.name), it.is_corrected)
+    )
+      == expected.map(
+        it => (
+          it.position,
+          names[it.writer],
+          day_of(it.days_ago),
+          it.ticked.map(person => names[person]),
+          not it.present.has(who),
+        )
+      )
 }
 
 fn Office.compare_board(self, model: Model, who: Int) {
@@ -353,6 +382,7 @@ type Situation =
   | handing_to_a_leaver
   | closed_topic_taken_over
   | outsider_calls
+  | call_after_stepping_off
 
 fn World.is_in(self, situation: Situation, call: Call) -> Bool {
   (who, move, topic) = (call.who, call.move, @model.topics[call.topic])
@@ -390,7 +420,9 @@ fn World.is_in(self, situation: Situation, call: Call) -> Bool {
       and not works
       and Model { topics: @model.topics }.allows(who, call.topic, move, topic)
     :closed_topic_taken_over => works and move is :take_over and topic.is_closed
-    :outsider_calls => not topic.shows_to(who)
+    :outsider_calls => not topic.shows_to(who) and topic.excerpt(who).is_empty()
+    :call_after_stepping_off =>
+      not works and not topic.shows_to(who) and not topic.excerpt(who).is_empty()
   }
 }
 

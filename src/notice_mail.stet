@@ -32,9 +32,9 @@ fn send(mailer: Mailer, site_url: Href, notice: Notice) {
   colleague = db.colleagues.get(notice.person) else return
   if colleague.has_left or not colleague.wants_mail { return }
 
-  // Someone who is taken off a private topic can't read it any more, but still has to be told.
+  // Someone who is no longer on a private topic is told only that, and of a tick to check.
   reading = access.find(db, notice.person, notice.topic)
-  if reading is none and notice.reason is not :taken_off { return }
+  if reading is none and notice.reason is not :taken_off | :ticked { return }
   is_awaited = reading is some(found) and found.topic.awaits(notice.person)
   if notice.reason is :your_turn | :reminder and not is_awaited { return }
 
@@ -42,7 +42,8 @@ fn send(mailer: Mailer, site_url: Href, notice: Notice) {
   address =
     smtp.Address.parse_international(member.name) else fail jobs.give_up(error.other("bad address"))
   (headline, sentence) = wording(notice.reason)
-  link: Href = if reading is none { site_url } else { "{site_url}/topics/{notice.topic}" }
+  can_open = reading is not none or notice.reason is :ticked
+  link: Href = if can_open { "{site_url}/topics/{notice.topic}" } else { site_url }
   message = smtp.Mail {
     sender: smtp.Mailbox { name: "What Was Said at Lunch", address: mailer.sender },
     to: [smtp.Mailbox { name: "", address }],

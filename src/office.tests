@@ -35,7 +35,10 @@ pub fn Actor.start(self, title: Str, others: [Actor], is_private: Bool = false) 
   @client.send(Server.topics.start(title, "", others.map(it => it.id), is_private))
 }
 
-pub fn Actor.thread(self, topic: Str) -> Thread { @client.send(Server.thread.get(topic)) }
+pub fn Actor.thread(self, topic: Str) -> Thread {
+  :whole(whole) = @client.send(Server.thread.get(topic)) else panic("they got only an excerpt")
+  whole
+}
 
 pub fn Actor.recap(self, topic: Str, present: [Actor], day: Str = "2027-03-01") {
   @client.send(Server.recaps.post(topic, lunch(present, day)))

@@ -134,7 +134,11 @@ pub fn no_later_entry_tells(
   claim result or not is_hidden(db, id, user)
 
   before = outcome(() => thread.get(user, db, now, id))
-  _ = db.topics.update(id, topic => topic.record(entry))
+  was = db.topics.get(id) else return proof_only(true)
+  var topic = copy was
+  topic.record(entry)
+  proof access.others_leave_ticks_alone(id, was, topic, user.id, entry)
+  db.topics.put(id, topic)
   after = outcome(() => thread.get(user, db, now, id))
   proof_only(identical(before, after))
 }

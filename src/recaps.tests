@@ -58,7 +58,10 @@ test "the page lets someone correct a tick in a closed, private topic that they'
     tab = bo.client.open_tab("/topics/{pay}")
     tab.click("I wasn't there")
     tab.click("Correct the recap")
-    expect tab.texts(css(".absent .name")) == ["Bo"] and not tab.is_visible("I wasn't there")
+    expect tab.is_visible("You've said that you weren't there.")
+      and not tab.is_visible("I wasn't there")
+    expect ann.thread(pay).posts[1].happening is :recap(first)
+      and first.absent.map(it => it.name) == ["Bo"]
     expect ann.thread(pay).is_closed
   })
 }

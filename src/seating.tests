@@ -69,9 +69,9 @@ test "someone steps off once they've had their turn, and the owner once they've 
     expect owner_tab.is_visible("Owned by Bo")
     ann.client.send(Server.seating.step_off(pay))
 
-    // She was ticked, so she can still read it and correct that, but she can't let herself back in.
+    // She was ticked, so she can still correct that, but she can't let herself back in.
     ann.correct(pay, 1)
-    expect ann.client.send(Server.seating.join(pay)) fails e and e.kind is :forbidden
+    expect ann.client.send(Server.seating.join(pay)) fails e and e.kind is :not_found
   })
 }
 

@@ -2,6 +2,7 @@
 import server/backend { Now, User }
 import ./access { Action, Reading }
 import ./closing { Revision }
+import ./excerpt { TickedRecap }
 import ./reminders
 import ./responses { Prompt }
 import ./state { State }
@@ -37,9 +38,16 @@ pub data Thread {
   possible_owners: List<Text>,
 }
 
-export query get(user: User, db: State, now: Now, id: Text) -> Thread {
-  reading = access.reading(db, user, id)
-  around_words(db, reading, now, Details(reading.subject(db)), timeline.posts(db, reading))
+pub type Shown = whole(Thread) | excerpt(List<TickedRecap>)
+
+export query get(user: User, db: State, now: Now, id: Text) -> Shown {
+  claim succeeds == (db.topics.row(id) is some(topic) and not access.is_outsider(topic, user.id))
+  claim if succeeds { (result is :whole(_)) == access.is_readable(db, user.id, id) }
+
+  reading = access.find(db, user.id, id)
+    else return :excerpt(access.ticks(db, user, id).map(tick => TickedRecap(db, tick)))
+
+  :whole(around_words(db, reading, now, Details(reading.subject(db)), timeline.posts(db, reading)))
 }
 
 // Fills in the rest of a thread, none of which depends on what people wrote.

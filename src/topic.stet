@@ -72,6 +72,15 @@ pub fn Topic.recap_at(self, position: Int) -> read Recap? {
   recap
 }
 
+// Whether the recap in that position ticks them, even if they've since corrected it.
+pub fn Topic.ticks(self, person: Text, position: Int) -> Bool {
+  @recap_at(position) is some(recap) and recap.ticked.has(person)
+}
+
+pub fn Topic.recaps_ticking(self, person: Text) -> List<Int> {
+  @positions().filter(position => @ticks(person, position))
+}
+
 // Whether they were ticked in that recap, and haven't said otherwise.
 pub fn Topic.was_there(self, person: Text, position: Int) -> Bool {
   recap = @recap_at(position) else return false

@@ -68,7 +68,7 @@ def check():
     # The admin owns every topic, and was never ticked.
     assert len(timed("board/duties")["to_answer"]) == TOPICS + 1
     assert len(timed("board/list", shelf="open", search="saga", page=1)["cards"]) == 1
-    assert len(timed("thread/get", id=longest)["unanswered"]) == RECAPS_IN_LONGEST
+    assert len(timed("thread/get", id=longest)["whole"]["unanswered"]) == RECAPS_IN_LONGEST
     conversations = TOPICS * RECAPS_EACH + RECAPS_IN_LONGEST
     assert timed("grid/get", period="all_time")["conversations"] == conversations
 

@@ -5,6 +5,7 @@ import locale
 import widgets/dialog
 import widgets/relative_time { RelativeTime }
 import ../../share/place { Place }
+import ../../src/excerpt { TickedRecap }
 import ../../src/recaps
 import ../../src/team { Teammate }
 import ../../src/thread { Thread }
@@ -76,7 +77,11 @@ view RecapCard(topic: Thread, post: Post, conversation: Conversation) {
       <dd class="present">
         <Names people={conversation.present}/>
         if conversation.may_correct {
-          <CorrectButton topic_id={topic.id} position={post.position}/>
+          <CorrectButton
+            topic_id={topic.id}
+            position={post.position}
+            detail="You'll be listed as having missed it. If that leaves you owed a turn, the topic will wait for you, even if it has closed. This can't be undone."
+          />
         }
       </dd>
       <dt>"Missed it"</dt>
@@ -85,16 +90,47 @@ view RecapCard(topic: Thread, post: Post, conversation: Conversation) {
   </article>
 }
 
+pub view TickedRecaps(topic_id: Str, recaps: [TickedRecap]) {
+  <ol class="timeline">
+    for recap in recaps {
+      <li>
+        <span class="marker plate"><PlaceIcon place={recap.place}/></span>
+        <article class="recap">
+          <hgroup>
+            <h2>"What was said {recap.place.phrase}"</h2>
+            <p>"{locale.date(recap.day)} · written up by {recap.writer}"</p>
+          </hgroup>
+          <p class="words">{recap.words}</p>
+          <dl>
+            <dt>"Ticked"</dt>
+            <dd>
+              <Names people={recap.ticked}/>
+              if recap.is_corrected {
+                <span class="muted end">"You've said that you weren't there."</span>
+              } else {
+                <CorrectButton
+                  topic_id={topic_id}
+                  position={recap.position}
+                  detail="Those on the topic will see that you missed it. This can't be undone."
+                />
+              }
+            </dd>
+          </dl>
+        </article>
+      </li>
+    }
+  </ol>
+}
+
 view Names(people: [Teammate]) {
   if people.is_empty() { <span class="muted">"Nobody"</span> }
   for person in people { <span class="name">{person.name}</span> }
 }
 
-view CorrectButton(topic_id: Str, position: Int) {
+view CorrectButton(topic_id: Str, position: Int, detail: Str) {
   <button
     class="link end"
     on.click={
-      detail = "You'll be listed as having missed it. If that leaves you owed a turn, the topic will wait for you, even if it has closed. This can't be undone."
       if await dialog.confirm("Ticked by mistake?", detail: detail, accept: "Correct the recap") {
         await Server.recaps.correct(topic_id, position)
       }

@@ -1,5 +1,6 @@
 // One topic: what has been said, and who has yet to have their turn.
 import icons { Icon }
+import ../../src/excerpt { TickedRecap }
 import ../../src/thread { Thread }
 import ./closing_panel { ClosingPanel }
 import ./details_form { DetailsDialog }
@@ -7,26 +8,44 @@ import ./layout { Shell }
 import ./recap_form { RecapDialog, RecapDraft }
 import ./response_form { ResponseForm }
 import ./seats { Seats }
-import ./timeline_view { Timeline }
+import ./timeline_view { TickedRecaps, Timeline }
 
 view TopicScreen(id: Text) at "/topics/{id}" in Shell {
-  live topic = await Server.thread.get(id)
+  live shown = await Server.thread.get(id)
 
-  <title>{@topic.details.title}</title>
+  match @shown {
+    :whole(topic) => <WholeTopic topic={topic}/>
+    :excerpt(recaps) => <Excerpt id={id} recaps={recaps}/>
+  }
+}
+
+view Excerpt(id: Str, recaps: [TickedRecap]) {
+  <title>"A private topic"</title>
+  <main class="flow narrow">
+    <hgroup>
+      <h1>"A private topic"</h1>
+      <p>"You're no longer on it, so you see only the recaps that ticked you."</p>
+    </hgroup>
+    <TickedRecaps topic_id={id} recaps={recaps}/>
+  </main>
+}
+
+view WholeTopic(topic: Thread) {
+  <title>{topic.details.title}</title>
   <main class="flow">
-    <Heading topic={@topic}/>
+    <Heading topic={topic}/>
     <div class="topic">
       <div class="stack discussion">
-        <YourTurn unanswered={@topic.unanswered}/>
-        if not @topic.details.background.is_blank() {
-          <p class="words background">{@topic.details.background}</p>
+        <YourTurn unanswered={topic.unanswered}/>
+        if not topic.details.background.is_blank() {
+          <p class="words background">{topic.details.background}</p>
         }
-        <Timeline topic={@topic}/>
-        if @topic.allowed.has(:post) { <ResponseForm topic={@topic}/> }
+        <Timeline topic={topic}/>
+        if topic.allowed.has(:post) { <ResponseForm topic={topic}/> }
       </div>
       <aside class="stack">
-        <ClosingPanel topic={@topic}/>
-        <div class="card stack"><Seats topic={@topic}/></div>
+        <ClosingPanel topic={topic}/>
+        <div class="card stack"><Seats topic={topic}/></div>
       </aside>
     </div>
   </main>
