@@ -1,5 +1,6 @@
 import test_tabs { css }
-import server/scenarios
+import server/scenarios { checkpoint, kill, wait }
+import ./board
 import ./main { play }
 import ./office { hire }
 
@@ -46,5 +47,36 @@ test "only the owner rewords a topic, which shows in its history" with test_tabs
     expect tab.texts(css("h1")) == ["Standing desks"]
     expect tab.is_visible("Ann edited the title or background")
     expect ann.client.send(rewording) fails e and e.code == "changed_elsewhere"
+  })
+}
+
+test "each edit shows what it replaced, and asks nothing more of anyone" with test_tabs {
+  play(() => {
+    (ann, bo) = (hire("Ann"), hire("Bo"))
+    id = ann.client.send(Server.topics.start("Move stand-up to 9:30", "From March", [bo.id], false))
+    ann.recap(id, [ann])
+    bo.add_nothing(id)
+    wait(1m)
+    since = checkpoint()
+    for background in ["From March", "From Monday"] {
+      details = Details { title: "Move stand-up to 7:30", background }
+      _ = ann.client.send(Server.topics.reword(id, Edit.of(ann.thread(id).details, details)))
+    }
+
+    wait(1m)
+    expect since.outgoing_calls("MAIL").is_empty()
+    kill()
+    scenarios.start([])
+
+    tab = bo.client.open_tab("/topics/{id}")
+    expect tab.texts(css("h1")) == ["Move stand-up to 7:30"] and tab.is_visible("From Monday")
+    expect tab.texts(css("#post-3 .replaced dd")) == ["Move stand-up to 9:30", "From March"]
+    expect tab.texts(css("#post-4 .replaced dd")) == ["Move stand-up to 7:30", "From March"]
+    expect not bo.thread(id).is_my_turn
+    for (search, count) in [("March", 0), ("9:30", 0), ("Monday", 1)] {
+      expect bo.client.send(Server.board.list(:open, search, 1)).cards.size == count
+    }
+
+    ann.close(id)
   })
 }
