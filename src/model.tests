@@ -5,6 +5,9 @@
 pub const names: List<Text> = ["Ann", "Bo", "Cy", "Di"]
 pub const everyone: List<Int> = [0, 1, 2, 3]
 
+// A title and a background.
+pub type Wording = (Text, Text)
+
 pub type Move =
   | recap(ticked: List<Int>, days_ago: Int)
   | reply
@@ -18,6 +21,7 @@ pub type Move =
   | take_off(Int)
   | hand_over(Int)
   | take_over
+  | reword(Wording)
 
 pub data ModelRecap {
   position: Int,
@@ -36,7 +40,9 @@ pub data ModelTopic {
   is_closed: Bool = false,
   recaps: List<ModelRecap> = [],
   post_count: Int = 1,
-  due_back: List<Int> = [],  // Someone else took them off after a recap.
+  wording: Wording = ("Desks", ""),
+  replaced: List<(Int, Wording)> = [],  // Each has the position of its edit.
+  due_back: List<Int> = [],             // Someone else took them off after a recap.
 }
 
 pub data Model { topics: List<ModelTopic>, leavers: List<Int> = [] }
@@ -91,6 +97,7 @@ pub fn Model.allows(self, who: Int, number: Int, move: Move, shown: ModelTopic) 
     :hand_over(other) =>
       may_manage and other != who and topic.concerned.has(other) and not @leavers.has(other)
     :take_over => topic.concerned.has(who) and @leavers.has(topic.owner)
+    :reword(_) => may_manage and shown.wording == topic.wording
   }
 }
 
@@ -99,6 +106,7 @@ fn Model.may_tick(self, topic: ModelTopic, who: Int) -> Bool {
 }
 
 pub fn ModelTopic.apply(edit self, who: Int, move: Move) {
+  if move == :reword(@wording) { return }
   position = @post_count
   @post_count += 1
   match move {
@@ -133,6 +141,10 @@ pub fn ModelTopic.apply(edit self, who: Int, move: Move) {
     :take_over => {
       @owner = who
       @reopen_if_closed()
+    }
+    :reword(wording) => {
+      @replaced.push((position, @wording))
+      @wording = wording
     }
   }
 }

@@ -1,8 +1,8 @@
 // Random runs of calls, each of which the server has to treat as the model in model.tests does.
-import calls { ExportCall, Seen }
+import calls { Edit, Seen }
 import random
 import time
-import server/scenarios { Checkpoint, TestClient, checkpoint, wait }
+import server/scenarios { Checkpoint, Reply, TestClient, checkpoint, wait }
 import ./absences { Tally }
 import ./account { signed_in }
 import ./board { Card, Shelf }
@@ -18,6 +18,7 @@ import ./recaps
 import ./responses { Prompt }
 import ./seating
 import ./thread { Thread }
+import ./topics { Details }
 
 with scenarios
 
@@ -128,10 +129,15 @@ fn World.draw_call(self, edit rng: random.Rng) -> Call {
     :take_off(other),
     :hand_over(other),
     :take_over,
+    :reword((titles[rng.below(titles.size)], backgrounds[rng.below(backgrounds.size)])),
   ]
 
   Call { who: rng.below(everyone.size), topic, move: moves[rng.below(moves.size)], is_stale: false }
 }
+
+// There are so few that an edit often changes only one, or neither, or goes back to an earlier one.
+const titles: List<Text> = ["Desks", "Chairs"]
+const backgrounds: List<Text> = ["", "Upstairs"]
 
 fn some_people(edit rng: random.Rng) -> List<Int> { everyone.filter(_ => rng.below(2) == 0) }
 
@@ -152,9 +158,11 @@ fn draw_run(seed: Size) -> (World, List<Step>) {
 // ## Playing it on the server
 
 // What a topic's screen sends back with a decision.
-data Screen { prompt: Prompt, revision: Revision }
+data Screen { prompt: Prompt, revision: Revision, details: Details }
 
-fn Screen.new(shown: Thread) -> Screen { Screen { prompt: shown.prompt, revision: shown.revision } }
+fn Screen.new(shown: Thread) -> Screen {
+  Screen { prompt: shown.prompt, revision: shown.revision, details: shown.details }
+}
 
 data Office { admin: TestClient, team: List<Actor>, ids: List<Text>, screens: List<List<Screen>> }
 
@@ -172,9 +180,10 @@ fn day_of(days_ago: Int) -> time.Date {
   on_day("2027-03-01").plus_days(-days_ago) else panic("that isn't a date")
 }
 
-fn Office.request_for(self, call: Call) -> ExportCall<()> {
+fn Office.send(self, call: Call) -> Reply {
   (id, screen) = (@ids[call.topic], @screens[call.who][call.topic])
-  match call.move {
+  client = @team[call.who].client
+  request = match call.move {
     :recap(ticked, days_ago) =>
       Server.recaps.post(id, lunch(ticked.map(who => @team[who]), "{day_of(days_ago)}"))
     :reply => Server.responses.reply(Seen.of(screen.prompt), "Good.")
@@ -188,7 +197,13 @@ fn Office.request_for(self, call: Call) -> ExportCall<()> {
     :take_off(who) => Server.seating.remove(id, @team[who].id)
     :hand_over(who) => Server.seating.hand_over(id, @team[who].id)
     :take_over => Server.seating.take_over(id)
+    :reword((title, background)) => {
+      change = Edit.of(screen.details, Details { title, background })
+      return client.post_call(Server.topics.reword(id, change))
+    }
   }
+
+  client.post_call(request)
 }
 
 // `world` is as it was before this step.
@@ -199,7 +214,7 @@ fn Office.play_step(edit self, step: Step, world: World) {
         @screens[call.who][call.topic] = Screen(@team[call.who].thread(@ids[call.topic]))
       }
 
-      status = @team[call.who].client.post_call(@request_for(call)).status()
+      status = @send(call).status()
       expect status < 500 and (status == 200) == world.allows(call)
       is_off =
         not (world.model.topics[call.topic].shows_to(call.who) or world.model.leavers.has(call.who))
@@ -227,6 +242,7 @@ fn Office.compare_thread(self, world: World, who: Int, number: Int) {
   (shown, topic) = (@team[who].thread(@ids[number]), world.model.topics[number])
   expect shown.owner.name == names[topic.owner] and shown.is_closed == topic.is_closed
   expect shown.posts.size == topic.post_count
+  expect (shown.details.title, shown.details.background) == topic.wording
   expect shown.is_my_turn == topic.awaits(who) and shown.unanswered == topic.unanswered(who)
   expect shown.seats.map(seat => (seat.person.name, seat.turn is :awaited))
     == everyone.filter(it => topic.concerned.has(it)).map(it => (names[it], topic.awaits(it)))
@@ -269,6 +285,14 @@ fn Office.compare_board(self, model: Model, who: Int) {
     })
 
     expect ids_of(client.send(Server.board.list(shelf, "", 1)).cards) == expected
+  }
+
+  for word in ["Desks", "Upstairs"] {
+    expected = @ids_where(model, it => {
+      it.shows_to(who) and not it.is_closed and (it.wording.0 == word or it.wording.1 == word)
+    })
+
+    expect ids_of(client.send(Server.board.list(:open, word, 1)).cards) == expected
   }
 }
 
@@ -358,7 +382,7 @@ test "the server allows, and shows, just what the model does" (seed: u16) {
 // ## What the runs reach
 // A run can't find a bug in a situation that it never gets to, so these seeds are always played.
 
-const kept_seeds = 24
+const kept_seeds = 32
 
 test "the server agrees with the model on the kept seeds" {
   set_time_limit(5m)
@@ -383,6 +407,10 @@ type Situation =
   | closed_topic_taken_over
   | outsider_calls
   | call_after_stepping_off
+  | rewording_after_a_response
+  | second_rewording
+  | rewording_that_changes_nothing
+  | stale_rewording
 
 fn World.is_in(self, situation: Situation, call: Call) -> Bool {
   (who, move, topic) = (call.who, call.move, @model.topics[call.topic])
@@ -420,6 +448,12 @@ fn World.is_in(self, situation: Situation, call: Call) -> Bool {
       and not works
       and Model { topics: @model.topics }.allows(who, call.topic, move, topic)
     :closed_topic_taken_over => works and move is :take_over and topic.is_closed
+    :rewording_after_a_response => works
+      and next.wording != topic.wording
+      and topic.recaps.any(it => not it.heard_since.is_empty())
+    :second_rewording => works and next.wording != topic.wording and not topic.replaced.is_empty()
+    :rewording_that_changes_nothing => works and move == :reword(topic.wording)
+    :stale_rewording => is_behind and move is :reword(_)
     :outsider_calls => not topic.shows_to(who) and topic.excerpt(who).is_empty()
     :call_after_stepping_off =>
       not works and not topic.shows_to(who) and not topic.excerpt(who).is_empty()

@@ -21,6 +21,10 @@ pub type State {
   // The words of each recap, reply and decision, by topic id and the entry's position. These belong
   // to their topic too.
   pub posts: store.Table<(Text, Int), Private<Text>> = store.Table(),
+
+  // What each rewording replaced, keyed and owned as posts are. The earliest releases didn't keep
+  // it.
+  pub replaced: store.Table<(Text, Int), Private<Subject>> = store.Table(),
 }
 
 pub State is store.Tables
@@ -49,7 +53,7 @@ pub State is saved_state.Stored {
   // This runs after every change, whichever mutation, job or sign-up made it. If a rule is broken,
   // nothing is saved.
   fn rules(before: State, after: State, edit tx: saved_state.Tx) {
-    State { colleagues, topics, subjects, posts } = after
+    State { colleagues, topics, subjects, posts, replaced } = after
     user = copy tx.user_id
 
     only_own_details = colleagues.all_changes(before.colleagues, (id, _, _) => id == user)
@@ -152,6 +156,24 @@ pub State is saved_state.Stored {
 
     kept_rewording = tx.keeps_rule("rewording a topic shows in its history", rewording_shown)
     proved require kept_rewording
+
+    none_lost = subjects.all_changes(before.subjects, (id, old_subject, _) => {
+      old_subject is none or topic_rules.keeps_replaced_wording(before, after, id)
+    })
+
+    kept_wordings = tx.keeps_rule("an edit is saved with the wording that it replaced", none_lost)
+    proved require kept_wordings
+
+    none_made_up = replaced.all_changes(before.replaced, (key, old_wording, wording) => {
+      (id, position) = key
+      old_wording is none
+        and before.entry_count(id) <= position < after.entry_count(id)
+        and wording == before.subjects.get(id)
+    })
+
+    kept_earlier =
+      tx.keeps_rule("an earlier wording is one that the topic had, and never changes", none_made_up)
+    proved require kept_earlier
   }
 
   // A new release also tests this on all the topics that it starts with.
@@ -176,7 +198,7 @@ pub State is saved_state.Stored {
   }
 }
 
-fn State.entry_count(self, topic_id: Str) -> Int { @topics.get(topic_id)?.entries.size else 0 }
+pub fn State.entry_count(self, topic_id: Str) -> Int { @topics.get(topic_id)?.entries.size else 0 }
 
 // Whether no topic has been removed, and `rule` is true of each that has been edited.
 inline fn all_edits(before: State, after: State, rule: fn(Topic, Topic) -> Bool) -> Bool {

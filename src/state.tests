@@ -215,16 +215,49 @@ test "a change of owner, people or closed state is saved with its entry, or not 
   }
 }
 
-test "rewording a topic shows in its history" {
-  var before = sample_after([("ann", :reworded)])
-  before.subjects.put("desks", Private("desks", Subject { title: "Desks", background: "" }))
-  is_recorded = each(true, false)
-  rule = broken_rule("ann", before: before, db => {
-    db.subjects.put("desks", Private("desks", Subject { title: "Chairs", background: "" }))
-    if is_recorded {
-      _ = db.topics.update("desks", desks => desks.record(entry("ann", :reworded)))
+fn titled(title: words.Title) -> Private<Subject> {
+  Private("desks", Subject { title, background: "" })
+}
+
+// Ann changed "Tables" to "Desks" in position 1.
+fn reworded_sample() -> State {
+  var sample = sample_after([("ann", :reworded)])
+  sample.subjects.put("desks", titled("Desks"))
+  sample.replaced.put(("desks", 1), titled("Tables"))
+  sample
+}
+
+// She changes it to "Chairs". `kept` is what she saves as the wording that this replaced.
+fn rewording_rule(events: [Event], kept: words.Title?) -> Text {
+  broken_rule("ann", before: reworded_sample(), db => {
+    db.subjects.put("desks", titled("Chairs"))
+    if kept is some(title) { db.replaced.put(("desks", 2), titled(title)) }
+    for event in events {
+      _ = db.topics.update("desks", desks => desks.record(entry("ann", event)))
     }
   })
+}
 
-  expect if is_recorded { rule == "" } else { rule.contains("rewording") }
+test "rewording a topic shows in its history, with the wording that it replaced" {
+  expect rewording_rule([:reworded], "Desks") == ""
+  expect rewording_rule([], "Desks").contains("rewording")
+  expect rewording_rule([:reworded], none).contains("that it replaced")
+  expect rewording_rule([:reworded], "Chairs").contains("that it replaced")
+  expect rewording_rule([:reminded, :reworded], "Desks").contains("that it replaced")
+}
+
+test "an earlier wording is never changed, removed or made up" {
+  before = reworded_sample()
+  changed = broken_rule(
+    "ann",
+    before: before,
+    db => db.replaced.put(("desks", each(0, 1, 2)), titled("Desks")),
+  )
+  removed = broken_rule("ann", before: before, db => db.replaced.remove(("desks", 1)))
+  made_up = broken_rule("ann", before: before, db => {
+    db.replaced.put(("desks", 2), titled("Sofas"))
+    _ = db.topics.update("desks", desks => desks.record(entry("ann", :reworded)))
+  })
+
+  for rule in [changed, removed, made_up] { expect rule.contains("earlier wording") }
 }

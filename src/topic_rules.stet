@@ -17,6 +17,16 @@ pub fn adds_rewording(known: Size, after: Topic) -> Bool {
   known <= after.entries.size and after.entries[known..].any(entry => entry.event is :reworded)
 }
 
+// Whether the wording that the topic had is saved with a new entry, where its history will show it.
+pub fn keeps_replaced_wording(db_before: State, db_after: State, id: Text) -> Bool {
+  topic = db_after.topics.get(id) else return false
+  topic.positions().any(position => {
+    position >= db_before.entry_count(id)
+      and topic.entries[position].event is :reworded
+      and db_after.replaced.get((id, position)) == db_before.subjects.get(id)
+  })
+}
+
 pub fn closes_by_owner(before: Topic, after: Topic, user: Str) -> Bool {
   before.is_closed or not after.is_closed or before.owner == user
 }
