@@ -1,10 +1,9 @@
 # Notes
 
 ## Open questions
-Each has the answer that the app gives today. The first three let someone do harm within the rules, so settle them before a release.
+Each has the answer that the app gives today. The first two let someone do harm within the rules, so settle them before a release.
 
 - **Can an owner close before the recap is written?** Yes. Until the first recap they can also take anyone off, and then post it and close. That person is emailed, but can't rejoin a closed topic. The alternative is a waiting time before either.
-- **Can an owner reword a topic that people have answered?** Yes, and close it straight away. The history says that it was edited, but the old wording is gone and nobody is asked again. The alternative is to keep each wording, or to fix it at the first recap.
 - **Should there be a limit on how much one colleague posts?** There's none, and nothing can be deleted. A script with one member's password filled a 512 MB server in half a minute, after which nobody could post or load the board. Disabling them frees nothing, so the server then needs more memory. The alternative is a daily quota.
 - **May a coordinator tell who talks in a private topic?** Yes. The grid counts its conversations, so comparing it from day to day shows who was at one and who missed it. The alternative is to leave private topics out.
 - **How different do two names have to be?** A letter that only looks the same, such as a Cyrillic "А", is enough. A leaver's name is free too, and old posts show their author's name as it is today.
@@ -28,6 +27,7 @@ Each has the answer that the app gives today. The first three let someone do har
 11. Nobody steps off a topic while it's their turn.
 12. Every change to a topic's owner, people, wording or closed state shows in its history.
 13. Being disabled and enabled again never costs anyone a turn that they were owed.
+14. Every wording that a topic has stays on its record.
 
 | Who | May |
 |-|-|
@@ -43,6 +43,7 @@ Each has the answer that the app gives today. The first three let someone do har
 - One response covers every recap before it. Posting a recap isn't a response.
 - A response is refused unless the person's screen had shown every recap, and which was the latest that they missed. It still counts if they later correct a tick in one of those recaps. Closing or reopening is refused if anything has happened that the owner's screen hadn't shown.
 - Enabling an account puts that person back on each topic that someone else took them off after its first recap, unless they've been on it since. That includes closed and private topics, and whoever enables them learns nothing of those that they can't read. Recaps posted meanwhile count toward their turn, but not in the grid, and a closed topic opens again just if they're owed one. The history shows the return and any reopening in the enabler's name, and the emails are those for being added and for a reopening. A topic that was taken over stays with its new owner.
+- An owner can reword an open topic at any time. Nobody is asked again or emailed. The edit shows the title and background that it replaced to those who may read the whole topic, unless it was saved before those were kept. The search uses only the current wording and the posts.
 - A recap's day can't be in the future or over a year ago. It needs at least one tick, and its writer needn't be ticked. Any colleague can be ticked, but in a private topic only those it concerns. Its form keeps what was entered if it's closed, until the writer leaves the topic's screen.
 - Someone who is no longer on a private topic gets the recaps that ticked them at its link, under the heading "A private topic". Each has its writer, day, place, words and ticks as posted, and they can correct their own tick and see that they have. The topic isn't on their board or in their search, and any other call is refused as if it didn't exist. Mail about it that's still unsent is dropped, unless it says that they were ticked or taken off.
 - The grid goes by the day of each conversation, and its periods start by the date in UTC. It counts private topics, without their words, and leaves people who have left out of all its figures.

@@ -18,7 +18,8 @@ To check it, run `stet prove --thorough` and `stet test --thorough --scripts`. T
 - Only its owner can close or reword a topic. It changes hands only if they hand it over, or if they've left and someone it concerns takes it.
 - A topic concerns its owner.
 - Nobody steps off while it's their turn. Once a topic has a recap, nobody who is still on the team is taken off it by someone else.
-- Each change to a topic's owner, people or closed state is in its saved history, and no entry there tells of one that didn't happen. Each rewording is in it too.
+- Each change to a topic's owner, people or closed state is in its saved history, and no entry there tells of one that didn't happen.
+- Each rewording is in that history too, saved with the title and background that it replaced, which are never changed or removed.
 - A private topic is never made public, only its owner can add people to it (apart from putting back someone who is enabled again), and only those it concerns can be ticked in it.
 
 **These calls are accepted just when they should be** (src/recaps.stet, responses.stet and closing.stet).
@@ -34,7 +35,7 @@ To check it, run `stet prove --thorough` and `stet test --thorough --scripts`. T
 
 **Who can read a topic** (src/access.stet, thread.stet and privacy_claims.stet). Someone is *off* a private topic if it doesn't concern them, and an *outsider* if they were never ticked in it either.
 - Everyone gets the whole of a topic unless they're off it, whatever their role. When an outsider opens it, they're answered as if it didn't exist. Anyone else who is off it gets only recaps that ticked them.
-- For anyone who is off it, its title, background and posts make no difference to the board or the search. Nor do they to any topic's screen, apart from the words of those recaps. No topic's words make any difference to the grid.
+- For anyone who is off it, its title, background, earlier wordings and posts make no difference to the board or the search. Nor do they to any topic's screen, apart from the words of those recaps. No topic's words make any difference to the grid.
 - Nothing that others add to its history, such as a correction or its closing, changes what such a person gets at its link, until they're put back on it.
 - The check that each of a topic's mutations begins with refuses them as if it didn't exist, unless they're correcting a tick.
 
@@ -53,11 +54,11 @@ Every save checks these.
 - Whoever comes back to the team, by any route, is on each topic that kept their seat.
 
 ## What's only tested
-- Just when the other calls are accepted, such as who may post a recap, reopen a topic or add people to a public one. Random runs on a public and a private topic are compared with a plain model (src/model.tests), along with the threads, the board, the grid and who gets which email. They add, take off, hand over, take over, disable and enable accounts, correct any recap and send from out-of-date screens. They leave out rewording and reminders, which have examples.
+- Just when the other calls are accepted, such as who may post a recap, reopen a topic or add people to a public one. Random runs on a public and a private topic are compared with a plain model (src/model.tests), along with the threads, the board, the grid and who gets which email. They add, take off, hand over, take over, reword, disable and enable accounts, correct any recap and send from out-of-date screens. They leave out reminders, which have examples.
 - Just what someone who has stepped off a private topic is shown of each recap that ticked them, and that it isn't listed on their board.
 - That no other route tells them or an outsider what a private topic says, that a member's board gives no sign of one, and that members can't see the grid or email addresses.
 - Races, lost replies, crashes and restarts.
-- The grid's counts, the board, the search, the wording of a topic's history, the mail, accounts, and everything on the page.
+- The grid's counts, the board, the search, how a topic's history is shown (including what each edit replaced), the mail, accounts, and everything on the page.
 - Its size: 50 people, 1,000 topics and 3,200 recaps. The board and the grid read every topic, so this is for a team and not a whole company.
 
 ## Reading the code

@@ -82,6 +82,12 @@ pub fn Reading.words_at(self, db: State, position: Int) -> Text {
   read_words(self, stored) else panic("words belong to their topic")
 }
 
+// What the rewording in that position replaced, or none if it was saved before those were kept.
+pub fn Reading.replaced_at(self, db: State, position: Int) -> Subject? {
+  stored = try db.replaced.get((@id, position))
+  read_words(self, stored) else panic("a wording belongs to its topic")
+}
+
 // A recap that ticked someone, which they may read and correct even once they're off the topic.
 // Only this module can make one.
 pub check Tick {

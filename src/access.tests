@@ -1,4 +1,4 @@
-import calls { Seen }
+import calls { Edit, Seen }
 import server/access_test { Customer }
 import server/scenarios { Reply, TestClient, anonymous }
 import server/two_worlds
@@ -8,7 +8,7 @@ import ./main { play }
 import ./office { Actor, hire, lunch }
 import ./people { invited }
 import ./recaps { Report }
-import ./topics
+import ./topics { Details }
 import ./seating
 import ./reminders
 
@@ -101,6 +101,8 @@ test "whoever enables an account can't tell that it was put back on a private to
 
 fn confide(owner: Actor, secret: Str) -> Reply {
   id = owner.client.send(Server.topics.start(secret, secret, [], true))
+  later = Details { title: "More {secret}", background: secret }
+  _ = owner.client.send(Server.topics.reword(id, Edit.of(owner.thread(id).details, later)))
   owner.client.post_call(Server.recaps.post(id, Report { ..lunch([owner]), words: secret }))
 }
 

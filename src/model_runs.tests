@@ -10,7 +10,7 @@ import ./closing { Revision }
 import ./grid { Period }
 import ./main { play }
 import ./model {
-  Model, ModelRecap, ModelTopic, Move, everyone, mail_for, misses, misses_with, names,
+  Model, ModelRecap, ModelTopic, Move, Wording, everyone, mail_for, misses, misses_with, names,
 }
 import ./office { Actor, hire, lunch, on_day }
 import ./people
@@ -18,6 +18,7 @@ import ./recaps
 import ./responses { Prompt }
 import ./seating
 import ./thread { Thread }
+import ./timeline { Post }
 import ./topics { Details }
 
 with scenarios
@@ -243,6 +244,7 @@ fn Office.compare_thread(self, world: World, who: Int, number: Int) {
   expect shown.owner.name == names[topic.owner] and shown.is_closed == topic.is_closed
   expect shown.posts.size == topic.post_count
   expect (shown.details.title, shown.details.background) == topic.wording
+  expect shown.posts.filter_map(replaced_by) == topic.replaced
   expect shown.is_my_turn == topic.awaits(who) and shown.unanswered == topic.unanswered(who)
   expect shown.seats.map(seat => (seat.person.name, seat.turn is :awaited))
     == everyone.filter(it => topic.concerned.has(it)).map(it => (names[it], topic.awaits(it)))
@@ -251,6 +253,11 @@ fn Office.compare_thread(self, world: World, who: Int, number: Int) {
       and conversation.present.map(it => it.name) == recap.present.map(it => names[it])
       and conversation.may_correct == recap.present.has(who)
   }
+}
+
+fn replaced_by(post: Post) -> (Int, Wording)? {
+  :rewording(some(details)) = post.happening else return none
+  (post.position, (details.title, details.background))
 }
 
 fn Office.compare_excerpt(self, expected: [ModelRecap], who: Int, number: Int) {

@@ -15,13 +15,17 @@ import ./thread
 import ./topic { Entry }
 import ./words { Subject }
 
-// A topic's title and background, or the words of the entry at some position.
-pub type Secret = subject(Subject) | post(position: Int, words: Text)
+// A topic's title and background, or the words of the entry at some position, or what it replaced.
+pub type Secret =
+  | subject(Subject)
+  | post(position: Int, words: Text)
+  | replaced(position: Int, subject: Subject)
 
 fn rewrite(edit db: State, id: Text, secret: Secret) {
   match secret {
     :subject(subject) => db.subjects.put(id, Private(id, subject))
     :post(position, words) => db.posts.put((id, position), Private(id, words))
+    :replaced(position, subject) => db.replaced.put((id, position), Private(id, subject))
   }
 }
 

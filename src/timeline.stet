@@ -5,6 +5,7 @@ import ./access { Reading }
 import ./state { State }
 import ./team { Teammate }
 import ./topic { Entry, Recap, Topic }
+import ./topics { Details }
 import ./turn_claims { stands_as_present }
 
 pub data Conversation {
@@ -21,6 +22,7 @@ pub type Happening =
   | reply(Text)
   | correction(day: time.Date, place: Place)
   | decision(Text)
+  | rewording(replaced: Details?)
   | note(Text)  // These words follow the author's name.
 
 pub data Post { key position: Int, author: Text, at: Moment, happening: Happening }
@@ -38,12 +40,12 @@ fn describe(db: State, reading: Reading, position: Int, entry: Entry) -> Happeni
     :recap(recap) => :recap(conversation(db, reading, position, recap))
     :reply => :reply(reading.words_at(db, position))
     :closed => :decision(reading.words_at(db, position))
+    :reworded => :rewording(reading.replaced_at(db, position).map(subject => Details(subject)))
     :correction(corrected) => {
       recap = reading.topic.recap_at(corrected) else panic("only a recap can be corrected")
       :correction(recap.day, recap.place)
     }
     :started => :note("started the topic")
-    :reworded => :note("edited the title or background")
     :nothing_to_add => :note("has nothing to add")
     :added(people) if people.has(entry.author) => :note("joined")
     :added(people) => :note("added {people.map(person => db.name_of(person)).join(", ")}")

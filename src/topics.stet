@@ -45,6 +45,8 @@ export mutation reword(
   saved = Details(access.reading(db, user, id).subject(db))
   edited = change.over(saved)
   if edited != saved {
+    earlier = db.subjects.get(id) else panic("a topic is saved with its subject")
+    db.replaced.insert((id, topic.entries.size), earlier)
     db.subjects.put(id, Private(id, Subject { title: edited.title, background: edited.background }))
     history.record(edit db, edit tx, id, edit topic, :reworded)
   }

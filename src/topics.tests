@@ -46,6 +46,7 @@ test "only the owner rewords a topic, which shows in its history" with test_tabs
     tab.click("Save")
     expect tab.texts(css("h1")) == ["Standing desks"]
     expect tab.is_visible("Ann edited the title or background")
+    expect tab.texts(css(".replaced dd")) == ["Desks", "Left empty"]
     expect ann.client.send(rewording) fails e and e.code == "changed_elsewhere"
   })
 }

@@ -53,6 +53,13 @@ dl {
 }
 dt { color: var(--muted-foreground); font-weight: 400 }
 dd { display: flex; flex-wrap: wrap; align-items: baseline; gap: .35rem; margin: 0 }
+.replaced {
+  grid-column: 2;
+  margin: -.25rem 0 0;
+  padding: .6rem .75rem;
+  border: 1px solid var(--border);
+  border-radius: var(--radius);
+}
 .name {
   padding: .1rem .6rem;
   border: 1px solid var(--basil-line);

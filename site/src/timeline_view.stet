@@ -10,6 +10,7 @@ import ../../src/recaps
 import ../../src/team { Teammate }
 import ../../src/thread { Thread }
 import ../../src/timeline { Conversation, Post }
+import ../../src/topics { Details }
 
 pub view Timeline(topic: Thread) {
   <ol class="timeline">
@@ -23,6 +24,10 @@ pub view Timeline(topic: Thread) {
             text="wasn't there {place.phrase} on {locale.date(day)}"
           />
           :decision(words) => <DecisionCard post={post} words={words}/>
+          :rewording(replaced) => {
+            <Note post={post} text="edited the title or background"/>
+            if replaced is some(details) { <Replaced details={details}/> }
+          }
           :note(text) => <Note post={post} text={text}/>
         }
       </li>
@@ -37,6 +42,19 @@ view Note(post: Post, text: Str) {
     " · "
     <RelativeTime at={post.at} is_past={true}/>
   </p>
+}
+
+view Replaced(details: Details) {
+  <dl class="replaced">
+    <dt>"Title was"</dt>
+    <dd class="words">{details.title}</dd>
+    <dt>"Background was"</dt>
+    if details.background.is_blank() {
+      <dd class="muted">"Left empty"</dd>
+    } else {
+      <dd class="words">{details.background}</dd>
+    }
+  </dl>
 }
 
 view ReplyCard(post: Post, words: Str) {
