@@ -59,7 +59,7 @@ Every save checks these.
 - That no other route tells them or an outsider what a private topic says, that a member's board gives no sign of one, and that members can't see the grid or email addresses.
 - Races, lost replies, crashes and restarts.
 - The grid's counts, the board, the search, how a topic's history is shown (including what each edit replaced), the mail, accounts, and everything on the page.
-- Its size: 50 people, 1,000 topics and 3,200 recaps. The board and the grid read every topic, so this is for a team and not a whole company.
+- Its size: 50 people, 1,000 topics and 3,200 recaps, a topic with 200 edits, and a return to 200 closed topics at once. The board and the grid read every topic, so this is for a team and not a whole company.
 
 ## Reading the code
 Start at src/topic.stet, which works out whose turn it is. src/state.stet has the saved data and its rules, and src/access.stet says who may do what. The other files in src/ export what the screens in site/src/ call.

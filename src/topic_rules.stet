@@ -20,8 +20,9 @@ pub fn adds_rewording(known: Size, after: Topic) -> Bool {
 // Whether the wording that the topic had is saved with a new entry, where its history will show it.
 pub fn keeps_replaced_wording(db_before: State, db_after: State, id: Text) -> Bool {
   topic = db_after.topics.get(id) else return false
+  known = db_before.entry_count(id)
   topic.positions().any(position => {
-    position >= db_before.entry_count(id)
+    position >= known
       and topic.entries[position].event is :reworded
       and db_after.replaced.get((id, position)) == db_before.subjects.get(id)
   })

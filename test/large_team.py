@@ -11,6 +11,7 @@ import time
 from concurrent.futures import ThreadPoolExecutor
 
 PEOPLE, TOPICS, RECAPS_EACH, RECAPS_IN_LONGEST = 50, 1000, 3, 200
+EDITS, RETURNS = 200, 200
 EMAIL, PASSWORD = "admin@example.com", "a-long-test-password"
 headers = {"content-type": "application/json", "origin": os.environ["URL"]}
 
@@ -43,10 +44,10 @@ def sign_in():
     raise TimeoutError("the server didn't start")
 
 
-def add_topic(title, concerned, recaps, words):
-    topic = call("topics/start", title=title, background="", colleagues=concerned, is_private=False)
+def add_topic(title, concerned, recaps, words, ticked=None, private=False):
+    topic = call("topics/start", title=title, background="", colleagues=concerned, is_private=private)
     today = datetime.datetime.now(datetime.timezone.utc).date().isoformat()
-    report = {"words": words, "day": today, "place": "lunch", "ticked": concerned[::2]}
+    report = {"words": words, "day": today, "place": "lunch", "ticked": ticked or concerned[::2]}
     for _ in range(recaps):
         call("recaps/post", id=topic, report=report)
     return topic
@@ -71,6 +72,45 @@ def check():
     assert len(timed("thread/get", id=longest)["whole"]["unanswered"]) == RECAPS_IN_LONGEST
     conversations = TOPICS * RECAPS_EACH + RECAPS_IN_LONGEST
     assert timed("grid/get", period="all_time")["conversations"] == conversations
+
+    check_rewording(longest)
+    check_stepping_off(team)
+    check_returning(team)
+
+
+def check_rewording(topic):
+    details = call("thread/get", id=topic)["whole"]["details"]
+    for n in range(EDITS):
+        edited = {"title": f"{n:120}", "background": "é" * 5000}
+        details = call("topics/reword", id=topic, change={"was": details, "now": edited})
+    posts = timed("thread/get", id=topic)["whole"]["posts"]
+    assert sum("rewording" in post["happening"] for post in posts) == EDITS
+
+
+def check_stepping_off(team):
+    everyone = team + [call("account/me")["id"]]
+    topic = add_topic("Pay", team, RECAPS_IN_LONGEST, "é" * 5000, ticked=everyone, private=True)
+    call("seating/hand_over", id=topic, person=team[0])
+    call("seating/step_off", id=topic)
+    assert len(timed("thread/get", id=topic)["excerpt"]) == RECAPS_IN_LONGEST
+
+
+# One change puts someone back on all of these, reopens them, and queues mail to the whole team.
+def check_returning(team):
+    leaver, others = team[0], team[1:] + [call("account/me")["id"]]
+
+    def close_without_leaver(topic):
+        call("seating/remove", id=topic, person=leaver)
+        revision = call("thread/get", id=topic)["whole"]["revision"]
+        call("closing/close", seen=revision, decision="Done.")
+
+    with ThreadPoolExecutor(8) as pool:
+        topics = list(pool.map(lambda _: add_topic("Rota", team, 1, "Yes.", others), range(RETURNS)))
+        call("people/set_disabled", id=leaver, is_disabled=True)
+        list(pool.map(close_without_leaver, topics))
+    assert call("board/list", shelf="closed", search="", page=1)["page_count"] == RETURNS // 20
+    timed("people/set_disabled", id=leaver, is_disabled=False)
+    assert call("board/list", shelf="closed", search="", page=1)["cards"] == []
 
 
 os.nice(10)  # play.sh runs beside this, and its browser shouldn't have to wait for a core.
