@@ -1,11 +1,15 @@
 // Scenes in which an account is disabled, and then enabled again.
+import calls { Seen }
+import tasks
 import test_tabs { css }
 import server/scenarios { checkpoint, wait }
 import ./board
+import ./closing
 import ./grid
 import ./main { play }
 import ./notices { mail_to }
 import ./office { hire }
+import ./people
 import ./seating
 
 with scenarios
@@ -124,5 +128,23 @@ test "an owner is put back on each topic that was taken over, which stays with i
     for id in ids {
       expect ann.thread(id).owner.name == "Coco" and ann.awaited(id) == ["Ann"]
     }
+  })
+}
+
+test "when enabling races a close, the topic is left open and waiting for them" {
+  play(() => {
+    (ann, cy, coco) = (hire("Ann"), hire("Cy"), hire("Coco", :coordinator))
+    desks = ann.start("Desks", [cy])
+    ann.recap(desks, [ann])
+    coco.disable(cy)
+    ann.take_off(desks, cy)
+    close = Server.closing.close(Seen.of(ann.thread(desks).revision), "The window.")
+    enable = Server.people.set_disabled(cy.id, false)
+    racers = [(copy ann, close), (copy coco, copy enable), (coco, enable)]
+    simulate(only: [], () => {
+      statuses = tasks.map_index(3, i => racers[i].0.client.post_call(racers[i].1).status())
+      expect statuses[0] is 200 | 400 and statuses[1..] == [200, 200]
+      expect not ann.thread(desks).is_closed and ann.awaited(desks) == ["Cy"]
+    })
   })
 }
