@@ -10,6 +10,12 @@ That needs Node 22.15 or later. Open http://127.0.0.1:8081, sign in, set your na
 
 To check it, run `stet prove --thorough` and `stet test --thorough --scripts`. Two of the privacy proofs take a long search, whose results are kept in proofs/.
 
+## Limits
+- **An owner may close a topic, or take people off it, before its first recap.** So they can take someone off, post the recap and close. That person is emailed, but can't rejoin a closed topic.
+- **There's no limit on how much a colleague posts,** and nothing can be deleted. A script with one member's password can fill a 512 MB server in half a minute, and it then needs more memory before anyone can post or load the board.
+- **The grid counts private topics.** By comparing it from day to day, a coordinator can tell who was at such a conversation and who missed it, though not what was said.
+- **Look-alike letters make a different name.** "Ann" with a Cyrillic "А" is accepted beside "Ann".
+
 ## What's proved
 **Every mutation keeps these** (src/state.stet), and they're also checked at every save.
 - A closed topic has had a response from each person it concerns, after every recap that they missed.
@@ -29,7 +35,7 @@ To check it, run `stet prove --thorough` and `stet test --thorough --scripts`. T
 
 **Two more harms can't happen** (src/responses.stet and reminders.stet). A response from a screen that's behind never covers a recap that was posted since, even one that ticks its sender. A reminder is only recorded if another current colleague is owed a turn.
 
-**Being disabled costs nobody a turn** (src/turn_claims.stet, seating.stet and people.stet). Whatever others do to a topic, someone who is owed a turn there stays owed it, and either stays on the topic or has their seat kept. Enabling them puts them back on each topic that kept their seat, which keeps its owner, and is open if they're owed a turn. No other topic changes. That no seat is kept for someone who stepped off, or was taken off before the first recap, is only tested.
+**Being disabled costs nobody a turn** (src/turn_claims.stet, seating.stet and people.stet). Whatever others do to a topic, someone who is owed a turn there stays owed it, and either stays on the topic or has their seat kept. Once they're enabled, each such topic concerns them, is open and waits for them. Putting someone back changes no owner, and no topic that didn't keep their seat. That no seat is kept for someone who stepped off, or was taken off before the first recap, is only tested.
 
 **Whose turn it is** (src/turn_claims.stet). A topic waits for just the people whom the spec says it should, an earlier answer never covers a new recap, and nobody else's post counts as your response.
 
