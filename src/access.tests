@@ -120,6 +120,7 @@ fn set_up_users(name: Str) -> Customer {
   ((clerk, _), (leaver, leaver_id)) =
     (invited("clerk-{name}", :coordinator), invited("left-{name}", :coordinator))
   work_on_private_topics(name, user, admin, leaver_id)
+  plan_leave(user)
   Customer {
     people: [user.client],
     staff: [copy admin, copy clerk],  // They may see every user's data.
@@ -127,6 +128,13 @@ fn set_up_users(name: Str) -> Customer {
     refused: [(signed_out, "/_calls/account/me"), (clerk, only_for_admins)],
     leavers: [(leaver, admin.new_call(Server.people.set_disabled(leaver_id, true)))],
   }
+}
+
+fn plan_leave(user: Actor) {
+  user.add_leave(20, 21)
+  user.add_leave(25, 26)
+  user.change_leave(20, 22)
+  user.remove_leave()
 }
 
 // Sends each kind of call once, so that the test has a request to copy.

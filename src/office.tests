@@ -1,14 +1,16 @@
 // The people in the scenes, and shorthands for the calls that their pages would make.
-import calls { ExportCall, Seen }
+import calls { Edit, ExportCall, Seen }
 import time
 import server/scenarios { TestClient }
 import ./account { signed_in }
 import ./closing
+import ./leave
 import ./people { invited }
 import ./recaps { Report }
 import ./responses
 import ./roles { Role }
 import ./seating
+import ./spells { Days, Spell }
 import ./thread { Thread }
 import ./topics
 
@@ -79,6 +81,24 @@ pub fn Actor.enable(self, edit other: Actor, name: Str) {
   @client.send(Server.people.set_disabled(other.id, false))
   other.client = signed_in(name)
 }
+
+pub fn march(day: Int) -> time.Date { on_day("2027-03-{day.zero_pad(2)}") }
+
+pub fn in_march(first: Int, last: Int) -> Days { Days { first: march(first), last: march(last) } }
+
+pub fn Actor.spells(self) -> List<Spell> { @client.send(Server.leave.mine()) }
+
+// These take days of March 2027, and the last two act on their earliest spell.
+pub fn Actor.add_leave(self, first: Int, last: Int) {
+  @client.send(Server.leave.add(in_march(first, last)))
+}
+
+pub fn Actor.change_leave(self, first: Int, last: Int) {
+  spell = copy @spells()[0]
+  _ = @client.send(Server.leave.change(spell.id, Edit.of(spell.days, in_march(first, last))))
+}
+
+pub fn Actor.remove_leave(self) { @client.send(Server.leave.remove(Seen.of(@spells()[0]))) }
 
 // The names of those whom the topic is waiting for.
 pub fn Actor.awaited(self, topic: Str) -> List<Text> {

@@ -6,6 +6,7 @@ import ./account_mail
 import ./board
 import ./closing
 import ./grid
+import ./leave
 import ./notice_mail
 import ./people
 import ./recaps
@@ -31,6 +32,7 @@ pub fn add(edit router: backend.Router) {
   board.add_routes(edit router)
   closing.add_routes(edit router)
   grid.add_routes(edit router)
+  leave.add_routes(edit router)
   people.add_routes(edit router)
   recaps.add_routes(edit router)
   reminders.add_routes(edit router)

@@ -6,6 +6,7 @@ import server/saved_state
 import server/store
 import ./colleague { Colleague }
 import ./roles { Role }
+import ./spells { Leave }
 import ./team
 import ./topic { Topic }
 import ./topic_rules
@@ -25,6 +26,8 @@ pub type State {
   // What each rewording replaced, keyed and owned as posts are. The earliest releases didn't keep
   // it.
   pub replaced: store.Table<(Text, Int), Private<Subject>> = store.Table(),
+
+  pub leave: store.Table<Text, Leave> = store.Table(),  // by account id
 }
 
 pub State is store.Tables
@@ -32,6 +35,8 @@ pub State is store.Tables
 pub fn State.name_of(self, person: Str) -> Text { @colleagues.get(person)?.name else "" }
 
 pub fn State.is_on_team(self, person: Str) -> Bool { @colleagues.get(person)?.has_left == false }
+
+pub fn State.leave_of(self, person: Str) -> Leave { @leave.get(person) else Leave() }
 
 pub const database = saved_state.Database<State>.new()
 
@@ -53,7 +58,7 @@ pub State is saved_state.Stored {
   // This runs after every change, whichever mutation, job or sign-up made it. If a rule is broken,
   // nothing is saved.
   fn rules(before: State, after: State, edit tx: saved_state.Tx) {
-    State { colleagues, topics, subjects, posts, replaced } = after
+    State { colleagues, topics, subjects, posts, replaced, leave } = after
     user = copy tx.user_id
 
     only_own_details = colleagues.all_changes(before.colleagues, (id, _, _) => id == user)
@@ -70,6 +75,10 @@ pub State is saved_state.Stored {
     })
 
     tx.guard_rule("nobody is given a current colleague's name", names_differ)
+
+    only_own_leave = leave.all_changes(before.leave, (id, _, _) => id == user)
+    kept_leave = tx.keeps_rule("nobody can say when someone else is away", only_own_leave)
+    proved require kept_leave
 
     edited_by_owner =
       subjects.all_changes(before.subjects, (id, _, _) => topics.get(id)?.owner == user)

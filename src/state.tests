@@ -1,5 +1,7 @@
 // These tests break each rule on purpose. The mutations never do, so nothing else would notice if a
 // rule were weakened or removed.
+import ./office { in_march }
+import ./spells { Spell }
 import ./topic { Entry, Event, lunch_with, topic_after }
 
 // Ann's private topic is waiting for Cy, who missed lunch. Di isn't on it.
@@ -74,6 +76,24 @@ test "nobody is given a current colleague's name, or comes back with one" {
   // Ann already shares hers, which doesn't stop her other changes.
   quiet = Colleague { name: "Someone", wants_mail: false }
   expect broken_rule("ann", db => db.colleagues.put("ann", quiet)) == ""
+}
+
+fn put_on_leave(edit db: State, person: Str, first: Int, last: Int) {
+  var leave = Leave()
+  leave.add(Spell { id: "holiday", days: in_march(first, last) })
+  db.leave.put(person, leave)
+}
+
+test "only I can say when I'm away" {
+  user = each("cy", "ann", "")
+  var before = sample_state()
+  put_on_leave(edit before, "cy", 1, 12)
+  added = broken_rule(user, db => put_on_leave(edit db, "cy", 1, 12))
+  changed = broken_rule(user, before: before, db => put_on_leave(edit db, "cy", 1, 13))
+  removed = broken_rule(user, before: before, db => db.leave.remove("cy"))
+  for rule in [added, changed, removed] {
+    expect if user == "cy" { rule == "" } else { rule.contains("is away") }
+  }
 }
 
 test "only its owner can say what a topic is about" {

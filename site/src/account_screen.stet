@@ -2,16 +2,20 @@
 import editing { Draft }
 import widgets/toasts
 import ../../src/account { Me }
+import ../../src/leave
 import ./layout { Field, Shell }
+import ./leave_card { LeaveCard }
 
 view AccountScreen() at "/account" in Shell {
   live me = await Server.account.me()
+  live spells = await Server.leave.mine()
 
   <title>"Your account"</title>
   <main class="flow narrow">
     <h1>"Your account"</h1>
     <NameForm me={@me}/>
     <MailSwitch me={@me}/>
+    <LeaveCard spells={@spells}/>
     <PasswordForm/>
   </main>
 }

@@ -1,0 +1,42 @@
+// Entering one's own leave. None of these names a person, so the caller can only speak for
+// themselves.
+import calls { Edit, Seen }
+import server/backend { Tx, User }
+import ./spells { Days, Leave, Spell }
+import ./state { State }
+
+// The earliest comes first.
+export query mine(user: User, db: State) -> List<Spell> { db.leave_of(user.id).spells }
+
+export mutation add(_user: User, edit db: State, edit tx: Tx, days: Days) {
+  var leave = db.leave_of(tx.user_id)
+  leave.add(Spell { id: tx.new_id(), days })
+  db.leave.put(tx.user_id, leave)
+}
+
+export mutation change(
+  _user: User,
+  edit db: State,
+  edit tx: Tx,
+  id: Text,
+  change: Edit<Days>,
+) -> Days {
+  var leave = db.leave_of(tx.user_id)
+  days = change.over(saved_days(leave, id))
+  leave.remove(id)
+  leave.add(Spell { id, days })
+  db.leave.put(tx.user_id, leave)
+  days
+}
+
+export mutation remove(_user: User, edit db: State, edit tx: Tx, seen: Seen<Spell>) {
+  id = seen.value.id
+  var leave = db.leave_of(tx.user_id)
+  seen.check_unchanged(Spell { id, days: saved_days(leave, id) })
+  leave.remove(id)
+  db.leave.put(tx.user_id, leave)
+}
+
+fn saved_days(leave: Leave, id: Str) -> Days {
+  leave.days_of(id) else fail calls.not_found("You have no such leave.")
+}
