@@ -1,6 +1,6 @@
 @import "stet/look";
 
-/* Basil is for what's settled, and tomato for anyone who is missing or awaited. */
+/* Basil is for what's settled, and tomato for anyone who is missing or awaited. Sky is for leave. */
 @palette { color: #2f6b4a; gray: warm }
 
 :root {
@@ -10,6 +10,7 @@
   --tomato: light-dark(#b43a17, #ff9a76);
   --tomato-wash: color-mix(in srgb, var(--tomato) 8%, var(--card));
   --tomato-line: color-mix(in srgb, var(--tomato) 35%, var(--card));
+  --sky: light-dark(#1f5f93, #8ec5f2);
   --basil-wash: color-mix(in srgb, var(--primary) 9%, var(--card));
   --basil-line: color-mix(in srgb, var(--primary) 35%, var(--card));
   --background: light-dark(#faf6ee, #171512);

@@ -5,12 +5,14 @@ import server/two_worlds
 import ./account { signed_in }
 import ./closing
 import ./main { play }
-import ./office { Actor, hire, lunch }
+import ./office { Actor, hire, lunch, on_day }
 import ./people { invited }
 import ./recaps { Report }
 import ./topics { Details }
 import ./seating
 import ./reminders
+import ./leave
+import ./spells { Days }
 
 // This fails if a user can see or change what's another's, or use what's only for staff. It finds
 // each export by itself. The list has what the team is meant to share.
@@ -96,6 +98,27 @@ test "whoever enables an account can't tell that it was put back on a private to
     })
 
     coco.client.send(Server.people.set_disabled(cy.id, false))
+  })
+}
+
+test "nobody else can tell when someone's leave began, or of any that's past or to come"
+    with scenarios {
+  set_time_limit(5m)
+  two_worlds.run(play, worlds => {
+    (ann, cy, coco) = (hire("Ann"), hire("Cy"), hire("Coco", :coordinator))
+    _ = ann.start("Desks", [cy, coco])
+    cy.add_leave(1, 12)
+    _ = worlds.secretly(
+      owner: cy.client,
+      outsiders: [ann.client, coco.client, signed_in("admin")],
+      () => {
+        cy.add_leave(14, 22)
+        cy.client.post_call(Server.leave.add(Days {
+          first: on_day("2027-02-20"),
+          last: on_day("2027-02-28"),
+        }))
+      },
+    )
   })
 }
 

@@ -1,6 +1,6 @@
 // The list of topics.
 import text_search
-import server/backend { User }
+import server/backend { Now, User }
 import ./access { Reading }
 import ./state { State }
 import ./thread { Seat }
@@ -24,11 +24,11 @@ pub data Card {
 // The topics that are waiting for this user, with the one that has been quiet longest first.
 pub data Duties { to_answer: List<Card>, to_close: List<Card> }
 
-export query duties(user: User, db: State) -> Duties {
+export query duties(user: User, db: State, now: Now) -> Duties {
   (to_answer, to_close) = waiting_for(db, user)
   Duties {
-    to_answer: to_answer.map(it => card(db, it)),
-    to_close: to_close.map(it => card(db, it)),
+    to_answer: to_answer.map(it => card(db, it, now)),
+    to_close: to_close.map(it => card(db, it, now)),
   }
 }
 
@@ -47,11 +47,18 @@ pub data Listing { cards: List<Card>, page: Size, page_count: Size }
 const page_size = 20
 
 // Gives the latest activity first. A page that's out of range gets the nearest one.
-export query list(user: User, db: State, shelf: Shelf, search: Text, page: Int) -> Listing {
+export query list(
+  user: User,
+  db: State,
+  now: Now,
+  shelf: Shelf,
+  search: Text,
+  page: Int,
+) -> Listing {
   topics = readable(db, user)
   is_found = topics.map(it => is_on(shelf, it) and matches(db, it, search))
   (on_page, shown, page_count) = turn_to(page, topics, is_found)
-  Listing { cards: on_page.map(it => card(db, it)), page: shown, page_count }
+  Listing { cards: on_page.map(it => card(db, it, now)), page: shown, page_count }
 }
 
 // Returns one page of the topics that were found, its number, and how many pages there are.
@@ -110,7 +117,7 @@ fn changed_at(topic: Topic) -> Moment {
   topic.entries.last()?.at else panic("a topic starts with an entry")
 }
 
-fn card(db: State, reading: Reading) -> Card {
+fn card(db: State, reading: Reading, now: Moment) -> Card {
   topic = reading.topic
   Card {
     id: reading.id,
@@ -118,7 +125,7 @@ fn card(db: State, reading: Reading) -> Card {
     owner: db.name_of(topic.owner),
     is_private: topic.is_private,
     stage: stage_of(topic),
-    seats: thread.seats(db, topic),
+    seats: thread.seats(db, topic, now),
     recaps: topic.entries.count(entry => entry.event is :recap(_)),
     replies: topic.entries.count(entry => entry.event is :reply),
     changed_at: changed_at(topic),

@@ -1,10 +1,11 @@
-// Scenes in which people enter their leave.
+// Scenes in which people enter their leave, and others see it.
 import tasks
 import test_tabs { css }
-import server/scenarios { kill, start }
+import server/scenarios { kill, move_clock, start }
 import ./account { signed_in }
 import ./main { play }
-import ./office { hire, in_march }
+import ./office { hire, in_march, march, on_day, skip_to }
+import ./seating
 
 with scenarios
 
@@ -94,5 +95,88 @@ test "of three overlapping spells that are sent together, one is saved" {
         tasks.map_index(3, i => cy.client.post_call(Server.leave.add(in_march(1 + i, 9))).status())
       expect statuses.sorted() == [200, 400, 400] and cy.spells().size == 1
     })
+  })
+}
+
+test "others see when an unbroken run of leave ends, and no other date" with test_tabs {
+  play(() => {
+    (ann, bo, cy) = (hire("Ann"), hire("Bo"), hire("Cy"))
+    for (first, last) in [(1, 5), (6, 12), (14, 15)] { cy.add_leave(first, last) }
+    bo.add_leave(20, 22)
+    desks = ann.start("Desks", [bo, cy])
+    ann.recap(desks, [ann])
+    kill()
+    start([])
+
+    cy_away = "Cy (Away until Mar 12, 2027)"
+    tab = ann.client.open_tab("/")
+    expect tab.texts(css(".stage")) == ["Waiting for Bo and {cy_away}"]
+    expect tab.attribute(css(".chair", text: "C"), "data-tip") == "{cy_away}: Yet to respond"
+    tab.click("Desks")
+    expect tab.is_visible("Waiting for Bo and {cy_away}.")
+    expect tab.texts(css(".seats small"))
+      == ["Was there", "Yet to respond", "Yet to respond", "Away until Mar 12, 2027"]
+    tab.click("Post a recap")
+    expect tab.texts(css(".ticks .away")) == ["Away until Mar 12, 2027"]
+    expect not tab.is_checked("{cy_away} was there")
+
+    tab.visit("/new")
+    tab.type("Who else does it concern?", "Cy")
+    expect tab.texts(css("[role=option]")) == [cy_away]
+    tab.click(css("[role=option]"))
+    expect tab.has_text(css(".chip"), cy_away)
+
+    tab.visit("/account")
+    expect tab.received_text().contains("2027-03-12")
+    for day in [5, 6, 14, 15, 20, 22] { expect not tab.received_text().contains("{march(day)}") }
+  })
+}
+
+test "a crowded card names those it's waiting for who are away" with test_tabs {
+  play(() => {
+    (ann, bo, cy, di) = (hire("Ann"), hire("Bo"), hire("Cy"), hire("Di"))
+    ann.recap(ann.start("Desks", [bo, cy, di]), [ann])
+    ann.add_leave(1, 2)
+    cy.add_leave(1, 12)
+    expect ann.client.open_tab("/").texts(css(".stage"))
+      == ["Waiting for 3 people, including Cy (Away until Mar 12, 2027)"]
+  })
+}
+
+test "someone is away from the start of their first day in UTC to the end of their last" {
+  play(() => {
+    (ann, cy) = (hire("Ann"), hire("Cy"))
+    desks = ann.start("Desks", [cy])
+    cy.add_leave(2, 3)
+    move_clock(14h + 50m)
+    expect ann.sees_away(desks).is_empty()
+    move_clock(10m)
+    expect ann.sees_away(desks) == [("Cy", march(3))]
+    move_clock(47h + 50m)
+    expect ann.sees_away(desks) == [("Cy", march(3))]
+    move_clock(10m)
+    expect ann.sees_away(desks).is_empty()
+
+    forever = Days { first: march(4), last: on_day("9999-12-31") }
+    cy.client.send(Server.leave.add(forever))
+    expect ann.sees_away(desks) == [("Cy", forever.last)]
+  })
+}
+
+test "leave ends no turn, frees no seat or topic, and stops none of their calls" {
+  play(() => {
+    (ann, cy) = (hire("Ann"), hire("Cy"))
+    (desks, rota) = (ann.start("Desks", [cy]), cy.start("Rota", [ann]))
+    ann.recap(desks, [ann])
+    cy.add_leave(1, 12)
+    skip_to(3)
+    expect ann.close(desks) fails e and e.message.contains("still waiting for Cy")
+    expect ann.take_off(desks, cy) fails e and e.kind is :forbidden
+    expect ann.client.send(Server.seating.take_over(rota)) fails e and e.kind is :forbidden
+
+    cy.reply(desks, "From the beach.")
+    cy.recap(rota, [ann, cy])
+    cy.close(rota)
+    ann.close(desks)
   })
 }

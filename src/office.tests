@@ -1,7 +1,7 @@
 // The people in the scenes, and shorthands for the calls that their pages would make.
 import calls { Edit, ExportCall, Seen }
 import time
-import server/scenarios { TestClient }
+import server/scenarios { TestClient, checkpoint, move_clock, wait }
 import ./account { signed_in }
 import ./closing
 import ./leave
@@ -86,6 +86,14 @@ pub fn march(day: Int) -> time.Date { on_day("2027-03-{day.zero_pad(2)}") }
 
 pub fn in_march(first: Int, last: Int) -> Days { Days { first: march(first), last: march(last) } }
 
+// Moves the clock on to that day of March, keeping the time of day, and lets any job run.
+pub fn skip_to(day: Int) {
+  wait(20s)
+  now = Moment.checked_from_ms(checkpoint().at) else panic("that isn't a time")
+  move_clock(24h * time.days_between(time.date(now), march(day)))
+  wait(20s)
+}
+
 pub fn Actor.spells(self) -> List<Spell> { @client.send(Server.leave.mine()) }
 
 // These take days of March 2027, and the last two act on their earliest spell.
@@ -103,4 +111,9 @@ pub fn Actor.remove_leave(self) { @client.send(Server.leave.remove(Seen.of(@spel
 // The names of those whom the topic is waiting for.
 pub fn Actor.awaited(self, topic: Str) -> List<Text> {
   @thread(topic).seats.filter(seat => seat.turn is :awaited).map(seat => seat.person.name)
+}
+
+// Each of its people who is shown as away, and until when.
+pub fn Actor.sees_away(self, topic: Str) -> List<(Text, time.Date)> {
+  @thread(topic).seats.filter_map(seat => (seat.person.name, try seat.away_until))
 }

@@ -67,6 +67,7 @@ pub fn no_list_or_search_tells(
   user: User,
   id: Text,
   secret: Secret,
+  now: Now,
   shelf: Shelf,
   search: Text,
   page: Int,
@@ -74,20 +75,25 @@ pub fn no_list_or_search_tells(
   proved require is_hidden(db, id, user)
   claim result
 
-  before = outcome(() => board.list(user, db, shelf, search, page))
+  before = outcome(() => board.list(user, db, now, shelf, search, page))
   rewrite(edit db, id, secret)
-  after = outcome(() => board.list(user, db, shelf, search, page))
+  after = outcome(() => board.list(user, db, now, shelf, search, page))
   proof_only(identical(before, after))
 }
 
-pub fn no_duty_tells(edit db: State, user: User, id: Text, secret: Secret) -> ProofOnly<Bool>
-    fails nothing {
+pub fn no_duty_tells(
+  edit db: State,
+  user: User,
+  id: Text,
+  secret: Secret,
+  now: Now,
+) -> ProofOnly<Bool> fails nothing {
   proved require is_hidden(db, id, user)
   claim result
 
-  before = outcome(() => board.duties(user, db))
+  before = outcome(() => board.duties(user, db, now))
   rewrite(edit db, id, secret)
-  after = outcome(() => board.duties(user, db))
+  after = outcome(() => board.duties(user, db, now))
   proof_only(identical(before, after))
 }
 

@@ -19,6 +19,16 @@ pub type Leave { pub readonly spells: List<Spell> = [] }
 
 pub Leave is store.Row
 
+// The type only compares neighbors, since its claims are tested whenever a row is read back.
+proof fn all_are_in_order(leave: Leave, count: Size) {
+  require count <= leave.spells.size
+  claim every i in 0..count {
+    every j in i + 1..count { leave.spells[i].days.last < leave.spells[j].days.first }
+  }
+
+  if count > 0 { all_are_in_order(leave, count - 1) }
+}
+
 pub fn Leave.new() -> Leave { Leave {} }
 
 pub fn Leave.covers(self, day: time.Date) -> Bool { @spells.any(spell => spell.days.covers(day)) }
@@ -51,3 +61,29 @@ pub fn Leave.add(edit self, spell: Spell) {
 pub fn Leave.days_of(self, id: Str) -> Days? { @spells.first_where(spell => spell.id == id)?.days }
 
 pub fn Leave.remove(edit self, id: Str) { @spells.retain(spell => spell.id != id) }
+
+// The last day of the unbroken run of leave that `day` is in, or else of the next one.
+pub fn Leave.end_of_run(self, day: time.Date) -> time.Date? {
+  claim (result is none) == every spell in @spells { spell.days.last < day }
+  claim if result is some(end) {
+    day <= end and @covers(end) and every next: time.Date {
+      if time.days_between(end, next) == 1 { not @covers(next) }
+    }
+  }
+
+  claim if result is some(end) and @covers(day) {
+    every between: time.Date {
+      if day <= between <= end { @covers(between) }
+    }
+  }
+
+  proof all_are_in_order(self, @spells.size)
+  start = try @spells.find_where(spell => spell.days.last >= day)
+  var end = @spells[start].days.last
+  for spell in @spells[start + 1..] {
+    if time.days_between(end, spell.days.first) > 1 { break }
+    end = spell.days.last
+  }
+
+  end
+}

@@ -1,5 +1,6 @@
 // What the server saves, and the rules that it follows. Rows are held in memory, and each change is
 // synced to a log on disk before the reply is sent.
+import time
 import server/members
 import server/private_rows { Private }
 import server/saved_state
@@ -37,6 +38,15 @@ pub fn State.name_of(self, person: Str) -> Text { @colleagues.get(person)?.name 
 pub fn State.is_on_team(self, person: Str) -> Bool { @colleagues.get(person)?.has_left == false }
 
 pub fn State.leave_of(self, person: Str) -> Leave { @leave.get(person) else Leave() }
+
+pub fn State.is_away(self, person: Str, now: Moment) -> Bool {
+  @is_on_team(person) and @leave_of(person).covers(time.date(now))
+}
+
+// This is all that others are told of someone's leave.
+pub fn State.away_until(self, person: Str, now: Moment) -> time.Date? {
+  if @is_away(person, now) { @leave_of(person).end_of_run(time.date(now)) } else { none }
+}
 
 pub const database = saved_state.Database<State>.new()
 

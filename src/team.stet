@@ -1,8 +1,9 @@
 // The team's names, which every colleague may see.
 import calls
+import time
 import unicode
 import extra/text_order
-import server/backend { User }
+import server/backend { Now, User }
 import ./colleague { UserName }
 import ./state { State }
 
@@ -19,8 +20,15 @@ pub fn teammates(db: State, ids: [Text]) -> List<Teammate> {
   found
 }
 
-export query everyone(_user: User, db: State) -> List<Teammate> {
-  teammates(db, db.colleagues.all().keys().filter(id => db.is_on_team(id)))
+// Someone whom a form offers.
+pub data Choice { key id: Text, name: Text, away_until: time.Date? }
+
+export query everyone(_user: User, db: State, now: Now) -> List<Choice> {
+  teammates(db, db.colleagues.all().keys().filter(id => db.is_on_team(id))).map(person => Choice {
+    id: person.id,
+    name: person.name,
+    away_until: db.away_until(person.id, now),
+  })
 }
 
 // Returns each of the colleagues that a form has chosen, once.

@@ -1,4 +1,5 @@
 // All that a topic's screen shows.
+import time
 import server/backend { Now, User }
 import ./access { Action, Reading }
 import ./closing { Revision }
@@ -15,7 +16,7 @@ import ./topics { Details }
 pub type Turn = no_recap_yet | was_there | awaited | replied | nothing_to_add
 
 // Someone whom the topic concerns.
-pub data Seat { person: Teammate, turn: Turn }
+pub data Seat { person: Teammate, turn: Turn, away_until: time.Date? }
 
 pub data Thread {
   id: Text,
@@ -68,7 +69,7 @@ fn around_words(
     owner: team.teammate(db, topic.owner),
     is_private: topic.is_private,
     is_closed: topic.is_closed,
-    seats: seats(db, topic),
+    seats: seats(db, topic, now),
     posts,
     reader,
     is_my_turn: topic.awaits(reader),
@@ -81,9 +82,12 @@ fn around_words(
   }
 }
 
-pub fn seats(db: State, topic: Topic) -> List<Seat> {
-  team.teammates(db, topic.concerned)
-    .map(person => Seat { person, turn: turn_of(topic, person.id) })
+pub fn seats(db: State, topic: Topic, now: Moment) -> List<Seat> {
+  team.teammates(db, topic.concerned).map(person => Seat {
+    person,
+    turn: turn_of(topic, person.id),
+    away_until: db.away_until(person.id, now),
+  })
 }
 
 fn turn_of(topic: Topic, person: Text) -> Turn {

@@ -6,10 +6,11 @@ import widgets/dialog
 import ../../src/closing { Revision }
 import ../../src/reminders
 import ../../src/thread { Thread }
+import ./seats { awaited_names }
 
 pub view ClosingPanel(topic: Thread) {
   live decision = calls.deciding_on(topic.revision)
-  live awaited = topic.seats.filter(seat => seat.turn is :awaited).map(seat => seat.person.name)
+  live awaited = awaited_names(topic.seats)
   var is_closing = false
   var typed_decision = ""  // This outlasts the dialog, which may be closed to read a late reply.
 

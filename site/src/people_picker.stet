@@ -2,6 +2,7 @@
 import text_search
 import widgets/combobox { Option }
 import ../../src/team
+import ./away { with_away }
 
 pub view PeoplePicker(
   name: HtmlName,
@@ -16,7 +17,7 @@ pub view PeoplePicker(
   live options = @everyone.map(people => {
     people
       .filter(person => not leave_out.has(person.id) and text_search.contains(person.name, @typed))
-      .map(person => Option { value: person.id, label: person.name })
+      .map(person => Option { value: person.id, label: with_away(person.name, person.away_until) })
   })
 
   <div class="picker">

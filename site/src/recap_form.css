@@ -4,6 +4,7 @@ fieldset { gap: .4rem; padding: 0; border: 0 }
 .places { display: flex; flex-flow: row wrap }
 .ticks { display: grid; grid-template-columns: repeat(auto-fill, minmax(12rem, 1fr)) }
 .ticks > :global(small) { grid-column: 1 / -1 }
+.who { display: grid; line-height: 1.3 }
 
 fieldset label {
   position: relative;

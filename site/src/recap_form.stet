@@ -8,6 +8,7 @@ import ../../share/place { Place }
 import ../../src/recaps { Report }
 import ../../src/thread { Thread }
 import ../../src/words { Words }
+import ./away { AwayNote, with_away }
 import ./layout { Field }
 import ./people_picker { PeoplePicker }
 import ./timeline_view { PlaceIcon }
@@ -117,12 +118,15 @@ view Ticks(topic: Thread, edit ticked: List<Text>) {
         <input
           type="checkbox"
           name="ticked"
-          aria-label="{seat.person.name} was there"
+          aria-label="{with_away(seat.person.name, seat.away_until)} was there"
           value={seat.person.id}
           checked={@ticked.has(seat.person.id)}
           on.change={tick(seat.person.id, checked)}
         />
-        <span class="person"><Avatar name={seat.person.name}/>{seat.person.name}</span>
+        <span class="person">
+          <Avatar name={seat.person.name}/>
+          <span class="who">{seat.person.name}<AwayNote away_until={seat.away_until}/></span>
+        </span>
       </label>
     }
     <small class="asked muted" role="status">

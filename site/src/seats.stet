@@ -1,6 +1,7 @@
 // The people that a topic concerns, and where each of them stands.
 import avatar { Avatar }
 import ../../src/thread { Seat, Thread, Turn }
+import ./away { AwayNote, with_away }
 import ./seating_controls { SeatingButtons, SeatMenu }
 
 table describe(turn: Turn) -> Str {
@@ -9,6 +10,13 @@ table describe(turn: Turn) -> Str {
   :awaited        => "Yet to respond"
   :replied        => "Replied"
   :nothing_to_add => "Nothing to add"
+}
+
+// What to call each of those who are awaited.
+pub fn awaited_names(seats: [Seat]) -> List<Text> {
+  seats
+    .filter(seat => seat.turn is :awaited)
+    .map(seat => with_away(seat.person.name, seat.away_until))
 }
 
 pub view Seats(topic: Thread) {
@@ -25,6 +33,7 @@ pub view Seats(topic: Thread) {
             if seat.person.has_left { " (has left)" }
           </strong>
           <small class.waiting={seat.turn is :awaited}>{describe(seat.turn)}</small>
+          <AwayNote away_until={seat.away_until}/>
         </div>
         <SeatMenu topic={topic} person={seat.person}/>
       </li>
@@ -47,7 +56,7 @@ pub view Chair(seat: Seat) {
   <span
     class="chair"
     class.awaited={seat.turn is :awaited}
-    data-tip="{seat.person.name}: {describe(seat.turn)}"
+    data-tip="{with_away(seat.person.name, seat.away_until)}: {describe(seat.turn)}"
   >
     <Avatar name={seat.person.name}/>
   </span>

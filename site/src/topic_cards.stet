@@ -4,7 +4,7 @@ import locale
 import widgets/relative_time { RelativeTime }
 import ../../src/board { Card }
 import ../../src/thread { Seat }
-import ./seats { Chair }
+import ./seats { Chair, awaited_names }
 
 const max_chairs = 6
 
@@ -33,10 +33,13 @@ pub view TopicCards(cards: [Card]) {
 }
 
 fn stage_text(card: Card) -> Text {
-  awaited = card.seats.filter(seat => seat.turn is :awaited).map(seat => seat.person.name)
+  awaited = awaited_names(card.seats)
+  away = awaited_names(card.seats.filter(seat => seat.away_until is not none))
   match card.stage {
     :discussing => "No recap yet"
-    :waiting if awaited.size > 2 => "Waiting for {awaited.size} people"
+    :waiting if awaited.size > 2 and away.is_empty() => "Waiting for {awaited.size} people"
+    :waiting if awaited.size > 2 and away.size < awaited.size =>
+      "Waiting for {awaited.size} people, including {locale.list(away)}"
     :waiting => "Waiting for {locale.list(awaited)}"
     :all_heard => "Everyone heard"
     :closed => "Decided"

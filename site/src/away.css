@@ -1,0 +1,1 @@
+.away { color: var(--sky); font-weight: 500 }
