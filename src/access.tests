@@ -179,6 +179,12 @@ fn work_on_private_topics(name: Str, user: Actor, admin: TestClient, colleague: 
   user.add_nothing(id)
   user.client.send(Server.recaps.post(id, Report { ..lunch([]), ticked: [colleague] }))
 
+  traveler = hire("traveler-{name}")
+  traveler.add_leave(1, 31)
+  stalled = user.start("The rota of {name}", [traveler], is_private: true)
+  user.recap(stalled, [user])
+  user.go_ahead(stalled, "The plan of {name}")
+
   other_id = user.client.send(Server.topics.start("The desk of {name}", "", [colleague], true))
   user.client.send(Server.seating.hand_over(other_id, colleague))
   user.client.send(Server.seating.step_off(other_id))

@@ -15,6 +15,7 @@ pub data Card {
   owner: Text,
   is_private: Bool,
   stage: Stage,
+  is_going_ahead: Bool,
   seats: List<Seat>,
   recaps: Int,
   replies: Int,
@@ -125,6 +126,7 @@ fn card(db: State, reading: Reading, now: Moment) -> Card {
     owner: db.name_of(topic.owner),
     is_private: topic.is_private,
     stage: stage_of(topic),
+    is_going_ahead: topic.going_ahead() is not none,
     seats: thread.seats(db, topic, now),
     recaps: topic.entries.count(entry => entry.event is :recap(_)),
     replies: topic.entries.count(entry => entry.event is :reply),

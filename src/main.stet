@@ -13,8 +13,9 @@ import server/http
 import server/private_rows
 import server/saved_state
 import ./access
+import ./leave_claims  // so that a release has to prove them
 import ./people
-import ./privacy_claims  // so that a release has to prove them
+import ./privacy_claims  // and these
 import ./routes
 import ./state { database }
 import ./turn_claims  // and these

@@ -18,6 +18,7 @@ table wording(reason: Reason) -> (Str, Str) {
   :all_heard   => ("Ready to close", "Everyone it concerns has had their turn.")
   :decided     => ("Decided", "This topic has been closed, with a decision.")
   :reopened    => ("Open again", "This topic has been reopened.")
+  :going_ahead => ("Going ahead for now", "This topic has a provisional decision, and stays open.")
 }
 
 // Runs until the server stops. `account_mail.send_links` logs what's wrong with the settings.

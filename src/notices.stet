@@ -14,6 +14,7 @@ pub type Reason =
   | all_heard
   | decided
   | reopened
+  | going_ahead
 
 pub data Notice { topic: Text, person: Text, reason: Reason }
 
@@ -54,6 +55,7 @@ fn told_of(topic: Topic, event: Event) -> List<(Text, Reason)> {
     :handed_to(person) => tell([person], :handed_over)
     :reminded => tell(topic.awaited(), :reminder)
     :closed => tell(topic.concerned, :decided)
+    :provisional => tell(topic.concerned, :going_ahead)
     :reopened => tell(topic.concerned, :reopened)
     :reworded | :reply | :nothing_to_add | :correction(_) => []
   }

@@ -6,6 +6,7 @@ import ./account { signed_in }
 import ./closing
 import ./leave
 import ./people { invited }
+import ./provisional
 import ./recaps { Report }
 import ./responses
 import ./roles { Role }
@@ -60,6 +61,10 @@ pub fn Actor.add_nothing(self, topic: Str) {
 
 pub fn Actor.close(self, topic: Str) {
   @client.send(Server.closing.close(Seen.of(@thread(topic).revision), "The window it is."))
+}
+
+pub fn Actor.go_ahead(self, topic: Str, words: Str = "Try the mezzanine") {
+  @client.send(Server.provisional.post(Seen.of(@thread(topic).revision), words))
 }
 
 pub fn Actor.reopen(self, topic: Str) {

@@ -16,6 +16,7 @@ import ./topic { Entry }
 import ./words { Subject }
 
 // A topic's title and background, or the words of the entry at some position, or what it replaced.
+// That entry may be of any kind, such as a reply or a provisional decision.
 pub type Secret =
   | subject(Subject)
   | post(position: Int, words: Text)

@@ -9,6 +9,7 @@ import ./grid
 import ./leave
 import ./notice_mail
 import ./people
+import ./provisional
 import ./recaps
 import ./reminders
 import ./reset
@@ -34,6 +35,7 @@ pub fn add(edit router: backend.Router) {
   grid.add_routes(edit router)
   leave.add_routes(edit router)
   people.add_routes(edit router)
+  provisional.add_routes(edit router)
   recaps.add_routes(edit router)
   reminders.add_routes(edit router)
   reset.add_routes(edit router)

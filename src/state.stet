@@ -119,6 +119,17 @@ pub State is saved_state.Stored {
     kept_closing = tx.keeps_rule("only its owner can close a topic", by_owner)
     proved require kept_closing
 
+    only_without_the_away = topics.all_changes(before.topics, (_, old_topic, new_topic) => {
+      topic = new_topic else return true
+      topic_rules.goes_ahead_fairly(before, old_topic, topic, user, tx.now)
+    })
+
+    kept_going_ahead = tx.keeps_rule(
+      "only its owner decides a topic provisionally, when all it awaits are away",
+      only_without_the_away,
+    )
+    proved require kept_going_ahead
+
     all_stay =
       all_edits(before, after, (was, now) => topic_rules.silences_nobody(before, was, now, user))
     kept_people =

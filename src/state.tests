@@ -1,6 +1,6 @@
 // These tests break each rule on purpose. The mutations never do, so nothing else would notice if a
 // rule were weakened or removed.
-import ./office { in_march }
+import ./office { in_march, march }
 import ./spells { Spell }
 import ./topic { Entry, Event, lunch_with, topic_after }
 
@@ -27,14 +27,15 @@ fn sample_after(steps: [(Text, Event)]) -> State {
   sample
 }
 
-// Returns the name of the rule that stops `user` from making this edit, or "" if none does.
+// Returns the name of the rule that stops `user` from making this edit on 5 March, or "" if none
+// does.
 fn broken_rule(
   user: Str,
   role: Role = :admin,
   before: State = sample_state(),
   make_edit: fn(edit State),
 ) -> Text {
-  var after = copy before, tx = saved_state.fake_tx(user, Moment.epoch(), role.rank())
+  var after = copy before, tx = saved_state.fake_tx(user, march(5).start_of_day(), role.rank())
   make_edit(edit after)
   saved_state.run_rules(before, after, edit tx)
   if tx.broken_rule is some(rule) { "{rule.text()}" } else { "" }
@@ -125,6 +126,33 @@ test "a topic is closed only by its owner, once it has heard everyone" {
   heard = sample_after([("cy", :reply)])
   expect topic_rule("ann", heard, desks => desks.record(entry("ann", :closed))) == ""
   expect topic_rule("bo", heard, desks => desks.record(entry("bo", :closed))).contains("close")
+}
+
+test "only its owner decides a topic provisionally, and only while all it awaits are away" {
+  var cy_away = sample_state(), cy_back = sample_state()
+  put_on_leave(edit cy_away, "cy", 5, 5)
+  put_on_leave(edit cy_back, "cy", 1, 4)
+  var cy_disabled = copy cy_away
+  cy_disabled.colleagues.put("cy", Colleague { name: "Cy", has_left: true })
+  expect event_rule("ann", [:provisional], cy_away) == ""
+
+  broken = [
+    event_rule("bo", [:provisional], cy_away),
+    event_rule("ann", [:provisional], cy_back),
+    event_rule("ann", [:provisional], cy_disabled),
+    event_rule("ann", [lunch_with(["ann"]), :provisional], cy_away),
+    broken_rule("ann", db => db.topics.put("new", topic_after([("ann", :provisional)]))),
+  ]
+  for rule in broken { expect rule.contains("provisionally") }
+}
+
+test "being away, or a provisional decision, lets nobody close a topic or take a seat or an owner" {
+  var before = sample_after([("ann", :provisional)])
+  put_on_leave(edit before, "cy", 1, 12)
+  put_on_leave(edit before, "ann", 1, 12)
+  expect event_rule("ann", [:closed], before).contains("heard")
+  expect event_rule("ann", [:removed("cy")], before).contains("taken off")
+  expect event_rule("bo", [:handed_to("bo")], before).contains("taken from")
 }
 
 test "after a recap, only those who have left can be taken off a topic by its owner" {

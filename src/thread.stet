@@ -4,6 +4,7 @@ import server/backend { Now, User }
 import ./access { Action, Reading }
 import ./closing { Revision }
 import ./excerpt { TickedRecap }
+import ./provisional
 import ./reminders
 import ./responses { Prompt }
 import ./state { State }
@@ -27,6 +28,7 @@ pub data Thread {
   is_closed: Bool,
   seats: List<Seat>,
   posts: List<Post>,
+  going_ahead: Size?,  // The position of the provisional decision that stands.
 
   // These are about the reader.
   reader: Text,
@@ -35,6 +37,7 @@ pub data Thread {
   prompt: Prompt,
   allowed: List<Action>,
   may_remind: Bool,
+  may_go_ahead: Bool,
   removable: List<Text>,
   possible_owners: List<Text>,
 }
@@ -71,12 +74,14 @@ fn around_words(
     is_closed: topic.is_closed,
     seats: seats(db, topic, now),
     posts,
+    going_ahead: topic.going_ahead(),
     reader,
     is_my_turn: topic.awaits(reader),
     unanswered: topic.unanswered_by(reader),
     prompt: Prompt(id, topic, reader),
     allowed,
     may_remind: allowed.has(:manage) and reminders.refusal(db, topic, now) is none,
+    may_go_ahead: allowed.has(:manage) and provisional.refusal(db, topic, now) is none,
     removable: managed.filter(person => access.removal_refusal(db, topic, person) is none),
     possible_owners: managed.filter(person => access.may_be_handed(db, topic, person)),
   }

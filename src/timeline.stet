@@ -22,6 +22,7 @@ pub type Happening =
   | reply(Text)
   | correction(day: time.Date, place: Place)
   | decision(Text)
+  | provisional(Text)
   | rewording(replaced: Details?)
   | note(Text)  // These words follow the author's name.
 
@@ -40,6 +41,7 @@ fn describe(db: State, reading: Reading, position: Int, entry: Entry) -> Happeni
     :recap(recap) => :recap(conversation(db, reading, position, recap))
     :reply => :reply(reading.words_at(db, position))
     :closed => :decision(reading.words_at(db, position))
+    :provisional => :provisional(reading.words_at(db, position))
     :reworded => :rewording(reading.replaced_at(db, position).map(subject => Details(subject)))
     :correction(corrected) => {
       recap = reading.topic.recap_at(corrected) else panic("only a recap can be corrected")

@@ -23,6 +23,7 @@ pub type Event =
   | closed
   | reopened
   | returned(Text)  // Its author enabled this person's account, which gave them back their seat.
+  | provisional     // A decision for now, which leaves the topic open.
 
 pub data Entry { author: Text, at: Moment, event: Event }
 
@@ -65,6 +66,12 @@ pub fn Topic.has_recap(self) -> Bool { @entries.any(entry => entry.event is :rec
 
 pub fn Topic.latest_recap(self) -> Size? {
   @entries.find_last_where(entry => entry.event is :recap(_))
+}
+
+// The position of the latest provisional decision, unless there's been a recap or a closing since.
+pub fn Topic.going_ahead(self) -> Size? {
+  latest = try @entries.find_last_where(entry => entry.event is :provisional | :recap(_) | :closed)
+  if @entries[latest].event is :provisional { latest } else { none }
 }
 
 pub fn Topic.recap_at(self, position: Int) -> read Recap? {

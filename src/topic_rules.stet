@@ -32,6 +32,21 @@ pub fn closes_by_owner(before: Topic, after: Topic, user: Str) -> Bool {
   before.is_closed or not after.is_closed or before.owner == user
 }
 
+// A provisional decision has to be a change's only entry, so `before` is the topic that it was
+// posted on.
+pub fn goes_ahead_fairly(db: State, before: Topic?, after: Topic, user: Str, now: Moment) -> Bool {
+  known = before?.entries.size else 0
+  if known > after.entries.size
+      or not after.entries[known..].any(entry => entry.event is :provisional) {
+    return true
+  }
+
+  was = before else return false
+  after.entries.size == known + 1
+    and was.owner == user
+    and was.concerned.all(person => not was.awaits(person) or db.is_away(person, now))
+}
+
 // Taking someone off a topic would be a way to answer for them.
 pub fn silences_nobody(db: State, before: Topic, after: Topic, user: Str) -> Bool {
   before.concerned.all(person => {

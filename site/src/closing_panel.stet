@@ -1,9 +1,11 @@
-// Whether a topic can close, and its owner's buttons for closing and reopening it.
+// Whether a topic can close, and its owner's buttons for closing it, reopening it and going ahead
+// for now.
 import calls { Seen }
 import icons { Icon }
 import locale
 import widgets/dialog
 import ../../src/closing { Revision }
+import ../../src/provisional
 import ../../src/reminders
 import ../../src/thread { Thread }
 import ./seats { awaited_names }
@@ -12,6 +14,7 @@ pub view ClosingPanel(topic: Thread) {
   live decision = calls.deciding_on(topic.revision)
   live awaited = awaited_names(topic.seats)
   var is_closing = false
+  var is_going_ahead = false
   var typed_decision = ""  // This outlasts the dialog, which may be closed to read a late reply.
 
   <div class="card stack closing">
@@ -24,6 +27,11 @@ pub view ClosingPanel(topic: Thread) {
     } else if not @awaited.is_empty() {
       <h2>"Not ready to close"</h2>
       <p>"Waiting for {locale.list(@awaited)}."</p>
+      if topic.may_go_ahead {
+        <button on.click={@is_going_ahead = true}>
+          <Icon name={icons.signpost}/>"Go ahead for now"
+        </button>
+      }
       if topic.may_remind {
         <button on.click={await Server.reminders.send(topic.id)}>
           <Icon name={icons.bell}/>"Send a reminder"
@@ -40,6 +48,13 @@ pub view ClosingPanel(topic: Thread) {
   </div>
   if @is_closing {
     <CloseDialog seen={@decision.seen} typed={edit @typed_decision} on.close={@is_closing = false}/>
+  }
+  if @is_going_ahead {
+    <GoAheadDialog
+      seen={@decision.seen}
+      typed={edit @typed_decision}
+      on.close={@is_going_ahead = false}
+    />
   }
 }
 
@@ -62,6 +77,31 @@ view CloseDialog(seen: Seen<Revision>, edit typed: Text, on.close) {
       <footer>
         <button type="button" on.click={on.close()}>"Cancel"</button>
         <button class="primary">"Record it and close"</button>
+      </footer>
+    </form>
+  </dialog.AlertDialog>
+}
+
+view GoAheadDialog(seen: Seen<Revision>, edit typed: Text, on.close) {
+  <dialog.AlertDialog aria-label="Provisional decision" on.close={on.close()}>
+    <form
+      on.submit={
+        await Server.provisional.post(seen, form)
+        @typed = ""
+        on.close()
+      }
+    >
+      <h2>"Post a provisional decision"</h2>
+      <div>
+        <label>
+          "What will you do for now?"
+          <textarea name="decision" value={edit @typed} rows="4" required autofocus></textarea>
+        </label>
+      </div>
+      <p class="muted">"The topic stays open, and those who are away keep their turn."</p>
+      <footer>
+        <button type="button" on.click={on.close()}>"Cancel"</button>
+        <button class="primary">"Record it and go ahead"</button>
       </footer>
     </form>
   </dialog.AlertDialog>

@@ -16,6 +16,7 @@
 .marker { display: grid; place-items: center; width: 2.25rem; height: 2.25rem; border-radius: 50% }
 .plate { color: var(--background); background: var(--foreground) }
 .seal { color: var(--primary-foreground); background: var(--primary) }
+.signpost { color: var(--background); background: var(--sky) }
 .dot {
   width: .6rem;
   height: .6rem;
@@ -41,6 +42,10 @@ article hgroup p { font-size: .85rem }
 .recap { box-shadow: 0 2px 8px rgb(60 40 10 / 7%) }
 .recap.unanswered { border-color: var(--tomato-line); border-inline-start: 3px solid var(--tomato) }
 .decision { border-color: var(--basil-line); background: var(--basil-wash) }
+.provisional {
+  border: 1px dashed var(--sky);
+  background: color-mix(in srgb, var(--sky) 7%, var(--card));
+}
 
 dl {
   display: grid;

@@ -24,6 +24,7 @@ pub view Timeline(topic: Thread) {
             text="wasn't there {place.phrase} on {locale.date(day)}"
           />
           :decision(words) => <DecisionCard post={post} words={words}/>
+          :provisional(words) => <ProvisionalCard post={post} words={words}/>
           :rewording(replaced) => {
             <Note post={post} text="edited the title or background"/>
             if replaced is some(details) { <Replaced details={details}/> }
@@ -74,6 +75,33 @@ view DecisionCard(post: Post, words: Str) {
     <hgroup>
       <h2>"What was decided"</h2>
       <p>"Closed by {post.author} · "<RelativeTime at={post.at} is_past={true}/></p>
+    </hgroup>
+    <p class="words">{words}</p>
+  </article>
+}
+
+view ProvisionalCard(post: Post, words: Str) {
+  <span class="marker signpost"><Icon name={icons.signpost}/></span>
+  <Provisional heading="What was decided for now" post={post} words={words}/>
+}
+
+// The provisional decision that stands, for the top of the screen.
+pub view GoingAhead(topic: Thread) {
+  position = topic.going_ahead else return
+  post = topic.posts[position]
+
+  if post.happening is :provisional(words) {
+    <div class="going-ahead">
+      <Provisional heading="Going ahead for now" post={post} words={words}/>
+    </div>
+  }
+}
+
+view Provisional(heading: Str, post: Post, words: Str) {
+  <article class="provisional">
+    <hgroup>
+      <h2>{heading}</h2>
+      <p>"A provisional decision by {post.author} · "<RelativeTime at={post.at} is_past={true}/></p>
     </hgroup>
     <p class="words">{words}</p>
   </article>

@@ -18,6 +18,7 @@ li + li { border-top: 1px solid var(--cards-line, var(--border)) }
 .about { flex: 1 1 22rem; min-width: 0; overflow-wrap: anywhere }
 h3 { margin: 0 0 .15rem; font-family: var(--font-heading); font-size: 1.15rem }
 h3 .badge { margin-inline-start: .5rem; font-family: var(--font-sans) }
+.for-now { color: var(--sky); background: color-mix(in srgb, var(--sky) 12%, var(--card)) }
 
 /* The title's link covers the whole row. */
 h3 a { color: inherit; text-decoration: none }

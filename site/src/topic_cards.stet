@@ -18,6 +18,7 @@ pub view TopicCards(cards: [Card]) {
             if card.is_private {
               <span class="badge"><Icon name={icons.lock}/>"Private"</span>
             }
+            if card.is_going_ahead { <span class="badge for-now">"Going ahead for now"</span> }
           </h3>
           <small class="muted">
             "{card.owner} · {card.recaps.with_noun("recap", "recaps")} · "

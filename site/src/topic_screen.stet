@@ -8,7 +8,7 @@ import ./layout { Shell }
 import ./recap_form { RecapDialog, RecapDraft }
 import ./response_form { ResponseForm }
 import ./seats { Seats }
-import ./timeline_view { TickedRecaps, Timeline }
+import ./timeline_view { GoingAhead, TickedRecaps, Timeline }
 
 view TopicScreen(id: Text) at "/topics/{id}" in Shell {
   live shown = await Server.thread.get(id)
@@ -36,6 +36,7 @@ view WholeTopic(topic: Thread) {
     <Heading topic={topic}/>
     <div class="topic">
       <div class="stack discussion">
+        <GoingAhead topic={topic}/>
         <YourTurn unanswered={topic.unanswered}/>
         if not topic.details.background.is_blank() {
           <p class="words background">{topic.details.background}</p>
