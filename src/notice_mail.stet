@@ -32,6 +32,7 @@ fn send(mailer: Mailer, site_url: Href, notice: Notice) {
   db = database.state()
   colleague = db.colleagues.get(notice.person) else return
   if colleague.has_left or not colleague.wants_mail { return }
+  if db.is_away(notice.person, Clock.now()) { return }
 
   // Someone who is no longer on a private topic is told only that, and of a tick to check.
   reading = access.find(db, notice.person, notice.topic)

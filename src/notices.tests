@@ -1,8 +1,10 @@
 import test_tabs
-import server/scenarios { Checkpoint, checkpoint, wait }
+import server/scenarios { Checkpoint, anonymous, checkpoint, wait }
 import ./main { play }
-import ./office { hire }
+import ./office { hire, skip_to }
 import ./people
+import ./account { mailed_code }
+import ./reset
 import ./reminders
 import ./seating
 
@@ -138,5 +140,29 @@ test "people are told when they're handed a topic, and when a correction reopens
     bo.close(desks)
     ann.correct(desks, 1)
     expect mail_to("Bo", since)[1..] == ["Desks: This topic has been reopened."]
+  })
+}
+
+test "someone who is away gets no mail about topics, and a reminder skips them" {
+  play(() => {
+    (ann, bo, cy) = (hire("Ann"), hire("Bo"), hire("Cy"))
+    cy.add_leave(1, 12)
+    since = checkpoint()
+    desks = ann.start("Desks", [bo, cy])
+    ann.recap(desks, [ann])
+    wait(1m)
+    reminder = Server.reminders.send(desks)
+    ann.client.send(reminder)
+    expect mail_to("Bo", since)[2..] == ["Desks: This can't close until you've responded."]
+
+    bo.add_nothing(desks)
+    skip_to(3)
+    expect ann.client.send(reminder) fails e and e.message == "Nobody is left to remind."
+    expect not ann.thread(desks).may_remind
+    ann.go_ahead(desks)
+    expect mail_to("Bo", since).size == 4 and mail_to("Cy", since).is_empty()
+
+    anonymous().send(Server.reset.send_link("Cy@example.com"))
+    expect not mailed_code("Cy", since).is_empty()
   })
 }
