@@ -10,7 +10,7 @@ pub fn record(edit db: State, edit tx: Tx, id: Str, edit topic: Topic, take even
   was_waiting = not topic.has_heard_everyone()
   topic.record(Entry { author: tx.user_id, at: tx.now, event })
   db.topics.put(id, topic)
-  notices.queue(edit tx, id, topic, was_waiting)
+  notices.queue(edit db, edit tx, id, topic, was_waiting)
 }
 
 // The same for an entry that has words.

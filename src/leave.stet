@@ -2,6 +2,7 @@
 // themselves.
 import calls { Edit, Seen }
 import server/backend { Tx, User }
+import ./catch_ups
 import ./spells { Days, Leave, Spell }
 import ./state { State }
 
@@ -11,7 +12,7 @@ export query mine(user: User, db: State) -> List<Spell> { db.leave_of(user.id).s
 export mutation add(_user: User, edit db: State, edit tx: Tx, days: Days) {
   var leave = db.leave_of(tx.user_id)
   leave.add(Spell { id: tx.new_id(), days })
-  db.leave.put(tx.user_id, leave)
+  save(edit db, tx, leave)
 }
 
 export mutation change(
@@ -25,7 +26,7 @@ export mutation change(
   days = change.over(saved_days(leave, id))
   leave.remove(id)
   leave.add(Spell { id, days })
-  db.leave.put(tx.user_id, leave)
+  save(edit db, tx, leave)
   days
 }
 
@@ -34,9 +35,15 @@ export mutation remove(_user: User, edit db: State, edit tx: Tx, seen: Seen<Spel
   var leave = db.leave_of(tx.user_id)
   seen.check_unchanged(Spell { id, days: saved_days(leave, id) })
   leave.remove(id)
-  db.leave.put(tx.user_id, leave)
+  save(edit db, tx, leave)
 }
 
 fn saved_days(leave: Leave, id: Str) -> Days {
   leave.days_of(id) else fail calls.not_found("You have no such leave.")
+}
+
+fn save(edit db: State, tx: Tx, take leave: Leave) {
+  was_away = db.is_away(tx.user_id, tx.now)
+  db.leave.put(tx.user_id, leave)
+  catch_ups.plan(edit db, tx.user_id, was_away, tx.now)
 }

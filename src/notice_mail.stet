@@ -24,33 +24,52 @@ table wording(reason: Reason) -> (Str, Str) {
 // Runs until the server stops. `account_mail.send_links` logs what's wrong with the settings.
 pub fn send_notices() {
   (mailer, site_url) = (mail_settings.mailer(), mail_settings.site_url()) catch _ { return }
-  Notices {}.run_calls(database, :one_peer, job => send(mailer, site_url, job.value))
+  Notices {}.run(
+    database,
+    :one_peer,
+    job => send(mailer, site_url, job.value),
+    (db, tx, notice, outcome) => if outcome is :away { notices.add(edit db, edit tx, notice) },
+  )
 }
 
+// A mail is done with once it's sent or dropped. If they've gone away meanwhile, it's kept.
+pub type Outcome = done | away
+
 // A notice may have waited, so this looks at how things stand now.
-fn send(mailer: Mailer, site_url: Href, notice: Notice) {
+fn send(mailer: Mailer, site_url: Href, notice: Notice) -> Outcome {
   db = database.state()
-  colleague = db.colleagues.get(notice.person) else return
-  if colleague.has_left or not colleague.wants_mail { return }
-  if db.is_away(notice.person, Clock.now()) { return }
-
-  // Someone who is no longer on a private topic is told only that, and of a tick to check.
+  if not db.takes_mail(notice.person) { return :done }
+  if db.is_away(notice.person, Clock.now()) { return :away }
   reading = access.find(db, notice.person, notice.topic)
-  if reading is none and notice.reason is not :taken_off | :ticked { return }
+  if not may_tell(reading, notice.reason) { return :done }
   is_awaited = reading is some(found) and found.topic.awaits(notice.person)
-  if notice.reason is :your_turn | :reminder and not is_awaited { return }
+  if notice.reason is :your_turn | :reminder and not is_awaited { return :done }
 
-  member = database.members().get(notice.person) else return
+  (headline, sentence) = wording(notice.reason)
+  title = title_for_mail(db, reading)
+  link = link_to(site_url, notice.topic, reading, [notice.reason])
+  send_to(mailer, notice.person, "{headline}: {title}", "{title}\n{sentence}\n\n{link}\n\n")
+  :done
+}
+
+// Someone who is no longer on a private topic is told only that, and of a tick to check.
+pub fn may_tell(reading: Reading?, reason: Reason) -> Bool {
+  reading is not none or reason is :taken_off | :ticked
+}
+
+pub fn link_to(site_url: Href, id: Str, reading: Reading?, reasons: [Reason]) -> Href {
+  if reading is not none or reasons.has(:ticked) { "{site_url}/topics/{id}" } else { site_url }
+}
+
+pub fn send_to(mailer: Mailer, person: Text, subject: Str, text: Str) {
+  member = database.members().get(person) else return
   address =
     smtp.Address.parse_international(member.name) else fail jobs.give_up(error.other("bad address"))
-  (headline, sentence) = wording(notice.reason)
-  can_open = reading is not none or notice.reason is :ticked
-  link: Href = if can_open { "{site_url}/topics/{notice.topic}" } else { site_url }
   message = smtp.Mail {
     sender: smtp.Mailbox { name: "What Was Said at Lunch", address: mailer.sender },
     to: [smtp.Mailbox { name: "", address }],
-    subject: "{headline}: {title_for_mail(db, reading)}",
-    text: "{title_for_mail(db, reading)}\n{sentence}\n\n{link}\n\n{closing}",
+    subject,
+    text: "{text}{closing}",
   }
 
   jobs.require_sent(mail.try_send_smtp(mailer.relay, "", message))
@@ -60,7 +79,7 @@ const private_title = "A private topic"
 const closing = "You can turn these emails off on your account's page.\n"
 
 // None of a private topic's words leave by mail. A control character would spoil the mail's header.
-fn title_for_mail(db: State, found: Reading?) -> Text {
+pub fn title_for_mail(db: State, found: Reading?) -> Text {
   claim found?.topic.is_private == false or result == private_title
 
   reading = found else return private_title

@@ -2,6 +2,7 @@
 import json { Json }
 import server/backend { Tx }
 import server/jobs
+import ./state { State }
 import ./topic { Event, Topic }
 
 pub type Reason =
@@ -29,15 +30,30 @@ pub Notices is jobs.Queue {
 
 // Queues the notices about a topic's newest entry, for everyone but its author. `was_waiting` is
 // whether the topic awaited anyone before that.
-pub fn queue(edit tx: Tx, id: Str, topic: Topic, was_waiting: Bool) {
+pub fn queue(edit db: State, edit tx: Tx, id: Str, topic: Topic, was_waiting: Bool) {
   newest = topic.entries.last() else return
   var due = told_of(topic, newest.event)
   if was_waiting and topic.has_heard_everyone() { due.push((topic.owner, :all_heard)) }
   for (person, reason) in due {
-    if person != newest.author {
-      Notices {}.add(edit tx, id, Notice { topic: id, person, reason })
-    }
+    if person != newest.author { add(edit db, edit tx, Notice { topic: id, person, reason }) }
   }
+}
+
+// If they're away, it's held for their catch-up, unless it's a reminder, which skips them.
+pub fn add(edit db: State, edit tx: Tx, notice: Notice) {
+  if not db.is_away(notice.person, tx.now) {
+    Notices {}.add(edit tx, notice.topic, notice)
+  } else if db.takes_mail(notice.person) and notice.reason is not :reminder {
+    hold(edit db, notice.person, notice.topic, notice.reason)
+  }
+}
+
+// Each reason is kept once, in the order in which they last came up.
+pub fn hold(edit db: State, person: Text, topic: Text, reason: Reason) {
+  var reasons = db.held_notices.get((person, topic)) else []
+  reasons.retain(earlier => earlier != reason)
+  reasons.push(reason)
+  db.held_notices.put((person, topic), reasons)
 }
 
 fn told_of(topic: Topic, event: Event) -> List<(Text, Reason)> {

@@ -12,7 +12,10 @@ import ./turn_claims { is_owed_a_turn }
 // Returns why a reminder can't be sent now, or none if it can.
 pub fn refusal(db: State, topic: Topic, now: Moment) -> Str? {
   has_anyone = topic.concerned.any(person => {
-    person != topic.owner and db.is_on_team(person) and topic.awaits(person) and not db.is_away(person, now)
+    person != topic.owner
+      and db.is_on_team(person)
+      and topic.awaits(person)
+      and not db.is_away(person, now)
   })
 
   if not has_anyone { return "Nobody is left to remind." }
@@ -24,7 +27,10 @@ export mutation send(user: User, edit db: State, edit tx: Tx, id: Text) {
   // Otherwise the history would tell of a reminder that nobody could get.
   claim if succeeds and (old db).topics.row(id) is some(was) {
     any person in was.concerned {
-      person != user.id and (old db).is_on_team(person) and is_owed_a_turn(was, person) and not counts_as_away(old db, person, time.date((old tx).now))
+      person != user.id
+        and (old db).is_on_team(person)
+        and is_owed_a_turn(was, person)
+        and not counts_as_away(old db, person, time.date((old tx).now))
     }
   }
 

@@ -1,9 +1,12 @@
 // The server's routes.
 import server/backend
 import server/http
+import server/jobs
 import ./account
 import ./account_mail
 import ./board
+import ./catch_up_mail
+import ./catch_ups
 import ./closing
 import ./grid
 import ./leave
@@ -47,6 +50,10 @@ pub fn add(edit router: backend.Router) {
   backend.add_sign_out(edit router, database)
   router.background(() => account_mail.send_links(database))
   router.background(() => notice_mail.send_notices())
+  router.background(() => catch_up_mail.send_catch_ups())
+  router.background(() => {
+    jobs.when_due(database, db => db.returns.times(it => it.due), catch_ups.welcome_back)
+  })
 }
 
 // Says who sent each request.

@@ -5,7 +5,9 @@ import server/members
 import server/private_rows { Private }
 import server/saved_state
 import server/store
+import ./catch_ups { ReturnIndexes }
 import ./colleague { Colleague }
+import ./notices { Reason }
 import ./roles { Role }
 import ./spells { Leave }
 import ./team
@@ -29,6 +31,12 @@ pub type State {
   pub replaced: store.Table<(Text, Int), Private<Subject>> = store.Table(),
 
   pub leave: store.Table<Text, Leave> = store.Table(),  // by account id
+
+  // What each person would have been emailed while they were away, by their id and the topic's.
+  pub held_notices: store.Table<(Text, Text), List<Reason>> = store.Table(),
+
+  // When each person's next catch-up is due, by their id.
+  pub returns: store.Table<Text, Moment, store.InMemory, ReturnIndexes> = store.Table(),
 }
 
 pub State is store.Tables
@@ -36,6 +44,10 @@ pub State is store.Tables
 pub fn State.name_of(self, person: Str) -> Text { @colleagues.get(person)?.name else "" }
 
 pub fn State.is_on_team(self, person: Str) -> Bool { @colleagues.get(person)?.has_left == false }
+
+pub fn State.takes_mail(self, person: Str) -> Bool {
+  @colleagues.get(person) is some(colleague) and colleague.wants_mail and not colleague.has_left
+}
 
 pub fn State.leave_of(self, person: Str) -> Leave { @leave.get(person) else Leave() }
 
@@ -68,7 +80,8 @@ pub State is saved_state.Stored {
   // This runs after every change, whichever mutation, job or sign-up made it. If a rule is broken,
   // nothing is saved.
   fn rules(before: State, after: State, edit tx: saved_state.Tx) {
-    State { colleagues, topics, subjects, posts, replaced, leave } = after
+    State { colleagues, topics, subjects, posts, replaced, leave, held_notices: _, returns: _ } =
+      after
     user = copy tx.user_id
 
     only_own_details = colleagues.all_changes(before.colleagues, (id, _, _) => id == user)
