@@ -1,5 +1,6 @@
 // Counting who was missing from whose conversations. This only sees who was where, and no words.
 import time
+import ./spells { Leave }
 import ./topic { Topic }
 
 // Someone missed this many of the conversations that concerned them.
@@ -16,13 +17,16 @@ pub data Absences {
   corrected_ticks: Int = 0,
   by_person: Map<Text, Tally> = Map(),
 
+  // How many each person missed on a day of their leave. No other count includes those.
+  in_leave: Map<Text, Int> = Map(),
+
   // By the person concerned, and then someone else who was there.
   by_pair: Map<(Text, Text), Tally> = Map(),
 }
 
 // Counts the conversations that were held on the day `since` or later, or else all of them. Anyone
-// who isn't in `team` is left out.
-pub fn count(topics: [Topic], team: Set<Text>, since: time.Date?) -> Absences {
+// who isn't in `team`, which has each person's leave, is left out.
+pub fn count(topics: [Topic], team: Map<Text, Leave>, since: time.Date?) -> Absences {
   var absences = Absences {}
   for topic in topics {
     for position in 0..topic.entries.size {
@@ -31,11 +35,27 @@ pub fn count(topics: [Topic], team: Set<Text>, since: time.Date?) -> Absences {
       ticked = recap.ticked.filter(person => team.has(person))
       present = ticked.filter(person => topic.was_there(person, position))
       absences.corrected_ticks += ticked.size - present.size
-      absences.add(recap.concerned.filter(person => team.has(person)), present)
+      var expected = List<Text>()
+      for person in recap.concerned {
+        leave = team.get(person) else continue
+        if not present.has(person) and leave.covers(recap.day) {
+          absences.excuse(person)
+        } else {
+          expected.push(person)
+        }
+      }
+
+      absences.add(expected, present)
     }
   }
 
   absences
+}
+
+// They keep their row, even if this is all that concerned them.
+fn Absences.excuse(edit self, person: Text) {
+  @in_leave.get_or_insert(person, 0) += 1
+  if not @by_person.has(person) { @by_person[person] = Tally {} }
 }
 
 fn Absences.add(edit self, concerned: [Text], present: [Text]) {

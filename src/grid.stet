@@ -9,7 +9,7 @@ import ./team { Teammate }
 pub type Period = month | quarter | all_time
 
 // One person's absences. `cells` has those from each column's conversations.
-pub data Row { id: Text, name: Text, total: Tally, cells: List<Tally> }
+pub data Row { id: Text, name: Text, total: Tally, in_leave: Int, cells: List<Tally> }
 
 pub Row is fields.Fields
 
@@ -27,7 +27,8 @@ pub data Grid {
 
 export query get(_staff: Staff, db: State, now: Now, period: Period) -> Grid {
   current = db.colleagues.all().keys().filter(id => db.is_on_team(id))
-  counts = absences.count(db.topics.all().values(), Set.of(current), first_day(period, now))
+  leave = Map.of(current, id => (id, db.leave_of(id)))
+  counts = absences.count(db.topics.all().values(), leave, first_day(period, now))
   present = Set.of(counts.by_pair.keys().map(pair => pair.1))
   columns = team.teammates(db, current.filter(id => present.has(id)))
   rows = team.teammates(db, counts.by_person.keys()).map(person => row_for(person, columns, counts))
@@ -55,6 +56,7 @@ fn row_for(person: Teammate, columns: [Teammate], counts: Absences) -> Row {
     id: person.id,
     name: person.name,
     total: counts.by_person.get(person.id) else Tally {},
+    in_leave: counts.in_leave.get(person.id) else 0,
     cells: columns.map(other => counts.by_pair.get((person.id, other.id)) else Tally {}),
   }
 }

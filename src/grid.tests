@@ -1,7 +1,8 @@
 import test_tabs { css }
-import server/scenarios
+import server/scenarios { checkpoint, wait }
 import ./main { play }
-import ./office { hire }
+import ./notices { mail_to }
+import ./office { hire, skip_to }
 import ./people
 import ./seating
 
@@ -85,5 +86,48 @@ test "someone who has left isn't counted as missing, or as wrongly ticked" {
     grid = ann.client.send(Server.grid.get(:all_time))
     expect grid.rows.map(row => row.total.missed) == [0, 0]
     expect (grid.conversations, grid.with_someone_missing, grid.corrected_ticks) == (2, 0, 0)
+  })
+}
+
+test "a conversation that someone missed in their leave is counted apart" with test_tabs {
+  play(() => {
+    (ann, cy, coco) = (hire("Ann"), hire("Cy"), hire("Coco", :coordinator))
+    skip_to(10)
+    desks = ann.start("Desks", [cy])
+    for day in 1..=4 {
+      ann.recap(desks, if day == 3 { [ann, cy] } else { [ann] }, "2027-03-0{day}")
+    }
+
+    tab = coco.client.open_tab("/grid")
+    expect tab.texts(css(".total")) == ["3 of 4", "0 of 4"] and tab.count(css(".in-leave")) == 0
+
+    wait(1m)
+    since = checkpoint()
+    cy.add_leave(2, 3)
+    tab.reload()
+    expect tab.texts(css(".total")) == ["2 of 3", "0 of 4"]
+    expect tab.texts(css(".in-leave")) == ["1 in their leave"]
+    expect tab.texts(css(".tile")) == ["2/3", "–", "–", "0/1"]
+    expect tab.texts(css(".stats dd")) == ["4", "2", "0"]
+    expect tab.texts(css(".gaps li")) == ["Cy missed 2 of 3 conversations with Ann"]
+    expect ann.awaited(desks) == ["Cy"]
+
+    cy.correct(desks, 3)
+    tab.reload()
+    expect tab.texts(css(".total")) == ["2 of 2", "0 of 4"]
+    expect tab.texts(css(".in-leave")) == ["2 in their leave"]
+    expect tab.texts(css(".stats dd")) == ["4", "2", "1"]
+
+    cy.change_leave(1, 4)
+    tab.reload()
+    expect tab.texts(css(".who")) == ["Ann", "Cy"]
+      and tab.texts(css(".total")) == ["0 of 4", "0 of 0"]
+    expect tab.texts(css(".in-leave")) == ["4 in their leave"] and tab.count(css(".gaps li")) == 0
+    expect ann.awaited(desks) == ["Cy"]
+
+    cy.remove_leave()
+    tab.reload()
+    expect tab.texts(css(".total")) == ["4 of 4", "0 of 4"] and tab.count(css(".in-leave")) == 0
+    expect ann.awaited(desks) == ["Cy"] and mail_to("Cy", since).is_empty()
   })
 }

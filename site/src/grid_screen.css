@@ -30,6 +30,8 @@
   white-space: normal;
 }
 
+.in-leave { display: block; color: var(--sky) }
+
 .tile {
   display: block;
   min-width: 4rem;

@@ -74,7 +74,7 @@ view HeatTable(counts: Grid) {
     <hgroup>
       <h2>"The grid"</h2>
       <p>
-        "Rows are who was missing, and columns are who was there. 3/4 means that they missed three of the four conversations with that colleague which concerned them."
+        "Rows are who was missing, and columns are who was there. 3/4 means that they missed three of the four conversations with that colleague which concerned them. What they missed during their leave isn't counted."
       </p>
     </hgroup>
     <data_table.Table table={@table} label="Absences" cards={false} class="pin-first heat">
@@ -90,6 +90,7 @@ view HeatTable(counts: Grid) {
           <strong class="who">{row.name}</strong>
         } else {
           <span class="total">"{row.total.missed} of {row.total.out_of}"</span>
+          if row.in_leave > 0 { <small class="in-leave">"{row.in_leave} in their leave"</small> }
         }
       }
     </data_table.Table>
