@@ -20,6 +20,7 @@ pub data Card {
   recaps: Int,
   replies: Int,
   changed_at: Moment,
+  reader: Text,
 }
 
 // The topics that are waiting for this user, with the one that has been quiet longest first.
@@ -131,5 +132,6 @@ fn card(db: State, reading: Reading, now: Moment) -> Card {
     recaps: topic.entries.count(entry => entry.event is :recap(_)),
     replies: topic.entries.count(entry => entry.event is :reply),
     changed_at: changed_at(topic),
+    reader: reading.reader,
   }
 }

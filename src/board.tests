@@ -28,7 +28,7 @@ test "the board shows where each topic stands, and what's waiting for the reader
     expect tab.texts(css(".turn-count")) == ["1"]
     expect tab.texts(css(".shelf a")) == ["Desks", "Rota", "Plants"]
     expect tab.texts(css(".shelf .stage"))
-      == ["Waiting for Bo and Cy", "Everyone heard", "No recap yet"]
+      == ["Waiting for you and Cy", "Everyone heard", "No recap yet"]
     expect tab.has_text(css(".to-answer"), "Ann · 2 recaps · 0 replies")
     expect tab.has_text(css(".to-close"), "Bo · 1 recap · 1 reply")
     expect tab.count(css(".to-answer .chair")) == 3 and tab.count(css(".to-answer .awaited")) == 2

@@ -55,7 +55,8 @@ fn check_everyone_heard(db: State, topic: Topic) {
   claim succeeds == topic.has_heard_everyone()
 
   if topic.has_heard_everyone() { return }
-  names = team.teammates(db, topic.awaited()).map(person => person.name)
+  names = team.teammates(db, topic.awaited())
+    .map(person => if person.id == topic.owner { "you" } else { person.name })
   fail calls.invalid("This can't close yet. It's still waiting for {names.join(", ")}.")
 }
 

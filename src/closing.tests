@@ -42,7 +42,7 @@ test "only the owner closes a topic, and they need a turn too if they were away"
     expect bo.close(desks) fails e and e.kind is :forbidden
     expect boss.close(desks) fails e and e.kind is :forbidden
     bo.recap(desks, [bo])
-    expect ann.close(desks) fails e and e.message.contains("waiting for Ann")
+    expect ann.close(desks) fails e and e.message.contains("waiting for you")
   })
 }
 

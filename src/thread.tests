@@ -71,3 +71,20 @@ test "a recap that arrives while someone is typing stops their reply once" with 
     expect tab.is_visible("1 conversation") and tab.count(css(".unanswered")) == 1
   })
 }
+
+test "a topic that waits for the reader says so, and a recap says when it was written up"
+    with test_tabs {
+  play(() => {
+    (ann, bo, cy) = (hire("Ann"), hire("Bo"), hire("Cy"))
+    desks = ann.start("Desks", [bo, cy])
+    ann.recap(desks, [ann])
+    tab = cy.client.open_tab("/topics/{desks}")
+    expect tab.is_visible("Waiting for you and Bo.")
+    expect tab.texts(css(".recap hgroup p")) == ["Mar 1, 2027 · written up by Ann · now"]
+
+    bo.add_nothing(desks)
+    cy.add_leave(1, 12)
+    tab.visit("/")
+    expect tab.texts(css(".shelf .stage")) == ["Waiting for you (Away until Mar 12, 2027)"]
+  })
+}

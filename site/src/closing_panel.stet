@@ -12,10 +12,13 @@ import ./seats { awaited_names }
 
 pub view ClosingPanel(topic: Thread) {
   live decision = calls.deciding_on(topic.revision)
-  live awaited = awaited_names(topic.seats)
+  live awaited = awaited_names(topic.seats, topic.reader)
   var is_closing = false
   var is_going_ahead = false
-  var typed_decision = ""  // This outlasts the dialog, which may be closed to read a late reply.
+
+  // These outlast the dialogs, which may be closed to read a late reply.
+  var typed_decision = ""
+  var typed_provisional = ""
 
   <div class="card stack closing">
     if topic.is_closed {
@@ -52,7 +55,7 @@ pub view ClosingPanel(topic: Thread) {
   if @is_going_ahead {
     <GoAheadDialog
       seen={@decision.seen}
-      typed={edit @typed_decision}
+      typed={edit @typed_provisional}
       on.close={@is_going_ahead = false}
     />
   }

@@ -19,6 +19,8 @@
   font-size: 1.05rem;
 }
 
+/* The table is only as wide as its columns need, which keeps the counts beside the names. */
+.heat { width: fit-content; max-width: 100% }
 @media screen { .heat { max-height: 80dvh } }
 
 /* The columns after the first two are people's. */

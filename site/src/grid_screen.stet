@@ -90,7 +90,9 @@ view HeatTable(counts: Grid) {
           <strong class="who">{row.name}</strong>
         } else {
           <span class="total">"{row.total.missed} of {row.total.out_of}"</span>
-          if row.in_leave > 0 { <small class="in-leave">"{row.in_leave} in their leave"</small> }
+          if row.in_leave > 0 {
+            <small class="in-leave">"{row.in_leave} in their leave"</small>
+          }
         }
       }
     </data_table.Table>

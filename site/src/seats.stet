@@ -12,11 +12,15 @@ table describe(turn: Turn) -> Str {
   :nothing_to_add => "Nothing to add"
 }
 
-// What to call each of those who are awaited.
-pub fn awaited_names(seats: [Seat]) -> List<Text> {
-  seats
-    .filter(seat => seat.turn is :awaited)
-    .map(seat => with_away(seat.person.name, seat.away_until))
+// What to call each of those who are awaited. The reader is "you", and comes first.
+pub fn awaited_names(seats: [Seat], reader: Str) -> List<Text> {
+  awaited = seats.filter(seat => seat.turn is :awaited).sorted_by(seat => seat.person.id != reader)
+  awaited.map(
+    seat => with_away(
+      if seat.person.id == reader { "you" } else { seat.person.name },
+      seat.away_until,
+    )
+  )
 }
 
 pub view Seats(topic: Thread) {

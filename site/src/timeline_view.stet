@@ -113,7 +113,7 @@ view RecapCard(topic: Thread, post: Post, conversation: Conversation) {
     <hgroup>
       <h2>"What was said {conversation.place.phrase}"</h2>
       <p>
-        "{locale.date(conversation.day)} · written up by {post.author} "
+        "{locale.date(conversation.day)} · written up by {post.author} · "
         <RelativeTime at={post.at} is_past={true}/>
       </p>
     </hgroup>

@@ -34,8 +34,8 @@ pub view TopicCards(cards: [Card]) {
 }
 
 fn stage_text(card: Card) -> Text {
-  awaited = awaited_names(card.seats)
-  away = awaited_names(card.seats.filter(seat => seat.away_until is not none))
+  awaited = awaited_names(card.seats, card.reader)
+  away = awaited_names(card.seats.filter(seat => seat.away_until is not none), card.reader)
   match card.stage {
     :discussing => "No recap yet"
     :waiting if awaited.size > 2 and away.is_empty() => "Waiting for {awaited.size} people"
