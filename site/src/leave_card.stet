@@ -12,7 +12,7 @@ pub view LeaveCard(spells: [Spell]) {
     <hgroup>
       <h2>"Your leave"</h2>
       <p>
-        "While you're away, colleagues see until when, and your topics still wait for your turn. Their emails are saved up for one when you're back. Days go by UTC."
+        "While you're away, colleagues see until when, and your topics still wait for your turn. You get no emails about them until you're back, and then one that catches you up. Days go by UTC."
       </p>
     </hgroup>
     if spells.is_empty() {
