@@ -5,11 +5,14 @@
 pub const names: List<Text> = ["Ann", "Bo", "Cy", "Di"]
 pub const everyone: List<Int> = [0, 1, 2, 3]
 
+// A day is a count of days after 1 March 2027.
+pub data ModelSpell { who: Int, first: Int, last: Int }
+
 // A title and a background.
 pub type Wording = (Text, Text)
 
 pub type Move =
-  | recap(ticked: List<Int>, days_ago: Int)
+  | recap(ticked: List<Int>, day: Int)
   | reply
   | add_nothing
   | correct(position: Int)
@@ -22,11 +25,12 @@ pub type Move =
   | hand_over(Int)
   | take_over
   | reword(Wording)
+  | go_ahead
 
 pub data ModelRecap {
   position: Int,
   writer: Int,
-  days_ago: Int,
+  day: Int,
   concerned: List<Int>,
   ticked: List<Int>,
   present: List<Int>,
@@ -43,9 +47,16 @@ pub data ModelTopic {
   wording: Wording = ("Desks", ""),
   replaced: List<(Int, Wording)> = [],  // Each has the position of its edit.
   due_back: List<Int> = [],             // Someone else took them off after a recap.
+  provisionals: List<Int> = [],         // Their positions.
+  is_going_ahead: Bool = false,
 }
 
-pub data Model { topics: List<ModelTopic>, leavers: List<Int> = [] }
+pub data Model {
+  topics: List<ModelTopic>,
+  leavers: List<Int> = [],
+  today: Int = 0,
+  spells: List<ModelSpell> = [],
+}
 
 pub fn ModelTopic.shows_to(self, who: Int) -> Bool { not @is_private or @concerned.has(who) }
 
@@ -98,6 +109,10 @@ pub fn Model.allows(self, who: Int, number: Int, move: Move, shown: ModelTopic) 
       may_manage and other != who and topic.concerned.has(other) and not @leavers.has(other)
     :take_over => topic.concerned.has(who) and @leavers.has(topic.owner)
     :reword(_) => may_manage and shown.wording == topic.wording
+    :go_ahead => may_manage
+      and shown == topic
+      and not topic.awaited().is_empty()
+      and topic.awaited().all(it => it != who and @is_away(it))
   }
 }
 
@@ -110,14 +125,18 @@ pub fn ModelTopic.apply(edit self, who: Int, move: Move) {
   position = @post_count
   @post_count += 1
   match move {
-    :recap(ticked, days_ago) => @recaps.push(ModelRecap {
-      position,
-      writer: who,
-      days_ago,
-      concerned: @concerned,
-      ticked,
-      present: ticked,
-    })
+    :recap(ticked, day) => {
+      @recaps.push(ModelRecap {
+        position,
+        writer: who,
+        day,
+        concerned: @concerned,
+        ticked,
+        present: ticked,
+      })
+
+      @is_going_ahead = false
+    }
     :reply | :add_nothing => {
       for edit recap in @recaps { recap.heard_since.push(who) }
     }
@@ -128,7 +147,11 @@ pub fn ModelTopic.apply(edit self, who: Int, move: Move) {
 
       if @awaits(who) { @reopen_if_closed() }
     }
-    :close => @is_closed = true
+    :go_ahead => {
+      @provisionals.push(position)
+      @is_going_ahead = true
+    }
+    :close => (@is_closed, @is_going_ahead) = (true, false)
     :reopen => @is_closed = false
     :join => @concerned.push(who)
     :step_off => @concerned.retain(it => it != who)
@@ -166,6 +189,37 @@ fn ModelTopic.reopen_if_closed(edit self) {
   @is_closed = false
 }
 
+// ## Leave
+
+pub fn Model.is_on_leave(self, who: Int, day: Int) -> Bool {
+  @spells.any(it => it.who == who and it.first <= day <= it.last)
+}
+
+pub fn Model.is_away(self, who: Int) -> Bool { @is_on_leave(who, @today) and not @leavers.has(who) }
+
+pub fn Model.away_until(self, who: Int) -> Int? {
+  if not @is_away(who) { return none }
+  var day = @today
+  while @is_on_leave(who, day + 1) { day += 1 }
+  day
+}
+
+// Removes one of their spells, adds one, or both. Returns false, and does neither, if it's refused.
+pub fn Model.replace_spell(edit self, removed: ModelSpell?, added: ModelSpell?) -> Bool {
+  var next = Model { ..self, spells: @spells.filter(it => it != removed) }
+  if added is some(spell) {
+    if spell.last < spell.first { return false }
+    for day in spell.first..=spell.last {
+      if next.is_on_leave(spell.who, day) { return false }
+    }
+
+    next.spells.push(spell)
+  }
+
+  @spells = next.spells
+  true
+}
+
 // ## The mail
 
 // The headlines of what someone is sent when another person's move takes a topic from `was` to
@@ -177,6 +231,7 @@ pub fn mail_for(who: Int, was: ModelTopic, now: ModelTopic) -> List<Text> {
   is_ready = now.awaited().is_empty() and not was.awaited().is_empty()
   mails: List<(Text, Bool)> = [
     ("Decided", is_on and now.is_closed and not was.is_closed),
+    ("Going ahead for now", is_on and now.provisionals != was.provisionals),
     ("Now yours", now.owner == who and was.owner != who),
     ("Open again", is_on and was.is_closed and not now.is_closed),
     ("Ready to close", now.owner == who and is_ready),
@@ -189,19 +244,52 @@ pub fn mail_for(who: Int, was: ModelTopic, now: ModelTopic) -> List<Text> {
   mails.filter(((_, is_due)) => is_due).map(((headline, _)) => headline)
 }
 
+// A mail that wasn't sent because they were away.
+pub data Unsent { who: Int, topic: Int, headline: Text }
+
+// The topics that their catch-up lists as waiting, and then the others. Each has whether it tells
+// of a tick.
+pub fn Model.catch_up(self, who: Int, unsent: [Unsent]) -> (List<(Int, Bool)>, List<(Int, Bool)>) {
+  var waiting = List<(Int, Bool)>(), others = List<(Int, Bool)>()
+  for number, topic in @topics {
+    headlines = unsent.filter(it => it.who == who and it.topic == number).map(it => it.headline)
+    is_ticked = headlines.has("Ticked as present")
+    is_told = topic.shows_to(who) or is_ticked or headlines.has("You've been taken off")
+    if topic.awaits(who) {
+      waiting.push((number, is_ticked))
+    } else if is_told and not headlines.is_empty() {
+      others.push((number, is_ticked))
+    }
+  }
+
+  (waiting, others)
+}
+
 // ## The grid
 
 // The conversations in a period of this many days, which includes today, as if those who have left
-// had never been on the team.
+// had never been on the team, and as if none concerned someone who missed it during their leave.
 pub fn Model.conversations(self, days: Int) -> List<ModelRecap> {
-  var recaps = @topics.flat_map(topic => topic.recaps.filter(it => it.days_ago < days))
+  var recaps = @recaps_in(days)
   for edit recap in recaps {
+    recap.concerned =
+      recap.concerned.filter(who => recap.present.has(who) or not @is_on_leave(who, recap.day))
     recap.concerned.retain(who => not @leavers.has(who))
     recap.ticked.retain(who => not @leavers.has(who))
     recap.present.retain(who => not @leavers.has(who))
   }
 
   recaps
+}
+
+fn Model.recaps_in(self, days: Int) -> List<ModelRecap> {
+  @topics.flat_map(topic => topic.recaps.filter(it => @today - it.day < days))
+}
+
+pub fn Model.missed_in_leave(self, who: Int, days: Int) -> Int {
+  if @leavers.has(who) { return 0 }
+  @recaps_in(days)
+    .count(it => it.concerned.has(who) and not it.present.has(who) and @is_on_leave(who, it.day))
 }
 
 // Returns how many of these they missed, and how many concerned them.

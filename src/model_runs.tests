@@ -2,21 +2,25 @@
 import calls { Edit, Seen }
 import random
 import time
-import server/scenarios { Checkpoint, Reply, TestClient, checkpoint, wait }
+import server/scenarios { Checkpoint, Reply, TestClient, checkpoint, move_clock, wait }
 import ./absences { Tally }
 import ./account { signed_in }
 import ./board { Card, Shelf }
 import ./closing { Revision }
 import ./grid { Period }
+import ./leave
 import ./main { play }
 import ./model {
-  Model, ModelRecap, ModelTopic, Move, Wording, everyone, mail_for, misses, misses_with, names,
+  Model, ModelRecap, ModelSpell, ModelTopic, Move, Unsent, Wording, everyone, mail_for, misses,
+  misses_with, names,
 }
 import ./office { Actor, hire, lunch, on_day }
 import ./people
+import ./provisional
 import ./recaps
 import ./responses { Prompt }
 import ./seating
+import ./spells { Days }
 import ./thread { Thread }
 import ./timeline { Post }
 import ./topics { Details }
@@ -28,7 +32,11 @@ with scenarios
 // A stale call is sent from the screen that they last loaded. Before any other, they load it again.
 data Call { who: Int, topic: Int, move: Move, is_stale: Bool }
 
-type Step = call(Call) | set_disabled(who: Int, is_disabled: Bool)
+type Step =
+  | call(Call)
+  | set_disabled(who: Int, is_disabled: Bool)
+  | replace_spell(who: Int, removed: ModelSpell?, added: ModelSpell?)
+  | next_day
 
 // The model, and what each person's screen shows of each topic.
 data World { model: Model, screens: List<List<ModelTopic>> }
@@ -64,6 +72,8 @@ fn World.apply(edit self, step: Step) {
     }
     :set_disabled(who, true) => @model.leavers.push(who)
     :set_disabled(who, false) => @model.enable(who)
+    :replace_spell(_, removed, added) => _ = @model.replace_spell(removed, added)
+    :next_day => @model.today += 1
   }
 }
 
@@ -75,12 +85,14 @@ fn World.draw_step(self, edit rng: random.Rng) -> Step {
     return :set_disabled(who, not @model.leavers.has(who))
   }
 
+  if rng.below(6) == 0 { return @draw_leave(edit rng) }
   if rng.below(3) == 0 and @next_to_shut_out() is some(call) { return :call(call) }
+  if rng.below(4) == 0 and @next_to_go_ahead(edit rng) is some(step) { return step }
 
   // Now and then the caller doesn't know that anyone has left.
   belief = World {
     ..self,
-    model: if rng.below(4) == 0 { Model { topics: @model.topics } } else { @model },
+    model: if rng.below(4) == 0 { Model { ..@model, leavers: [] } } else { @model },
   }
 
   var call = @draw_call(edit rng)
@@ -89,7 +101,19 @@ fn World.draw_step(self, edit rng: random.Rng) -> Step {
     if not belief.allows(call) { call = @draw_call(edit rng) }
   }
 
-  :call(Call { ..call, is_stale: rng.below(4) == 0 })
+  // An edit is seldom behind, since only the owner's own edits can put it so.
+  :call(Call { ..call, is_stale: rng.below(if call.move is :reword(_) { 2 } else { 4 }) == 0 })
+}
+
+// Most spells are around today. The rest are around an earlier recap's day.
+fn World.draw_leave(self, edit rng: random.Rng) -> Step {
+  who = rng.below(everyone.size)
+  if rng.below(4) == 0 or @model.leavers.has(who) { return :next_day }
+  first = @model.today + [-30, -2, -1, 0, 0, 0, 1, 2][rng.below(8)]
+  spell = ModelSpell { who, first, last: first + rng.below(5) - 1 }
+  theirs = @model.spells.filter(it => it.who == who)
+  if theirs.is_empty() or rng.below(2) == 0 { return :replace_spell(who, none, spell) }
+  :replace_spell(who, theirs[rng.below(theirs.size)], if rng.below(2) == 0 { spell } else { none })
 }
 
 // An owner who takes off someone who is disabled, and tries to close, is too rare to leave to
@@ -108,17 +132,34 @@ fn World.next_to_shut_out(self) -> Call? {
   none
 }
 
+// So is a topic that waits only for people who are away. This takes a step toward that, or tries
+// to go ahead.
+fn World.next_to_go_ahead(self, edit rng: random.Rng) -> Step? {
+  number = rng.below(@model.topics.size)
+  topic = @model.topics[number]
+  if topic.awaited().is_empty() or topic.awaited().any(it => @model.leavers.has(it)) { return none }
+  attempt = Call { who: topic.owner, topic: number, move: :go_ahead, is_stale: rng.below(4) == 0 }
+  who = topic.awaited().first_where(it => it == topic.owner or not @model.is_away(it))
+    else return :call(attempt)
+  if rng.below(6) == 0 { return :call(attempt) }
+  if who == topic.owner {
+    return :call(Call { who, topic: number, move: :add_nothing, is_stale: false })
+  }
+
+  :replace_spell(who, none, ModelSpell { who, first: @model.today, last: @model.today })
+}
+
 fn World.draw_call(self, edit rng: random.Rng) -> Call {
   topic = rng.below(@model.topics.size)
   (people, other) = (some_people(edit rng), rng.below(everyone.size))
   positions = [0] + @model.topics[topic].recaps.map(it => it.position)
-  days_ago = [0, 29, 30, 89, 90][rng.below(5)]  // These are at the edges of the grid's periods.
+  day = @model.today - [0, 29, 30, 89, 90][rng.below(5)]  // These are at the periods' edges.
 
   // Ticking everyone lets a topic close at once, and a correction then has to open it again.
   listed = everyone.filter(who => @model.topics[topic].concerned.has(who))
   moves: List<Move> = [
-    :recap(listed, days_ago),
-    :recap(people, days_ago),
+    :recap(listed, day),
+    :recap(people, day),
     :reply,
     :add_nothing,
     :correct(positions[rng.below(positions.size)]),
@@ -130,6 +171,7 @@ fn World.draw_call(self, edit rng: random.Rng) -> Call {
     :take_off(other),
     :hand_over(other),
     :take_over,
+    :go_ahead,
     :reword((titles[rng.below(titles.size)], backgrounds[rng.below(backgrounds.size)])),
   ]
 
@@ -147,7 +189,7 @@ fn draw_run(seed: Size) -> (World, List<Step>) {
   var rng = random.new(seed), steps = List<Step>()
   first = World.draw(edit rng)
   var world = copy first
-  for _ in 0..60 {
+  for _ in 0..90 {
     step = world.draw_step(edit rng)
     world.apply(step)
     steps.push(step)
@@ -177,21 +219,37 @@ fn Office.new(model: Model) -> Office {
   Office { admin: signed_in("admin"), team, ids, screens: everyone.map(_ => copy screens) }
 }
 
-fn day_of(days_ago: Int) -> time.Date {
-  on_day("2027-03-01").plus_days(-days_ago) else panic("that isn't a date")
+fn day_of(day: Int) -> time.Date {
+  on_day("2027-03-01").plus_days(day) else panic("that isn't a date")
+}
+
+fn days_of(spell: ModelSpell) -> Days {
+  Days { first: day_of(spell.first), last: day_of(spell.last) }
+}
+
+fn send_spell(sender: Actor, removed: ModelSpell?, added: ModelSpell?) -> Reply {
+  saved = sender.spells().first_where(it => it.days == removed.map(days_of))
+  match (saved, added.map(days_of)) {
+    (none, some(days)) => sender.client.post_call(Server.leave.add(days))
+    (some(spell), some(days)) =>
+      sender.client.post_call(Server.leave.change(spell.id, Edit.of(spell.days, days)))
+    (some(spell), none) => sender.client.post_call(Server.leave.remove(Seen.of(spell)))
+    (none, none) => panic("the server has lost a spell")
+  }
 }
 
 fn Office.send(self, call: Call) -> Reply {
   (id, screen) = (@ids[call.topic], @screens[call.who][call.topic])
   client = @team[call.who].client
   request = match call.move {
-    :recap(ticked, days_ago) =>
-      Server.recaps.post(id, lunch(ticked.map(who => @team[who]), "{day_of(days_ago)}"))
+    :recap(ticked, day) =>
+      Server.recaps.post(id, lunch(ticked.map(who => @team[who]), "{day_of(day)}"))
     :reply => Server.responses.reply(Seen.of(screen.prompt), "Good.")
     :add_nothing => Server.responses.add_nothing(Seen.of(screen.prompt))
     :correct(position) => Server.recaps.correct(id, position)
     :close => Server.closing.close(Seen.of(screen.revision), "Done.")
     :reopen => Server.closing.reopen(Seen.of(screen.revision))
+    :go_ahead => Server.provisional.post(Seen.of(screen.revision), "Mezzanine.")
     :join => Server.seating.join(id)
     :step_off => Server.seating.step_off(id)
     :add(people) => Server.seating.add(id, people.map(who => @team[who].id))
@@ -225,6 +283,17 @@ fn Office.play_step(edit self, step: Step, world: World) {
       @admin.send(Server.people.set_disabled(@team[who].id, is_disabled))
       if not is_disabled { @team[who].client = signed_in(names[who]) }
     }
+    :replace_spell(who, removed, added) => {
+      var model = copy world.model
+      is_saved = model.replace_spell(removed, added)
+      expect send_spell(@team[who], removed, added).status() == if is_saved { 200 } else { 400 }
+      expect @team[who].spells().map(it => it.days)
+        == model.spells.filter(it => it.who == who).sorted_by(it => it.first).map(days_of)
+    }
+    :next_day => {
+      move_clock(24h)
+      wait(mail_delay)  // The server takes a moment to notice.
+    }
   }
 }
 
@@ -248,6 +317,15 @@ fn Office.compare_thread(self, world: World, who: Int, number: Int) {
   expect shown.is_my_turn == topic.awaits(who) and shown.unanswered == topic.unanswered(who)
   expect shown.seats.map(seat => (seat.person.name, seat.turn is :awaited))
     == everyone.filter(it => topic.concerned.has(it)).map(it => (names[it], topic.awaits(it)))
+  expect shown.seats.map(seat => seat.away_until)
+    == everyone
+      .filter(it => topic.concerned.has(it))
+      .map(it => world.model.away_until(it).map(day_of))
+  expect shown.posts.filter(post => post.happening is :provisional(_)).map(post => post.position)
+    == topic.provisionals
+  expect shown.going_ahead.map(it => Int(it))
+    == if topic.is_going_ahead { topic.provisionals.last() } else { none }
+  expect shown.may_go_ahead == world.model.allows(who, number, :go_ahead, topic)
   for recap in topic.recaps {
     expect shown.posts[recap.position].happening is :recap(conversation)
       and conversation.present.map(it => it.name) == recap.present.map(it => names[it])
@@ -269,7 +347,7 @@ fn Office.compare_excerpt(self, expected: [ModelRecap], who: Int, number: Int) {
         it => (
           it.position,
           names[it.writer],
-          day_of(it.days_ago),
+          day_of(it.day),
           it.ticked.map(person => names[person]),
           not it.present.has(who),
         )
@@ -294,9 +372,15 @@ fn Office.compare_board(self, model: Model, who: Int) {
     expect ids_of(client.send(Server.board.list(shelf, "", 1)).cards) == expected
   }
 
-  for word in ["Desks", "Upstairs"] {
+  going_ahead = client.send(Server.board.list(:open, "", 1)).cards.filter(it => it.is_going_ahead)
+  expect ids_of(going_ahead) == @ids_where(model, it => it.shows_to(who) and it.is_going_ahead)
+
+  for word in ["Desks", "Upstairs", "Mezzanine"] {
     expected = @ids_where(model, it => {
-      it.shows_to(who) and not it.is_closed and (it.wording.0 == word or it.wording.1 == word)
+      is_decided = word == "Mezzanine" and not it.provisionals.is_empty()
+      it.shows_to(who)
+        and not it.is_closed
+        and (it.wording.0 == word or it.wording.1 == word or is_decided)
     })
 
     expect ids_of(client.send(Server.board.list(:open, word, 1)).cards) == expected
@@ -309,17 +393,70 @@ fn Office.ids_where(self, model: Model, is_wanted: fn(ModelTopic) -> Bool) -> Li
   [0, 1].filter(topic => is_wanted(model.topics[topic])).map(topic => @ids[topic]).sorted()
 }
 
-fn compare_mail(since: Checkpoint, step: Step, before: Model, after: Model) {
+// `unsent` has what's being kept from those who are away.
+fn Office.compare_mail(
+  self,
+  since: Checkpoint,
+  step: Step,
+  before: Model,
+  after: Model,
+  edit unsent: List<Unsent>,
+) {
   wait(mail_delay)
   for who in everyone {
     is_told = not (step is :call(call) and call.who == who) and not after.leavers.has(who)
     due = [0, 1]
-      .flat_map(topic => mail_for(who, before.topics[topic], after.topics[topic]))
+      .flat_map(topic => {
+        mail_for(who, before.topics[topic], after.topics[topic])
+          .map(headline => Unsent { who, topic, headline })
+      })
       .filter(_ => is_told)
-      .sorted()
     sent = since.outgoing_calls("MAIL {names[who]}@example.com")
-    expect sent.map(mail => Text(mail.header("subject").cut(':').0)).sorted() == due
+    if after.is_away(who) {
+      unsent.extend(due)
+      expect sent.is_empty()
+    } else if before.is_on_leave(who, before.today) and not after.is_on_leave(who, after.today) {
+      letters = sent.map(mail => scenarios.last_as_reply([mail]).body)
+      if is_told {
+        @compare_catch_up(letters, after, who, unsent)
+      } else {
+        expect letters.is_empty()
+      }
+
+      unsent.retain(it => it.who != who)
+    } else {
+      expect sent.map(mail => Text(mail.header("subject").cut(':').0)).sorted()
+        == due.map(it => it.headline).sorted()
+    }
   }
+}
+
+fn Office.compare_catch_up(self, letters: [Text], model: Model, who: Int, unsent: [Unsent]) {
+  (waiting, others) = model.catch_up(who, unsent)
+  expect letters.size == min(1, waiting.size + others.size)
+  letter = letters.first() else return
+  (first_part, second_part) = letter.cut_text("While you were away:")
+  for (part, listed) in [(first_part, waiting), (second_part else "", others)] {
+    expect items_in(part) == listed.map(((number, is_ticked)) => {
+      topic = model.topics[number]
+      title = if topic.is_private { "A private topic" } else { topic.wording.0 }
+      path = if topic.shows_to(who) or is_ticked { "/topics/{@ids[number]}" } else { "" }
+      (Text(title), is_ticked, Text("https://app.example{path}"))
+    })
+  }
+}
+
+// The title of each topic in part of a catch-up, whether it tells of a tick, and its link.
+fn items_in(part: Str) -> List<(Text, Bool, Text)> {
+  var items = List<(Text, Bool, Text)>()
+  lines = part.lines()
+  for i, line in lines {
+    if line.starts_with("https://") {
+      items.push((Text(lines[i - 2]), lines[i - 1].contains("ticked"), Text(line)))
+    }
+  }
+
+  items
 }
 
 const mail_delay = 2s
@@ -334,7 +471,7 @@ fn Office.compare_grid(self, model: Model, period: Period, days: Int) {
   // Whatever the model says, the total can't tell of an absence that no row shows.
   expect grid.with_someone_missing <= grid.rows.sum(row => row.total.missed)
 
-  rows = everyone.filter(who => misses(talks, who).1 > 0)
+  rows = everyone.filter(who => misses(talks, who).1 + model.missed_in_leave(who, days) > 0)
   columns = everyone.filter(other => everyone.any(who => misses_with(talks, who, other).1 > 0))
   expect grid.rows.map(row => row.name) == rows.map(who => names[who])
   expect grid.columns.map(column => column.name) == columns.map(who => names[who])
@@ -342,6 +479,7 @@ fn Office.compare_grid(self, model: Model, period: Period, days: Int) {
   var gaps = List<(Text, Text, (Int, Int))>()
   for i, who in rows {
     expect counts(grid.rows[i].total) == misses(talks, who)
+    expect grid.rows[i].in_leave == model.missed_in_leave(who, days)
     expect grid.rows[i].cells.map(counts) == columns.map(other => misses_with(talks, who, other))
     gaps.extend(columns.map(other => (names[who], names[other], misses_with(talks, who, other))))
   }
@@ -357,16 +495,17 @@ fn counts(tally: Tally) -> (Int, Int) { (tally.missed, tally.out_of) }
 fn play_run(seed: Size) {
   (first, steps) = draw_run(seed)
   play(() => {
-    var office = Office(first.model), world = copy first
+    var office = Office(first.model), world = copy first, unsent = List<Unsent>()
     wait(mail_delay)
     for step in steps {
       (since, before) = (checkpoint(), copy world.model)
       office.play_step(step, world)
       world.apply(step)
-      compare_mail(since, step, before, world.model)
+      office.compare_mail(since, step, before, world.model, edit unsent)
       (subject, topics): (Int, List<Int>) = match step {
         :call(call) => (call.who, [call.topic])
-        :set_disabled(who, _) => (who, [0, 1])
+        :set_disabled(who, _) | :replace_spell(who, _, _) => (who, [0, 1])
+        :next_day => (0, [0, 1])
       }
 
       for topic in topics {
@@ -389,7 +528,7 @@ test "the server allows, and shows, just what the model does" (seed: u16) {
 // ## What the runs reach
 // A run can't find a bug in a situation that it never gets to, so these seeds are always played.
 
-const kept_seeds = 32
+const kept_seeds = 48
 
 test "the server agrees with the model on the kept seeds" {
   set_time_limit(5m)
@@ -418,6 +557,12 @@ type Situation =
   | second_rewording
   | rewording_that_changes_nothing
   | stale_rewording
+  | going_ahead
+  | going_ahead_too_soon
+  | stale_going_ahead
+  | recap_after_going_ahead
+  | close_after_going_ahead
+  | close_without_someone_away
 
 fn World.is_in(self, situation: Situation, call: Call) -> Bool {
   (who, move, topic) = (call.who, call.move, @model.topics[call.topic])
@@ -453,7 +598,7 @@ fn World.is_in(self, situation: Situation, call: Call) -> Bool {
     :handing_over => works and move is :hand_over(_)
     :handing_to_a_leaver => move is :hand_over(_)
       and not works
-      and Model { topics: @model.topics }.allows(who, call.topic, move, topic)
+      and Model { ..@model, leavers: [] }.allows(who, call.topic, move, topic)
     :closed_topic_taken_over => works and move is :take_over and topic.is_closed
     :rewording_after_a_response => works
       and next.wording != topic.wording
@@ -461,6 +606,13 @@ fn World.is_in(self, situation: Situation, call: Call) -> Bool {
     :second_rewording => works and next.wording != topic.wording and not topic.replaced.is_empty()
     :rewording_that_changes_nothing => works and move == :reword(topic.wording)
     :stale_rewording => is_behind and move is :reword(_)
+    :going_ahead => works and move is :go_ahead
+    :going_ahead_too_soon =>
+      move is :go_ahead and topic.owner == who and not topic.awaited().all(it => @model.is_away(it))
+    :stale_going_ahead => is_behind and move is :go_ahead
+    :recap_after_going_ahead => works and move is :recap(_, _) and topic.is_going_ahead
+    :close_after_going_ahead => works and move is :close and topic.is_going_ahead
+    :close_without_someone_away => move is :close and @allows(Call { ..call, move: :go_ahead })
     :outsider_calls => not topic.shows_to(who) and topic.excerpt(who).is_empty()
     :call_after_stepping_off =>
       not works and not topic.shows_to(who) and not topic.excerpt(who).is_empty()
