@@ -48,41 +48,48 @@ fn send(mailer: Mailer, site_url: Href, catch_up: CatchUp) -> Outcome {
   :done
 }
 
+// What there is to say of one topic. If it has no reasons, it's left out.
+data Item { title: Text, link: Href, reasons: List<Reason>, is_waiting: Bool }
+
 // Returns none if there's nothing to tell.
 pub fn write(db: State, site_url: Href, catch_up: CatchUp) -> Text? {
-  (waiting, others) = items(db, catch_up)
-  if waiting.is_empty() and others.is_empty() { return none }
-  section("Waiting for your response", waiting.map(it => paragraph(db, site_url, it)))
-    + section("While you were away", others.map(it => paragraph(db, site_url, it)))
-}
-
-// `reading` is none for a private topic that they're no longer on.
-data Item { id: Text, reading: Reading?, reasons: List<Reason> }
-
-// Returns the topics that are waiting for their response, and then the others that have news.
-fn items(db: State, catch_up: CatchUp) -> (List<Item>, List<Item>) {
   held = Map.of(catch_up.news, news => (news.topic, news.reasons))
-  var waiting = List<Item>(), others = List<Item>()
-  for id in db.topics.all().keys() {
-    reading = access.find(db, catch_up.person, id)
-    var reasons = (held.get(id) else []).filter(reason => notice_mail.may_tell(reading, reason))
-    if reading is some(found) and found.topic.awaits(catch_up.person) {
-      if not reasons.has(:your_turn) { reasons.insert(0, :your_turn) }
-      waiting.push(Item { id, reading, reasons })
-    } else if not reasons.is_empty() {
-      others.push(Item { id, reading, reasons })
-    }
+  items =
+    db.topics.all().keys().map(id => item(db, site_url, catch_up.person, id, held.get(id) else []))
+  letter(items)
+}
+
+fn item(db: State, site_url: Href, person: Text, id: Text, held: [Reason]) -> Item {
+  reading = access.find(db, person, id)
+  is_waiting = reading is some(found) and found.topic.awaits(person)
+  reasons = to_tell(reading, is_waiting, held)
+  Item {
+    title: notice_mail.title_for_mail(db, reading),
+    link: notice_mail.link_to(site_url, id, reading, reasons),
+    reasons,
+    is_waiting,
   }
-
-  (waiting, others)
 }
 
-fn section(heading: Str, paragraphs: [Text]) -> Text {
-  if paragraphs.is_empty() { "" } else { "{heading}:\n\n{paragraphs.join("")}" }
+fn to_tell(reading: Reading?, is_waiting: Bool, held: [Reason]) -> List<Reason> {
+  var reasons = held.filter(reason => notice_mail.may_tell(reading, reason))
+  if is_waiting and not reasons.has(:your_turn) { reasons.insert(0, :your_turn) }
+  reasons
 }
 
-fn paragraph(db: State, site_url: Href, item: Item) -> Text {
-  sentences = item.reasons.map(reason => Text(what_happened(reason))).join(" ")
-  link = notice_mail.link_to(site_url, item.id, item.reading, item.reasons)
-  "{notice_mail.title_for_mail(db, item.reading)}\n{sentences}\n{link}\n\n"
+fn letter(items: [Item]) -> Text? {
+  told = items.filter(it => not it.reasons.is_empty())
+  if told.is_empty() { return none }
+  section("Waiting for your response", told.filter(it => it.is_waiting))
+    + section("While you were away", told.filter(it => not it.is_waiting))
+}
+
+fn section(heading: Str, items: [Item]) -> Text {
+  if items.is_empty() { return "" }
+  paragraphs = items.map(it => {
+    sentences = it.reasons.map(reason => Text(what_happened(reason))).join(" ")
+    "{it.title}\n{sentences}\n{it.link}\n\n"
+  })
+
+  "{heading}:\n\n{paragraphs.join("")}"
 }

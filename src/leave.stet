@@ -10,6 +10,11 @@ import ./state { State }
 export query mine(user: User, db: State) -> List<Spell> { db.leave_of(user.id).spells }
 
 export mutation add(_user: User, edit db: State, edit tx: Tx, days: Days) {
+  claim succeeds
+    == (days.first <= days.last and every other in (old db).leave_of((old tx).user_id).spells {
+      other.days.last < days.first or days.last < other.days.first
+    })
+
   var leave = db.leave_of(tx.user_id)
   leave.add(Spell { id: tx.new_id(), days })
   save(edit db, tx, leave)

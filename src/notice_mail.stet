@@ -78,16 +78,21 @@ pub fn send_to(mailer: Mailer, person: Text, subject: Str, text: Str) {
 const private_title = "A private topic"
 const closing = "You can turn these emails off on your account's page.\n"
 
-// None of a private topic's words leave by mail. A control character would spoil the mail's header.
+// None of a private topic's words leave by mail.
 pub fn title_for_mail(db: State, found: Reading?) -> Text {
   claim found?.topic.is_private == false or result == private_title
 
   reading = found else return private_title
   if reading.topic.is_private { return private_title }
-  var title = ""
-  for character in reading.subject(db).title.chars {
-    title.push_char(if character < ' ' or character == '\u{7f}' { ' ' } else { character })
+  on_one_line(reading.subject(db).title)
+}
+
+// A control character would spoil the mail's header.
+fn on_one_line(title: Str) -> Text {
+  var line = ""
+  for character in title.chars {
+    line.push_char(if character < ' ' or character == '\u{7f}' { ' ' } else { character })
   }
 
-  title
+  line
 }

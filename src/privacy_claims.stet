@@ -9,6 +9,8 @@ import server/backend { Now, Staff, User }
 import server/private_rows { Private }
 import ./access { Action, is_off, is_outsider, is_ticked }
 import ./board { Shelf }
+import ./catch_up_mail
+import ./catch_ups { CatchUp }
 import ./grid { Period }
 import ./state { State }
 import ./thread
@@ -111,6 +113,23 @@ pub fn no_grid_tells(
   before = outcome(() => grid.get(staff, db, now, period))
   rewrite(edit db, id, secret)
   after = outcome(() => grid.get(staff, db, now, period))
+  proof_only(identical(before, after))
+}
+
+// This holds even for someone who is on the topic, since mail leaves the app.
+pub fn no_catch_up_tells(
+  edit db: State,
+  id: Text,
+  secret: Secret,
+  site_url: Href,
+  catch_up: CatchUp,
+) -> ProofOnly<Bool> fails nothing {
+  proved require db.topics.row(id)?.is_private == true
+  claim result
+
+  before = catch_up_mail.write(db, site_url, catch_up)
+  rewrite(edit db, id, secret)
+  after = catch_up_mail.write(db, site_url, catch_up)
   proof_only(identical(before, after))
 }
 
