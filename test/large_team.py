@@ -5,13 +5,14 @@ import datetime
 import http.client
 import json
 import os
+import re
 import subprocess
 import tempfile
 import time
 from concurrent.futures import ThreadPoolExecutor
 
 PEOPLE, TOPICS, RECAPS_EACH, RECAPS_IN_LONGEST = 50, 1000, 3, 200
-EDITS, RETURNS = 200, 200
+EDITS, RETURNS, SPELLS = 200, 200, 1000
 EMAIL, PASSWORD = "admin@example.com", "a-long-test-password"
 headers = {"content-type": "application/json", "origin": os.environ["URL"]}
 
@@ -35,10 +36,10 @@ def timed(export, **arguments):
     return result
 
 
-def sign_in():
+def sign_in(email=EMAIL):
     for _ in range(300):
         try:
-            return call("account/sign_in", email=EMAIL, password=PASSWORD)
+            return call("account/sign_in", email=email, password=PASSWORD)
         except ConnectionRefusedError:
             time.sleep(0.1)
     raise TimeoutError("the server didn't start")
@@ -76,6 +77,7 @@ def check():
     check_rewording(longest)
     check_stepping_off(team)
     check_returning(team)
+    check_leave(team)
 
 
 def check_rewording(topic):
@@ -113,14 +115,58 @@ def check_returning(team):
     assert call("board/list", shelf="closed", search="", page=1)["cards"] == []
 
 
+# Waits for the log to have a mail with this subject, and returns it as far as `ending`.
+def mailed(email, subject, ending):
+    for _ in range(600):
+        with open(log_path, errors="replace") as log:
+            if found := re.search(f'to "{email}": "{subject}(.*?){ending}', log.read(), re.DOTALL):
+                return found[1]
+        time.sleep(0.1)
+    raise TimeoutError(f"no mail to {email}")
+
+
+# Someone is away for an unbroken run of one-day spells, while as many topics again wait for them.
+def check_leave(team):
+    email = "traveler@example.com"
+    call("people/invite", name="Traveler", email=email, role="member")
+    code = mailed(email, "You're invited", "To choose").split("#")[1].split('"')[0]
+    call("reset/set_password", code=code, password=PASSWORD)
+    admin = call("account/me")["id"]
+    sign_in(email)
+    traveler = call("account/me")["id"]
+    today = datetime.datetime.now(datetime.timezone.utc).date()
+    days = [(today + datetime.timedelta(n)).isoformat() for n in range(SPELLS)]
+    call("leave/add", days={"first": "2000-01-01", "last": days[1]})
+    with ThreadPoolExecutor(8) as pool:
+        list(pool.map(lambda day: call("leave/add", days={"first": day, "last": day}), days[2:]))
+
+    sign_in()
+    with ThreadPoolExecutor(8) as pool:
+        list(pool.map(lambda _: add_topic("Stalled", [traveler], 1, "Yes.", [admin]), range(TOPICS)))
+    longest = add_topic("Stalled", team + [traveler], RECAPS_IN_LONGEST, "é" * 5000, team + [admin])
+    revision = call("thread/get", id=longest)["whole"]["revision"]
+    timed("provisional/post", seen=revision, decision="é" * 5000)
+    assert timed("thread/get", id=longest)["whole"]["going_ahead"] == RECAPS_IN_LONGEST + 1
+    away = [person["away_until"] for person in timed("team/everyone") if person.get("away_until")]
+    assert away == [days[-1]]
+    rows = timed("grid/get", period="all_time")["rows"]
+    assert sum(row["in_leave"] for row in rows) == TOPICS + RECAPS_IN_LONGEST
+
+    sign_in(email)
+    assert len(timed("board/duties")["to_answer"]) == TOPICS + 1
+    timed("leave/remove", seen=timed("leave/mine")[0])
+    assert mailed(email, "Welcome back", "You can turn").count("/topics/") == TOPICS + 1
+
+
 os.nice(10)  # play.sh runs beside this, and its browser shouldn't have to wait for a core.
 with tempfile.TemporaryDirectory() as folder:
     settings = {"DATA": f"{folder}/data", "ADMIN_EMAIL": EMAIL, "ADMIN_PASSWORD": PASSWORD}
+    log_path = f"{folder}/log"
     server = subprocess.Popen(
         [os.environ["PROGRAM"]],
         env={**os.environ, **settings, "SMTP": "log"},
         stdout=subprocess.DEVNULL,
-        stderr=subprocess.DEVNULL,
+        stderr=open(log_path, "w"),
     )
     try:
         check()
