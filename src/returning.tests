@@ -11,6 +11,8 @@ import ./notices { mail_to }
 import ./office { hire }
 import ./people
 import ./seating
+import ./team
+import ./topics
 
 with scenarios
 
@@ -146,5 +148,37 @@ test "when enabling races a close, the topic is left open and waiting for them" 
       expect statuses[0] is 200 | 400 and statuses[1..] == [200, 200]
       expect not ann.thread(desks).is_closed and ann.awaited(desks) == ["Cy"]
     })
+  })
+}
+
+test "someone who is enabled again gets none of the mail that they missed" {
+  play(() => {
+    var cy = hire("Cy")
+    coco = hire("Coco", :coordinator)
+    desks = coco.start("Desks", [cy])
+    wait(1m)
+    since = checkpoint()
+    coco.disable(cy)
+    coco.recap(desks, [coco, cy])
+    wait(1m)
+    coco.enable(edit cy, "Cy")
+    coco.close(desks)
+    expect mail_to("Cy", since) == ["Desks: This topic has been closed, with a decision."]
+  })
+}
+
+test "a second invitation makes a new colleague, who is on none of the first one's topics" {
+  play(() => {
+    coco = hire("Coco", :coordinator)
+    invitation = Server.people.invite("Cy", "cy@example.com", :member)
+    coco.client.send(invitation)
+    first = copy coco.client.send(Server.team.everyone())[2].id
+    desks = coco.client.send(Server.topics.start("Desks", "", [first], false))
+    coco.client.send(Server.people.withdraw(first))
+    coco.client.send(invitation)
+
+    second = copy coco.client.send(Server.team.everyone())[2]
+    expect second.name == "Cy" and second.id != first
+    expect coco.thread(desks).seats.map(seat => seat.person.id) == [coco.id, first]
   })
 }
