@@ -1,6 +1,6 @@
 # What Was Said at Lunch
 
-A discussion board for a hybrid team. After a conversation in the office, someone posts a recap and ticks who was there. Everyone else whom the topic concerns is asked to reply or to say that they have nothing to add, and its owner can close it once they all have. A coordinator sees a grid of who is most often missing from whose conversations. NOTES.md has the rules, and who may do what.
+A discussion board for a hybrid team. After a conversation in the office, someone posts a recap and ticks who was there. Everyone else whom the topic concerns is asked to reply or to say that they have nothing to add, and its owner can close it once they all have. People enter their own leave. While a topic waits only for those who are away, its owner can go ahead for now with a provisional decision, and they get one catch-up email when they're back. A coordinator sees a grid of who is most often missing from whose conversations. NOTES.md has the rules, and who may do what.
 
 ## Starting it
 
@@ -8,48 +8,58 @@ A discussion board for a hybrid team. After a conversation in the office, someon
 
 That needs Node 22.15 or later. Open http://127.0.0.1:8081, sign in, set your name under "Your account", and invite the team under "People". Nobody can join without an invitation. `stet run` prints each mail, with its link, and so does a built server if you set SMTP=log. Admins give out roles, and can demote or disable each other.
 
-To check it, run `stet prove --thorough` and `stet test --thorough --scripts`. Two of the privacy proofs take a long search, whose results are kept in proofs/.
+To check it, run `stet prove --thorough` and `stet test --thorough --scripts`. A few of the proofs take a long search, whose results are kept in proofs/.
 
 ## Limits
 - **An owner may close a topic, or take people off it, before its first recap.** So they can take someone off, post the recap and close. That person is emailed, but can't rejoin a closed topic.
 - **There's no limit on how much a colleague posts,** and nothing can be deleted. A script with one member's password can fill a 512 MB server in half a minute, and it then needs more memory before anyone can post or load the board.
 - **The grid counts private topics.** By comparing it from day to day, a coordinator can tell who was at such a conversation and who missed it, though not what was said.
+- **Leave goes by the date in UTC.** Someone far from that zone becomes away, and comes back, some hours before or after their own midnight.
+- **Leave is taken on trust.** Anyone can enter it for past days, which takes what they missed then out of the grid's figures. The grid counts those apart, so a coordinator can work out some of those days.
+- **An email can arrive twice,** if the server stops just as the relay takes it. That includes a catch-up.
 - **Look-alike letters make a different name.** "Ann" with a Cyrillic "А" is accepted beside "Ann".
 
 ## What's proved
 **Every mutation keeps these** (src/state.stet), and they're also checked at every save.
 - A closed topic has had a response from each person it concerns, after every recap that they missed.
 - A reply, a "nothing to add" or a correction is only ever saved in the name of whoever sent it.
-- Recaps, responses and decisions are never edited or removed.
+- Recaps, responses and decisions, provisional or final, are never edited or removed.
 - Only its owner can close or reword a topic. It changes hands only if they hand it over, or if they've left and someone it concerns takes it.
 - A topic concerns its owner.
+- Someone's leave is only ever added, changed or removed by them.
+- Only its owner can post a topic's provisional decision, and never while it's waiting for someone who isn't away.
 - Nobody steps off while it's their turn. Once a topic has a recap, nobody who is still on the team is taken off it by someone else.
 - Each change to a topic's owner, people or closed state is in its saved history, and no entry there tells of one that didn't happen.
 - Each rewording is in that history too, saved with the title and background that it replaced, which are never changed or removed.
 - A private topic is never made public, only its owner can add people to it (apart from putting back someone who is enabled again), and only those it concerns can be ticked in it.
 
-**These calls are accepted just when they should be** (src/recaps.stet, responses.stet and closing.stet).
+**These calls are accepted just when they should be** (src/recaps.stet, responses.stet, closing.stet, provisional.stet and leave.stet).
 - Anyone who is ticked in a recap can correct that, whether the topic is open, closed or private, and whether or not it still concerns them. They then count as absent, and a closed topic opens again just if someone on it is owed a turn.
 - Someone an open topic concerns can reply, if their screen showed every recap and which was the latest that they missed. They can say "nothing to add" if it's their turn too. Either ends their turn.
 - The owner can close an open topic from an up-to-date screen, once everyone has been heard.
+- The owner can post a provisional decision from an up-to-date screen, while their open topic is waiting, and only for other people who are away. It stays open, with the same people, and everyone's turn is as it was.
+- Anyone can add a spell of leave, unless it ends before it starts or overlaps another of theirs.
 
-**Two more harms can't happen** (src/responses.stet and reminders.stet). A response from a screen that's behind never covers a recap that was posted since, even one that ticks its sender. A reminder is only recorded if another current colleague is owed a turn.
+**Two more harms can't happen** (src/responses.stet and reminders.stet). A response from a screen that's behind never covers a recap that was posted since, even one that ticks its sender. A reminder is only recorded if another current colleague, who isn't away, is owed a turn.
 
 **Being disabled costs nobody a turn** (src/turn_claims.stet, seating.stet and people.stet). Whatever others do to a topic, someone who is owed a turn there stays owed it, and either stays on the topic or has their seat kept. Once they're enabled, each such topic concerns them, is open and waits for them. Putting someone back changes no owner, and no topic that didn't keep their seat. That no seat is kept for someone who stepped off, or was taken off before the first recap, is only tested.
+
+**Being away costs nobody a turn.** The rules above on closing, taking someone off and taking over make no exception for leave or for a provisional decision. Nobody's spells ever overlap (src/spells.stet). The server has an "Away until" date for someone just while they're away, and it's the last day of their unbroken run (src/leave_claims.stet). That the screens show it, and no other date of theirs, is only tested.
 
 **Whose turn it is** (src/turn_claims.stet). A topic waits for just the people whom the spec says it should, an earlier answer never covers a new recap, and nobody else's post counts as your response.
 
 **Who can read a topic** (src/access.stet, thread.stet and privacy_claims.stet). Someone is *off* a private topic if it doesn't concern them, and an *outsider* if they were never ticked in it either.
 - Everyone gets the whole of a topic unless they're off it, whatever their role. When an outsider opens it, they're answered as if it didn't exist. Anyone else who is off it gets only recaps that ticked them.
-- For anyone who is off it, its title, background, earlier wordings and posts make no difference to the board or the search. Nor do they to any topic's screen, apart from the words of those recaps. No topic's words make any difference to the grid.
-- Nothing that others add to its history, such as a correction or its closing, changes what such a person gets at its link, until they're put back on it.
+- For anyone who is off it, its title, background, earlier wordings and posts, including provisional decisions, make no difference to the board or the search. Nor do they to any topic's screen, apart from the words of those recaps. No topic's words make any difference to the grid.
+- Nothing that others add to its history, such as a correction, a provisional decision or its closing, changes what such a person gets at its link, until they're put back on it.
+- A private topic's words make no difference to anyone's catch-up email, even if they're on it.
 - The check that each of a topic's mutations begins with refuses them as if it didn't exist, unless they're correcting a tick.
 
 ### Where the proofs stop
 - They trust Stet's libraries to say who is calling, and to store rows. "Has left" means that the app has marked them so. That this follows a disabled account is only tested. A coordinator can disable a member who hasn't really left, and so take over their topic for good, or have one closed without them until they're enabled.
 - They go by the recaps as they were saved. That a recap is saved with the ticks that its writer gave, and any post with its words, is only tested.
 - They're about calls that return, so they say nothing of timing, a failed disk or a panic. A correction alone is also proved not to panic, outside Stet's store.
-- The privacy proofs name four queries, so a new one needs its own. They don't cover what a mutation answers, or the mail, beyond the function that hides a private title.
+- The privacy proofs name four queries and the catch-up's text, so a new one needs its own. They don't cover what a mutation answers, which events a catch-up tells of, or the other mail, beyond the function that hides a private title.
 - That a private topic exists isn't a proved secret. The grid counts its conversations, and ids begin with a counter. A recap is sent with its position, so someone who has stepped off can tell how many entries came before it, which they could read at the time.
 - None of them covers the page.
 
@@ -60,17 +70,18 @@ Every save checks these.
 - Whoever comes back to the team, by any route, is on each topic that kept their seat.
 
 ## What's only tested
-- Just when the other calls are accepted, such as who may post a recap, reopen a topic or add people to a public one. Random runs on a public and a private topic are compared with a plain model (src/model.tests), along with the threads, the board, the grid and who gets which email. They add, take off, hand over, take over, reword, disable and enable accounts, correct any recap and send from out-of-date screens. They leave out reminders, which have examples.
+- Just when the other calls are accepted, such as who may post a recap, reopen a topic, add people to a public one, or change or remove a spell. Random runs on a public and a private topic are compared with a plain model (src/model.tests), along with the threads, the board, the grid, who gets which email and what each catch-up lists. They add, take off, hand over, take over, reword, disable and enable accounts, change leave, let days pass, go ahead for now, correct any recap and send from out-of-date screens. They leave out reminders, which have examples.
 - Just what someone who has stepped off a private topic is shown of each recap that ticked them, and that it isn't listed on their board.
 - That no other route tells them or an outsider what a private topic says, that a member's board gives no sign of one, and that members can't see the grid or email addresses.
+- That nobody is emailed about topics while they're away, when a catch-up is sent, and how long a topic says "Going ahead for now".
 - Races, lost replies, crashes and restarts.
 - The grid's counts, the board, the search, how a topic's history is shown (including what each edit replaced), the mail, accounts, and everything on the page.
-- Its size: 50 people, 1,000 topics and 3,200 recaps, a topic with 200 edits, and a return to 200 closed topics at once. The board and the grid read every topic, so this is for a team and not a whole company.
+- Its size: 50 people, 1,000 topics and 3,200 recaps, a topic with 200 edits, a return to 200 closed topics at once, and someone with 1,000 spells of leave whose catch-up lists 1,000 topics. The board and the grid read every topic, so this is for a team and not a whole company.
 
 ## Reading the code
-Start at src/topic.stet, which works out whose turn it is. src/state.stet has the saved data and its rules, and src/access.stet says who may do what. The other files in src/ export what the screens in site/src/ call.
+Start at src/topic.stet, which works out whose turn it is, and src/spells.stet, which works out who is on leave. src/state.stet has the saved data and its rules, and src/access.stet says who may do what. src/notices.stet and src/catch_ups.stet decide who is emailed, and when. Most other files in src/ export what the screens in site/src/ call.
 
-The page uses Stet's look, data_table, icons, avatar, dialog, toasts, tabs, menus, tooltips, relative_time and combobox. A recap's ticks are checkboxes and not a MultiSelect, so that the writer sees who is left unticked. It leaves out shortcuts, since no action is frequent enough to learn a key for.
+The page uses Stet's look, data_table, icons, avatar, dialog, toasts, tabs, menus, tooltips, relative_time and combobox. A recap's ticks are checkboxes and not a MultiSelect, so that the writer sees who is left unticked. Someone's few spells of leave are a plain list and not a data_table, since there's nothing to sort or filter. It leaves out shortcuts, since no action is frequent enough to learn a key for.
 
 ## Putting it online
 Stet's pages are experimental, and `stet doc KNOWN.pages` lists their known bugs.
