@@ -3,8 +3,7 @@
 ## Open questions
 Each has the answer that the app gives today.
 
-- **Should someone who is disabled and enabled again within one run of leave still get a catch-up email?** They do, when it ends. It has what happened while they were away, and nothing from while they were disabled.
-- **Should a coordinator be able to work out days of leave from the grid?** They can, for days on which that person missed a conversation, since the grid counts those separately. No other screen tells more than "Away until".
+- **Should a figure's list say anything of a conversation in a private topic that its reader isn't on?** The ticket asks for every missed conversation, but rule 8 keeps the day, place and people from them, as well as the title. So it has no line, and the list only says how many those are. That goes for a recap that ticked them too, since its line would show other people's corrections.
 
 ## Rules that must always hold
 1. A topic is never closed while someone it concerns has yet to respond after the latest recap that they missed, however recently that was posted.
@@ -15,7 +14,7 @@ Each has the answer that the app gives today.
 6. Once a topic has a recap, nobody can be taken off it by someone else, unless they've left the team.
 7. A topic only changes hands if its owner hands it over, or has left the team and someone it concerns takes it over.
 8. A private topic stays private. Anyone whom it doesn't concern can read nothing of it but the recaps that ticked them.
-9. Only coordinators and admins see the grid and people's email addresses.
+9. Only coordinators and admins see the grid, the lists behind its figures, and people's email addresses.
 10. A topic always concerns its owner.
 11. Nobody steps off a topic while it's their turn.
 12. Every change to a topic's owner, people, wording or closed state shows in its history.
@@ -24,6 +23,7 @@ Each has the answer that the app gives today.
 15. Only I can say when I'm away.
 16. Being away never costs me a turn. No topic closes without me, whatever was decided provisionally.
 17. Only its owner can post a topic's provisional decision, and never while it's waiting for someone who isn't away.
+18. A figure's list never has a conversation that the figure doesn't count as missed.
 
 | Who | May |
 |-|-|
@@ -31,7 +31,7 @@ Each has the answer that the app gives today.
 | Any colleague | Start a topic. Read any that isn't private, and add themselves while it's open. Correct a tick of their own. Add, change and remove their own leave |
 | Someone a topic concerns | Post a recap, reply, say that they have nothing to add when it's their turn, and step off when it isn't. Take it over if its owner has left |
 | A topic's owner | Also edit, close, reopen and hand over the topic, add people, take them off as rule 6 allows, send a reminder, and post a provisional decision. They have to hand it over before they step off |
-| A coordinator | Also see the grid, and invite, disable and enable members. They're trusted to say who has left, and their role gives them no other say in people's topics |
+| A coordinator | Also see the grid and its lists, and invite, disable and enable members. They're trusted to say who has left, and their role gives them no other say in people's topics |
 | An admin | Also give out roles |
 
 ## Other rules
@@ -58,7 +58,11 @@ Each has the answer that the app gives today.
 - Leave ends no turn, and lets nobody take that person off a topic or take theirs over. They can do all that they could before.
 - An owner can post a written provisional decision just when their open topic is waiting, and only for other people who are away. It's searched, and is as private as its topic. It's nobody's response, and starts no turn. Until the next recap or closing, the topic's card says "Going ahead for now", and its screen has the latest one at the top.
 - When someone's leave runs out, or a change of theirs means that they're no longer away, they get one catch-up email within the hour, or once the server is running again. If they're away again by then, it waits for that leave to end. There's none if it would be empty, if their emails are off, if they're disabled, or for a spell that was entered after it ended.
+- Someone who is disabled and enabled again within one run of leave still gets a catch-up when it ends. It has nothing from while they were disabled.
 - A catch-up lists the topics that are waiting for their response, and then the others that they'd have been emailed about, even if they've since dealt with them. Each comes once, with its link and what happened. It leaves out what happened while their emails were off. A private topic has no title there, and of one that they're no longer on it says only that they were ticked or taken off, with a link to the topic only for a tick.
-- In the grid, a conversation that someone missed on a day of their leave counts neither as missed nor among their chances, in any figure. Their row says how many those were, and stays even if that's all of them. Being present counts as usual, and changes to leave apply to earlier recaps too.
+- In the grid, a conversation that someone missed on a day of their leave counts neither as missed nor among their chances, in any figure. Their row says how many those were, though a coordinator can work out some days of leave from that, and it stays even if that's all of them. Being present counts as usual, and changes to leave apply to earlier recaps too.
+- Choosing a figure in the grid, by mouse or keyboard, lists the conversations that it counts as missed in the chosen period. A cell lists those at which its column's colleague was there, and each of the widest gaps opens its cell's list. A figure with nothing missed opens nothing. Leaving a list returns to the grid, with the same period.
+- A list is headed by its figure in words. Each line has the conversation's day with its weekday, its place, its topic's current title as a link, and who was there after corrections, including anyone who has since left. Closed topics are listed as open ones are. The latest day comes first, and within a day the recap that was posted last, by the server's clock. There are 20 lines to a page.
+- A list has no line from a private topic that doesn't concern its reader. Its heading still counts those, and it says how many they are.
 - Where a topic says whom it's waiting for, the reader is "you".
 - There's no limit on how much a colleague posts.
