@@ -11,6 +11,9 @@ fn Tally.count(edit self, was_missed: Bool) {
   if was_missed { @missed += 1 }
 }
 
+// One of the grid's figures, which is a person's total, or else their cell under a colleague.
+pub data Figure { person: Text, colleague: Text? = none }
+
 pub data Absences {
   conversations: Int = 0,
   with_someone_missing: Int = 0,
@@ -30,26 +33,59 @@ pub fn count(topics: [Topic], team: Map<Text, Leave>, since: time.Date?) -> Abse
   var absences = Absences {}
   for topic in topics {
     for position in 0..topic.entries.size {
-      recap = topic.recap_at(position) else continue
-      if since is some(first_day) and recap.day < first_day { continue }
-      ticked = recap.ticked.filter(person => team.has(person))
-      present = ticked.filter(person => topic.was_there(person, position))
-      absences.corrected_ticks += ticked.size - present.size
-      var expected = List<Text>()
-      for person in recap.concerned {
-        leave = team.get(person) else continue
-        if not present.has(person) and leave.covers(recap.day) {
-          absences.excuse(person)
-        } else {
-          expected.push(person)
-        }
-      }
-
-      absences.add(expected, present)
+      people = attendance(topic, position, team, since) else continue
+      absences.corrected_ticks += people.corrected_ticks
+      for person in people.excused { absences.excuse(person) }
+      absences.add(people.expected, people.present)
     }
   }
 
   absences
+}
+
+// The positions of the recaps that `count` counts as missed in this figure.
+pub fn missed_in(topic: Topic, figure: Figure, team: Map<Text, Leave>, since: time.Date?)
+    -> List<Int> {
+  topic.positions().filter(position => {
+    people = attendance(topic, position, team, since) else return false
+    people.expected.has(figure.person)
+      and not people.present.has(figure.person)
+      and (figure.colleague is none or figure.colleague is some(other) and people.present.has(other))
+  })
+}
+
+// Of those whom a conversation concerned, anyone who missed it in their leave is `excused`, and the
+// rest were `expected`.
+data Attendance {
+  present: List<Text>,
+  expected: List<Text>,
+  excused: List<Text>,
+  corrected_ticks: Int,
+}
+
+// Returns none unless there's a recap in that position, and it's in the period.
+fn attendance(topic: Topic, position: Int, team: Map<Text, Leave>, since: time.Date?)
+    -> Attendance? {
+  recap = try topic.recap_at(position)
+  if since is some(first_day) and recap.day < first_day { return none }
+  ticked = recap.ticked.filter(person => team.has(person))
+  present = ticked.filter(person => topic.was_there(person, position))
+  var expected = List<Text>(), excused = List<Text>()
+  for person in recap.concerned {
+    leave = team.get(person) else continue
+    if not present.has(person) and leave.covers(recap.day) {
+      excused.push(person)
+    } else {
+      expected.push(person)
+    }
+  }
+
+  Attendance { present, expected, excused, corrected_ticks: ticked.size - present.size }
+}
+
+pub fn Absences.tally(self, figure: Figure) -> Tally {
+  other = figure.colleague else return @by_person.get(figure.person) else Tally {}
+  @by_pair.get((figure.person, other)) else Tally {}
 }
 
 // They keep their row, even if this is all that concerned them.

@@ -2,6 +2,7 @@ import calls { Edit, Seen }
 import server/access_test { Customer }
 import server/scenarios { Reply, TestClient, anonymous }
 import server/two_worlds
+import ./absences { Figure }
 import ./account { signed_in }
 import ./closing
 import ./main { play }
@@ -13,6 +14,7 @@ import ./seating
 import ./reminders
 import ./leave
 import ./spells { Days }
+import ./misses
 
 // This fails if a user can see or change what's another's, or use what's only for staff. It finds
 // each export by itself. The list has what the team is meant to share.
@@ -54,6 +56,31 @@ test "nobody outside a private topic can tell what it says, whatever their role"
       () => confide(ann, "layoff"),
     )
   })
+}
+
+test "a figure's list doesn't tell of a private conversation's topic, day or place" with scenarios {
+  set_time_limit(5m)
+  two_worlds.run(play, worlds => {
+    (ann, cy, coco) = (hire("Ann"), hire("Cy"), hire("Coco", :coordinator))
+    ann.recap(ann.start("Desks", [cy]), [ann], "2027-02-26")
+
+    // One of these would be listed before that conversation, and the other after it.
+    _ = worlds.secretly_either(
+      owner: ann.client,
+      outsiders: [coco.client, signed_in("admin")],
+      () => meet_without(cy, ann, "raises", lunch([ann], "2027-02-27")),
+      () => meet_without(cy, ann, "layoff", Report { ..lunch([ann], "2027-02-25"), place: :desk }),
+    )
+
+    for colleague in [none, some(ann.id)] {
+      figure = Figure { person: cy.id, colleague }
+      expect coco.client.send(Server.misses.list(figure, :month, 1))?.unlisted == 1
+    }
+  })
+}
+
+fn meet_without(absent: Actor, owner: Actor, title: Str, report: Report) -> Reply {
+  owner.client.post_call(Server.recaps.post(owner.start(title, [absent], is_private: true), report))
 }
 
 // Coordinators can, since the grid counts it.
@@ -98,6 +125,7 @@ test "whoever enables an account can't tell that it was put back on a private to
     })
 
     coco.client.send(Server.people.set_disabled(cy.id, false))
+    _ = coco.client.send(Server.misses.list(Figure { person: cy.id }, :all_time, 1))
   })
 }
 
@@ -147,7 +175,7 @@ fn set_up_users(name: Str) -> Customer {
   Customer {
     people: [user.client],
     staff: [copy admin, copy clerk],  // They may see every user's data.
-    staff_only: ["/_calls/people/*", "/_calls/grid/*"],
+    staff_only: ["/_calls/people/*", "/_calls/grid/*", "/_calls/misses/*"],
     refused: [(signed_out, "/_calls/account/me"), (clerk, only_for_admins)],
     leavers: [(leaver, admin.new_call(Server.people.set_disabled(leaver_id, true)))],
   }

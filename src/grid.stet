@@ -43,7 +43,7 @@ export query get(_staff: Staff, db: State, now: Now, period: Period) -> Grid {
 }
 
 // A period of 30 or 90 days includes today.
-fn first_day(period: Period, now: Moment) -> time.Date? {
+pub fn first_day(period: Period, now: Moment) -> time.Date? {
   match period {
     :month => time.date(now - 24h * 29)
     :quarter => time.date(now - 24h * 89)

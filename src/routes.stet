@@ -10,6 +10,7 @@ import ./catch_ups
 import ./closing
 import ./grid
 import ./leave
+import ./misses
 import ./notice_mail
 import ./people
 import ./provisional
@@ -37,6 +38,7 @@ pub fn add(edit router: backend.Router) {
   closing.add_routes(edit router)
   grid.add_routes(edit router)
   leave.add_routes(edit router)
+  misses.add_routes(edit router)
   people.add_routes(edit router)
   provisional.add_routes(edit router)
   recaps.add_routes(edit router)
