@@ -44,13 +44,18 @@ pub fn count(topics: [Topic], team: Map<Text, Leave>, since: time.Date?) -> Abse
 }
 
 // The positions of the recaps that `count` counts as missed in this figure.
-pub fn missed_in(topic: Topic, figure: Figure, team: Map<Text, Leave>, since: time.Date?)
-    -> List<Int> {
+pub fn missed_in(
+  topic: Topic,
+  figure: Figure,
+  team: Map<Text, Leave>,
+  since: time.Date?,
+) -> List<Int> {
   topic.positions().filter(position => {
     people = attendance(topic, position, team, since) else return false
     people.expected.has(figure.person)
       and not people.present.has(figure.person)
-      and (figure.colleague is none or figure.colleague is some(other) and people.present.has(other))
+      and (figure.colleague is none
+        or figure.colleague is some(other) and people.present.has(other))
   })
 }
 
@@ -64,8 +69,12 @@ data Attendance {
 }
 
 // Returns none unless there's a recap in that position, and it's in the period.
-fn attendance(topic: Topic, position: Int, team: Map<Text, Leave>, since: time.Date?)
-    -> Attendance? {
+fn attendance(
+  topic: Topic,
+  position: Int,
+  team: Map<Text, Leave>,
+  since: time.Date?,
+) -> Attendance? {
   recap = try topic.recap_at(position)
   if since is some(first_day) and recap.day < first_day { return none }
   ticked = recap.ticked.filter(person => team.has(person))

@@ -2,7 +2,7 @@
 import fields
 import time
 import server/backend { Now, Staff }
-import ./absences { Absences, Tally }
+import ./absences { Absences, Figure, Tally }
 import ./state { State }
 import ./team { Teammate }
 
@@ -14,7 +14,7 @@ pub data Row { id: Text, name: Text, total: Tally, in_leave: Int, cells: List<Ta
 pub Row is fields.Fields
 
 // One of the grid's highest cells.
-pub data Gap { absent: Text, present: Text, tally: Tally }
+pub data Gap { figure: Figure, absent: Text, present: Text, tally: Tally }
 
 pub data Grid {
   conversations: Int,
@@ -67,7 +67,8 @@ fn widest_gaps(rows: [Row], columns: [Teammate]) -> List<Gap> {
   for row in rows {
     for i, tally in row.cells {
       if tally.missed > 0 {
-        gaps.push(Gap { absent: row.name, present: columns[i].name, tally })
+        figure = Figure { person: row.id, colleague: columns[i].id }
+        gaps.push(Gap { figure, absent: row.name, present: columns[i].name, tally })
       }
     }
   }

@@ -1,4 +1,5 @@
 // The missed conversations behind one of the grid's figures.
+import fields
 import time
 import server/backend { Now, Staff }
 import ../share/place { Place }
@@ -18,6 +19,8 @@ pub data Line {
   title: Text,
   present: List<Text>,
 }
+
+pub Line is fields.Fields
 
 // A figure, with its people's names, and one page of its lines.
 pub data Misses {

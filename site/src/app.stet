@@ -6,6 +6,7 @@ import ./layout { Layout }
 import ./account_screen
 import ./board_screen
 import ./grid_screen
+import ./misses_screen
 import ./new_topic_screen
 import ./people_screen
 import ./reset_screens

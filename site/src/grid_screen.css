@@ -9,15 +9,18 @@
   padding: 0;
   list-style: none;
 }
-.gaps li {
-  margin: 0;
+.gaps li { display: grid; margin: 0 }
+.gaps a {
   padding: .85rem 1rem;
   border: 1px solid var(--tomato-line);
   border-radius: var(--radius);
+  color: inherit;
   background: var(--tomato-wash);
   font-family: var(--font-heading);
   font-size: 1.05rem;
+  text-decoration: none;
 }
+.gaps a:hover, a.tile:hover { text-decoration: underline }
 
 /* The table is only as wide as its columns need, which keeps the counts beside the names. */
 .heat { width: fit-content; max-width: 100% }
@@ -41,7 +44,9 @@
   font-variant-numeric: tabular-nums;
   line-height: 2.6rem;
   text-align: center;
+  text-decoration: none;
 }
+:where(a).tile { color: inherit }
 .shade-0 { color: var(--muted-foreground); background: var(--basil-wash) }
 .shade-1 { background: color-mix(in srgb, var(--tomato) 12%, var(--card)) }
 .shade-2 { background: color-mix(in srgb, var(--tomato) 28%, var(--card)) }
