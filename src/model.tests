@@ -56,6 +56,7 @@ pub data Model {
   leavers: List<Int> = [],
   today: Int = 0,
   spells: List<ModelSpell> = [],
+  posted: List<(Int, Int)> = [],  // Each recap's topic and position, with the latest last.
 }
 
 pub fn ModelTopic.shows_to(self, who: Int) -> Bool { not @is_private or @concerned.has(who) }
@@ -118,6 +119,11 @@ pub fn Model.allows(self, who: Int, number: Int, move: Move, shown: ModelTopic) 
 
 fn Model.may_tick(self, topic: ModelTopic, who: Int) -> Bool {
   topic.concerned.has(who) or not (topic.is_private or @leavers.has(who))
+}
+
+pub fn Model.apply(edit self, who: Int, number: Int, move: Move) {
+  if move is :recap(_, _) { @posted.push((number, @topics[number].post_count)) }
+  @topics[number].apply(who, move)
 }
 
 pub fn ModelTopic.apply(edit self, who: Int, move: Move) {
@@ -293,7 +299,7 @@ pub fn Model.missed_in_leave(self, who: Int, days: Int) -> Int {
 }
 
 // Returns how many of these they missed, and how many concerned them.
-pub fn misses(recaps: [ModelRecap], who: Int) -> (Int, Int) {
+fn misses(recaps: [ModelRecap], who: Int) -> (Int, Int) {
   theirs = recaps.filter(it => it.concerned.has(who))
   (theirs.count(it => not it.present.has(who)), theirs.size)
 }
@@ -301,4 +307,26 @@ pub fn misses(recaps: [ModelRecap], who: Int) -> (Int, Int) {
 // The same, among the conversations that someone else was at.
 pub fn misses_with(recaps: [ModelRecap], who: Int, other: Int) -> (Int, Int) {
   misses(recaps.filter(it => other != who and it.present.has(other)), who)
+}
+
+// The recaps behind someone's total, or their cell under `other`, in the order of its list. Each
+// comes with its topic's number, and has all who were there, even if they've left.
+pub fn Model.behind(self, who: Int, other: Int?, days: Int) -> List<(Int, ModelRecap)> {
+  var found = List<(Int, ModelRecap)>()
+  for (number, position) in @posted {
+    recap = @topics[number].recaps.first_where(it => it.position == position)
+      else panic("a recap is never removed")
+
+    // It belongs there if the figure would count it, were it the only one.
+    alone = Model { ..self, topics: [ModelTopic { ..@topics[number], recaps: [recap] }] }
+    if figure_of(alone.conversations(days), who, other).0 == 1 {
+      found.insert(found.count(it => it.1.day > recap.day), (number, recap))
+    }
+  }
+
+  found
+}
+
+pub fn figure_of(recaps: [ModelRecap], who: Int, other: Int?) -> (Int, Int) {
+  if other is some(colleague) { misses_with(recaps, who, colleague) } else { misses(recaps, who) }
 }

@@ -3,7 +3,7 @@ import calls { Edit, Seen }
 import random
 import time
 import server/scenarios { Checkpoint, Reply, TestClient, checkpoint, move_clock, wait }
-import ./absences { Tally }
+import ./absences { Figure, Tally }
 import ./account { signed_in }
 import ./board { Card, Shelf }
 import ./closing { Revision }
@@ -11,9 +11,10 @@ import ./grid { Period }
 import ./leave
 import ./main { play }
 import ./model {
-  Model, ModelRecap, ModelSpell, ModelTopic, Move, Unsent, Wording, everyone, mail_for, misses,
+  Model, ModelRecap, ModelSpell, ModelTopic, Move, Unsent, Wording, everyone, figure_of, mail_for,
   misses_with, names,
 }
+import ./misses
 import ./office { Actor, hire, lunch, on_day }
 import ./people
 import ./provisional
@@ -68,7 +69,7 @@ fn World.apply(edit self, step: Step) {
   match step {
     :call(call) => {
       if @reloads_for(call) { @screens[call.who][call.topic] = @model.topics[call.topic] }
-      if @allows(call) { @model.topics[call.topic].apply(call.who, call.move) }
+      if @allows(call) { @model.apply(call.who, call.topic, call.move) }
     }
     :set_disabled(who, true) => @model.leavers.push(who)
     :set_disabled(who, false) => @model.enable(who)
@@ -209,9 +210,13 @@ fn Screen.new(shown: Thread) -> Screen {
 
 data Office { admin: TestClient, team: List<Actor>, ids: List<Text>, screens: List<List<Screen>> }
 
+// This one may see the grid's lists, like the admin, but can also be on the private topic.
+const coordinator = 3
+
 // Everyone starts with the owner's screen, so an outsider's call is as good as a forger's could be.
 fn Office.new(model: Model) -> Office {
-  team = names.map(name => hire(name))
+  team =
+    everyone.map(who => hire(names[who], if who == coordinator { :coordinator } else { :member }))
   ids = model.topics.map(
     it => team[it.owner].start("Desks", it.concerned.map(who => team[who]), it.is_private)
   )
@@ -471,14 +476,15 @@ fn Office.compare_grid(self, model: Model, period: Period, days: Int) {
   // Whatever the model says, the total can't tell of an absence that no row shows.
   expect grid.with_someone_missing <= grid.rows.sum(row => row.total.missed)
 
-  rows = everyone.filter(who => misses(talks, who).1 + model.missed_in_leave(who, days) > 0)
+  rows =
+    everyone.filter(who => figure_of(talks, who, none).1 + model.missed_in_leave(who, days) > 0)
   columns = everyone.filter(other => everyone.any(who => misses_with(talks, who, other).1 > 0))
   expect grid.rows.map(row => row.name) == rows.map(who => names[who])
   expect grid.columns.map(column => column.name) == columns.map(who => names[who])
 
   var gaps = List<(Text, Text, (Int, Int))>()
   for i, who in rows {
-    expect counts(grid.rows[i].total) == misses(talks, who)
+    expect counts(grid.rows[i].total) == figure_of(talks, who, none)
     expect grid.rows[i].in_leave == model.missed_in_leave(who, days)
     expect grid.rows[i].cells.map(counts) == columns.map(other => misses_with(talks, who, other))
     gaps.extend(columns.map(other => (names[who], names[other], misses_with(talks, who, other))))
@@ -488,16 +494,56 @@ fn Office.compare_grid(self, model: Model, period: Period, days: Int) {
   gaps.sort_by(((_, _, (missed, out_of))) => (-missed, out_of))
   gaps.truncate(3)
   expect grid.widest_gaps.map(gap => (gap.absent, gap.present, counts(gap.tally))) == gaps
+  for gap in grid.widest_gaps {
+    expect gap.figure == @figure(number_of(gap.absent), number_of(gap.present))
+  }
+}
+
+fn number_of(name: Text) -> Int { names.find(name) else panic("nobody has that name") }
+
+fn Office.figure(self, who: Int, other: Int?) -> Figure {
+  Figure { person: @team[who].id, colleague: other.map(it => @team[it].id) }
+}
+
+// Compares the first page behind each figure in someone's row. The admin reads it if no `reader`
+// does.
+fn Office.compare_lists(self, model: Model, reader: Int?, who: Int, period: Period, days: Int) {
+  client = if reader is some(it) { @team[it].client } else { @admin }
+  for other in [none] + everyone.map(it => some(it)) {
+    answer = client.send(Server.misses.list(@figure(who, other), period, 1))
+    expect (answer is none) == model.leavers.any(it => it == who or it == other)
+    list = answer else continue
+    behind = model.behind(who, other, days)
+    readable = behind.filter(((number, _)) => {
+      not model.topics[number].is_private
+        or reader is some(it) and model.topics[number].concerned.has(it)
+    })
+
+    expect counts(list.tally) == figure_of(model.conversations(days), who, other)
+    expect list.unlisted == behind.size - readable.size
+    expect list.lines.map(it => (it.topic_id, it.position, it.day, it.title, it.present))
+      == readable[..min(20, readable.size)].map(
+        ((number, recap)) => (
+          @ids[number],
+          recap.position,
+          day_of(recap.day),
+          model.topics[number].wording.0,
+          recap.present.map(it => names[it]),
+        )
+      )
+  }
 }
 
 fn counts(tally: Tally) -> (Int, Int) { (tally.missed, tally.out_of) }
+
+const periods: List<(Period, Int)> = [(:month, 30), (:quarter, 90), (:all_time, 1000)]
 
 fn play_run(seed: Size) {
   (first, steps) = draw_run(seed)
   play(() => {
     var office = Office(first.model), world = copy first, unsent = List<Unsent>()
     wait(mail_delay)
-    for step in steps {
+    for i, step in steps {
       (since, before) = (checkpoint(), copy world.model)
       office.play_step(step, world)
       world.apply(step)
@@ -513,9 +559,17 @@ fn play_run(seed: Size) {
       }
 
       if not world.model.leavers.has(subject) { office.compare_board(world.model, subject) }
-      for (period, days) in [(Period.month, 30), (Period.quarter, 90), (Period.all_time, 1000)] {
-        office.compare_grid(world.model, period, days)
+      for (period, days) in periods { office.compare_grid(world.model, period, days) }
+
+      // There are too many lists to read at every step, so readers, rows and periods take turns.
+      reader = if i % 5 == 0 or world.model.leavers.has(coordinator) {
+        none
+      } else {
+        some(coordinator)
       }
+
+      (period, days) = periods[i % periods.size]
+      office.compare_lists(world.model, reader, i % everyone.size, period, days)
     }
   })
 }
