@@ -74,10 +74,25 @@ def check():
     conversations = TOPICS * RECAPS_EACH + RECAPS_IN_LONGEST
     assert timed("grid/get", period="all_time")["conversations"] == conversations
 
+    check_lists(conversations)
     check_rewording(longest)
     check_stepping_off(team)
     check_returning(team)
     check_leave(team)
+
+
+# The admin missed every conversation, so theirs is the longest list there could be.
+def check_lists(conversations):
+    admin = call("account/me")["id"]
+    figure = {"person": admin}
+    last = timed("misses/list", figure=figure, period="all_time", page=conversations)
+    assert (last["tally"]["missed"], last["unlisted"]) == (conversations, 0)
+    assert (last["page"], len(last["lines"])) == (conversations // 20, 20)
+
+    gap = call("grid/get", period="all_time")["widest_gaps"][0]
+    first = timed("misses/list", figure=gap["figure"], period="all_time", page=1)
+    assert (first["tally"], first["unlisted"]) == (gap["tally"], 0)
+    assert [line["title"] for line in first["lines"]] == ["The saga"] * 20
 
 
 def check_rewording(topic):
@@ -151,6 +166,7 @@ def check_leave(team):
     assert away == [days[-1]]
     rows = timed("grid/get", period="all_time")["rows"]
     assert sum(row["in_leave"] for row in rows) == TOPICS + RECAPS_IN_LONGEST
+    assert timed("misses/list", figure={"person": traveler}, period="all_time", page=1)["lines"] == []
 
     sign_in(email)
     assert len(timed("board/duties")["to_answer"]) == TOPICS + 1
