@@ -1,7 +1,9 @@
 // Counting who was missing from whose conversations. This only sees who was where, and no words.
 import time
+import ./miss_claims { counts_among, missed_before }
 import ./spells { Leave }
 import ./topic { Topic }
+import ./turn_claims { stands_as_present }
 
 // Someone missed this many of the conversations that concerned them.
 pub data Tally { missed: Int = 0, out_of: Int = 0 }
@@ -30,9 +32,26 @@ pub data Absences {
 // Counts the conversations that were held on the day `since` or later, or else all of them. Anyone
 // who isn't in `team`, which has each person's leave, is left out.
 pub fn count(topics: [Topic], team: Map<Text, Leave>, since: time.Date?) -> Absences {
+  // Each figure counts every recap that its list could have.
+  claim every figure: Figure {
+    result.tally(figure).missed
+      >= topics.sum(topic => missed_before(team, topic, topic.entries.size, figure, since))
+  }
+
   var absences = Absences {}
-  for topic in topics {
+  for done, topic in topics {
+    invariant every figure: Figure {
+      absences.tally(figure).missed
+        >= topics[..done].sum(it => missed_before(team, it, it.entries.size, figure, since))
+    }
+
+    spec start = absences
     for position in 0..topic.entries.size {
+      invariant every figure: Figure {
+        absences.tally(figure).missed
+          >= start.tally(figure).missed + missed_before(team, topic, position, figure, since)
+      }
+
       people = attendance(topic, position, team, since) else continue
       absences.corrected_ticks += people.corrected_ticks
       for person in people.excused { absences.excuse(person) }
@@ -50,6 +69,10 @@ pub fn missed_in(
   team: Map<Text, Leave>,
   since: time.Date?,
 ) -> List<Int> {
+  claim every position: Int {
+    result.has(position) == counts_among(team, topic, position, figure, since)
+  }
+
   topic.positions().filter(position => {
     people = attendance(topic, position, team, since) else return false
     people.expected.has(figure.person)
@@ -75,6 +98,20 @@ fn attendance(
   team: Map<Text, Leave>,
   since: time.Date?,
 ) -> Attendance? {
+  claim (result is not none)
+    == (topic.recap_at(position) is some(recap)
+      and if since is some(first_day) { first_day <= recap.day })
+  claim if result is some(people) and topic.recap_at(position) is some(recap) {
+    every person: Text {
+      people.present.has(person)
+          == (team.has(person) and stands_as_present(topic, person, position))
+        and people.expected.has(person)
+          == (recap.concerned.has(person)
+            and team.get(person) is some(leave)
+            and (people.present.has(person) or not leave.covers(recap.day)))
+    }
+  }
+
   recap = try topic.recap_at(position)
   if since is some(first_day) and recap.day < first_day { return none }
   ticked = recap.ticked.filter(person => team.has(person))
@@ -99,20 +136,48 @@ pub fn Absences.tally(self, figure: Figure) -> Tally {
 
 // They keep their row, even if this is all that concerned them.
 fn Absences.excuse(edit self, person: Text) {
+  claim every figure: Figure { @tally(figure) == old @tally(figure) }
+
   @in_leave.get_or_insert(person, 0) += 1
   if not @by_person.has(person) { @by_person[person] = Tally {} }
 }
 
 fn Absences.add(edit self, concerned: [Text], present: [Text]) {
+  claim every figure: Figure {
+    @tally(figure).missed
+      >= old @tally(figure).missed + miss_count(figure, concerned, present, present)
+  }
+
   @conversations += 1
   if concerned.any(person => not present.has(person)) { @with_someone_missing += 1 }
-  for person in concerned {
+  for done, person in concerned {
+    invariant every figure: Figure {
+      @tally(figure).missed
+        >= old @tally(figure).missed + miss_count(figure, concerned[..done], present, present)
+    }
+
+    spec start = self
     was_missed = not present.has(person)
     @by_person.get_or_insert(person, Tally {}).count(was_missed)
-    for other in present {
+    for met, other in present {
+      invariant every figure: Figure {
+        @tally(figure).missed
+          >= start.tally(figure).missed + miss_count(figure, [person], present, present[..met])
+      }
+
       if other != person {
         @by_pair.get_or_insert((person, other), Tally {}).count(was_missed)
       }
     }
+  }
+}
+
+spec fn miss_count(figure: Figure, concerned: [Text], present: [Text], columns: [Text]) -> Int {
+  if concerned.has(figure.person)
+      and not present.has(figure.person)
+      and (if figure.colleague is some(other) { columns.has(other) }) {
+    1
+  } else {
+    0
   }
 }

@@ -6,6 +6,7 @@ import ../share/place { Place }
 import ./absences { Figure, Tally }
 import ./access { Reading }
 import ./grid { Period }
+import ./miss_claims { counts_as_missed }
 import ./spells { Leave }
 import ./state { State }
 import ./team
@@ -45,6 +46,17 @@ export query list(
   period: Period,
   page: Int,
 ) -> Misses? {
+  claim if succeeds {
+    (result is not none)
+      == (db.is_on_team(figure.person) and db.is_on_team(figure.colleague else figure.person))
+  }
+
+  claim if succeeds and result is some(shown) {
+    every line in shown.lines {
+      belongs(db, staff.id, figure, grid.first_day(period, now), line.topic_id, line.position)
+    }
+  }
+
   leave = try leave_of_those_in(db, figure)
   since = grid.first_day(period, now)
   tally = absences.count(db.topics.all().values(), leave, since).tally(figure)
@@ -63,8 +75,29 @@ export query list(
   }
 }
 
+// The reader may read that topic, and the figure counts the recap in that position as missed.
+spec fn belongs(
+  db: State,
+  reader: Text,
+  figure: Figure,
+  since: time.Date?,
+  id: Text,
+  position: Int,
+) -> Bool {
+  access.is_readable(db, reader, id)
+    and db.topics.row(id) is some(topic)
+    and counts_as_missed(topic, position, figure, db.leave_of(figure.person), since)
+}
+
 // Nobody else makes a difference to a figure, so only these one or two have to be counted.
 fn leave_of_those_in(db: State, figure: Figure) -> Map<Text, Leave>? {
+  claim (result is not none)
+    == (db.is_on_team(figure.person) and db.is_on_team(figure.colleague else figure.person))
+  claim if result is some(leave) {
+    leave.get(figure.person) == db.leave_of(figure.person)
+      and leave.has(figure.colleague else figure.person)
+  }
+
   people = [figure.person, figure.colleague else figure.person]
   if not people.all(id => db.is_on_team(id)) { return none }
   Map.of(people, id => (id, db.leave_of(id)))
@@ -91,10 +124,36 @@ fn readable_misses(
   leave: Map<Text, Leave>,
   since: time.Date?,
 ) -> List<Miss> {
+  proved require leave.get(figure.person) == db.leave_of(figure.person)
+    and leave.has(figure.colleague else figure.person)
+  claim every miss in result {
+    belongs(db, reader, figure, since, miss.topic_id, miss.position)
+  }
+
+  claim every id: Text {
+    every position: Int {
+      if belongs(db, reader, figure, since, id, position) {
+        any miss in result { miss.topic_id == id and miss.position == position }
+      }
+    }
+  }
+
   readings = db.topics.all().keys().filter_map(id => access.find(db, reader, id))
+  prove every id: Text {
+    if access.is_readable(db, reader, id) {
+      any reading in readings { reading.id == id and db.topics.row(id) == reading.topic }
+    }
+  }
+
   var found = readings.flat_map(reading => {
     absences.missed_in(reading.topic, figure, leave, since).map(position => Miss(reading, position))
   })
+
+  prove every reading in readings {
+    every position in absences.missed_in(reading.topic, figure, leave, since) {
+      any miss in found { miss.topic_id == reading.id and miss.position == position }
+    }
+  }
 
   found.sort_by(miss => (miss.day, miss.posted_at))
   found.reverse()

@@ -3,7 +3,6 @@ import test_tabs { BrowserTab, css }
 import server/scenarios { anonymous, wait }
 import ./main { play }
 import ./misses { Desks, three_recaps }
-import ./office
 
 with scenarios
 

@@ -7,11 +7,13 @@
 // their table. That's why these queries read them in a `map`, apart from the rest of their work.
 import server/backend { Now, Staff, User }
 import server/private_rows { Private }
+import ./absences { Figure }
 import ./access { Action, is_off, is_outsider, is_ticked }
 import ./board { Shelf }
 import ./catch_up_mail
 import ./catch_ups { CatchUp }
 import ./grid { Period }
+import ./misses
 import ./state { State }
 import ./thread
 import ./topic { Entry }
@@ -113,6 +115,25 @@ pub fn no_grid_tells(
   before = outcome(() => grid.get(staff, db, now, period))
   rewrite(edit db, id, secret)
   after = outcome(() => grid.get(staff, db, now, period))
+  proof_only(identical(before, after))
+}
+
+pub fn no_figure_list_tells(
+  edit db: State,
+  staff: Staff,
+  id: Text,
+  secret: Secret,
+  now: Now,
+  figure: Figure,
+  period: Period,
+  page: Int,
+) -> ProofOnly<Bool> fails nothing {
+  proved require db.topics.row(id) is some(topic) and is_off(topic, staff.id)
+  claim result
+
+  before = outcome(() => misses.list(staff, db, now, figure, period, page))
+  rewrite(edit db, id, secret)
+  after = outcome(() => misses.list(staff, db, now, figure, period, page))
   proof_only(identical(before, after))
 }
 
