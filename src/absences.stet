@@ -39,12 +39,7 @@ pub fn count(topics: [Topic], team: Map<Text, Leave>, since: time.Date?) -> Abse
   }
 
   var absences = Absences {}
-  for done, topic in topics {
-    invariant every figure: Figure {
-      absences.tally(figure).missed
-        >= topics[..done].sum(it => missed_before(team, it, it.entries.size, figure, since))
-    }
-
+  for topic in topics {
     spec start = absences
     for position in 0..topic.entries.size {
       invariant every figure: Figure {
@@ -172,6 +167,8 @@ fn Absences.add(edit self, concerned: [Text], present: [Text]) {
   }
 }
 
+// What one conversation adds to a figure's misses, once the cells under `columns` have been
+// counted.
 spec fn miss_count(figure: Figure, concerned: [Text], present: [Text], columns: [Text]) -> Int {
   if concerned.has(figure.person)
       and not present.has(figure.person)
