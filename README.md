@@ -1,6 +1,6 @@
 # What Was Said at Lunch
 
-A discussion board for a hybrid team. After a conversation in the office, someone posts a recap and ticks who was there. Everyone else whom the topic concerns is asked to reply or to say that they have nothing to add, and its owner can close it once they all have. People enter their own leave. While a topic waits only for those who are away, its owner can go ahead for now with a provisional decision, and they get one catch-up email when they're back. A coordinator sees a grid of who is most often missing from whose conversations. NOTES.md has the rules, and who may do what.
+A discussion board for a hybrid team. After a conversation in the office, someone posts a recap and ticks who was there. Everyone else whom the topic concerns is asked to reply or to say that they have nothing to add, and its owner can close it once they all have. People enter their own leave. While a topic waits only for those who are away, its owner can go ahead for now with a provisional decision, and they get one catch-up email when they're back. A coordinator sees a grid of who is most often missing from whose conversations, and can choose a figure to list the conversations behind it. NOTES.md has the rules, and who may do what.
 
 ## Starting it
 
@@ -13,9 +13,9 @@ To check it, run `stet prove --thorough` and `stet test --thorough --scripts`. A
 ## Limits
 - **An owner may close a topic, or take people off it, before its first recap.** So they can take someone off, post the recap and close. That person is emailed, but can't rejoin a closed topic.
 - **There's no limit on how much a colleague posts,** and nothing can be deleted. A script with one member's password can fill a 512 MB server in half a minute, and it then needs more memory before anyone can post or load the board.
-- **The grid counts private topics.** By comparing it from day to day, a coordinator can tell who was at such a conversation and who missed it, though not what was said.
+- **The grid counts private topics.** By comparing it from day to day, a coordinator can tell who was at such a conversation and who missed it, though not what was said. A figure's list has no line for one unless its reader is on the topic, so it can be shorter than the figure, and then says by how many.
 - **Leave goes by the date in UTC.** Someone far from that zone becomes away, and comes back, some hours before or after their own midnight.
-- **Leave is taken on trust.** Anyone can enter it for past days, which takes what they missed then out of the grid's figures. The grid counts those apart, so a coordinator can work out some of those days.
+- **Leave is taken on trust.** Anyone can enter it for past days, which takes what they missed then out of the grid's figures. The grid counts those apart, and its lists leave them out, so a coordinator can work out some of those days.
 - **An email can arrive twice,** if the server stops just as the relay takes it. That includes a catch-up.
 - **Look-alike letters make a different name.** "Ann" with a Cyrillic "А" is accepted beside "Ann".
 
@@ -48,9 +48,12 @@ To check it, run `stet prove --thorough` and `stet test --thorough --scripts`. A
 
 **Whose turn it is** (src/turn_claims.stet). A topic waits for just the people whom the spec says it should, an earlier answer never covers a new recap, and nobody else's post counts as your response.
 
+**What a figure's list has** (src/misses.stet, absences.stet and miss_claims.stet). Each line is for a recap in the period that concerned that person when it was posted, and that they missed, after corrections, on a day outside their leave. In a cell's list, the colleague was there. The search for lines finds every such recap in the topics that the reader may read, and the code that counts for the grid counts at least as many misses as there are such recaps. That the grid shows exactly that number is only tested, and so are the day that a period starts on, what each line says, and the lines' order and pages.
+
 **Who can read a topic** (src/access.stet, thread.stet and privacy_claims.stet). Someone is *off* a private topic if it doesn't concern them, and an *outsider* if they were never ticked in it either.
 - Everyone gets the whole of a topic unless they're off it, whatever their role. When an outsider opens it, they're answered as if it didn't exist. Anyone else who is off it gets only recaps that ticked them.
 - For anyone who is off it, its title, background, earlier wordings and posts, including provisional decisions, make no difference to the board or the search. Nor do they to any topic's screen, apart from the words of those recaps. No topic's words make any difference to the grid.
+- A figure's list has no line from it for anyone who is off it, whatever their role, and its words make no difference to their lists.
 - Nothing that others add to its history, such as a correction, a provisional decision or its closing, changes what such a person gets at its link, until they're put back on it.
 - A private topic's words make no difference to anyone's catch-up email, even if they're on it.
 - The check that each of a topic's mutations begins with refuses them as if it didn't exist, unless they're correcting a tick.
@@ -59,8 +62,8 @@ To check it, run `stet prove --thorough` and `stet test --thorough --scripts`. A
 - They trust Stet's libraries to say who is calling, and to store rows. "Has left" means that the app has marked them so. That this follows a disabled account is only tested. A coordinator can disable a member who hasn't really left, and so take over their topic for good, or have one closed without them until they're enabled.
 - They go by the recaps as they were saved. That a recap is saved with the ticks that its writer gave, and any post with its words, is only tested.
 - They're about calls that return, so they say nothing of timing, a failed disk or a panic. A correction alone is also proved not to panic, outside Stet's store.
-- The privacy proofs name four queries and the catch-up's text, so a new one needs its own. They don't cover what a mutation answers, which events a catch-up tells of, or the other mail, beyond the function that hides a private title.
-- That a private topic exists isn't a proved secret. The grid counts its conversations, and ids begin with a counter. A recap is sent with its position, so someone who has stepped off can tell how many entries came before it, which they could read at the time.
+- The privacy proofs name five queries and the catch-up's text, so a new one needs its own. They don't cover what a mutation answers, which events a catch-up tells of, or the other mail, beyond the function that hides a private title.
+- That a private topic exists isn't a proved secret. The grid counts its conversations, a figure's list says how many it leaves out, and ids begin with a counter. A recap is sent with its position, so someone who has stepped off can tell how many entries came before it, which they could read at the time.
 - None of them covers the page.
 
 ## What's only checked at run time
@@ -70,16 +73,16 @@ Every save checks these.
 - Whoever comes back to the team, by any route, is on each topic that kept their seat.
 
 ## What's only tested
-- Just when the other calls are accepted, such as who may post a recap, reopen a topic, add people to a public one, or change or remove a spell. Random runs on a public and a private topic are compared with a plain model (src/model.tests), along with the threads, the board, the grid, who gets which email and what each catch-up lists. They add, take off, hand over, take over, reword, disable and enable accounts, change leave, let days pass, go ahead for now, correct any recap and send from out-of-date screens. They leave out reminders, which have examples.
+- Just when the other calls are accepted, such as who may post a recap, reopen a topic, add people to a public one, or change or remove a spell. Random runs on a public and a private topic are compared with a plain model (src/model.tests), along with the threads, the board, the grid, the first page of its lists, who gets which email and what each catch-up lists. They add, take off, hand over, take over, reword, disable and enable accounts, change leave, let days pass, go ahead for now, correct any recap and send from out-of-date screens. They leave out reminders, which have examples.
 - Just what someone who has stepped off a private topic is shown of each recap that ticked them, and that it isn't listed on their board.
-- That no other route tells them or an outsider what a private topic says, that a member's board gives no sign of one, and that members can't see the grid or email addresses.
+- That no other route tells them or an outsider what a private topic says, that a member's board gives no sign of one, and that members and visitors can't see the grid, its lists or email addresses.
 - That nobody is emailed about topics while they're away, when a catch-up is sent, and how long a topic says "Going ahead for now".
 - Races, lost replies, crashes and restarts.
 - The grid's counts, the board, the search, how a topic's history is shown (including what each edit replaced), the mail, accounts, and everything on the page.
-- Its size: 50 people, 1,000 topics and 3,200 recaps, a topic with 200 edits, a return to 200 closed topics at once, and someone with 1,000 spells of leave whose catch-up lists 1,000 topics. The board and the grid read every topic, so this is for a team and not a whole company.
+- Its size: 50 people, 1,000 topics and 3,200 recaps, a list of all of those, a topic with 200 edits, a return to 200 closed topics at once, and someone with 1,000 spells of leave whose catch-up lists 1,000 topics. The board, the grid and its lists read every topic, so this is for a team and not a whole company.
 
 ## Reading the code
-Start at src/topic.stet, which works out whose turn it is, and src/spells.stet, which works out who is on leave. src/state.stet has the saved data and its rules, and src/access.stet says who may do what. src/notices.stet and src/catch_ups.stet decide who is emailed, and when. Most other files in src/ export what the screens in site/src/ call.
+Start at src/topic.stet, which works out whose turn it is, and src/spells.stet, which works out who is on leave. src/state.stet has the saved data and its rules, and src/access.stet says who may do what. src/absences.stet says what counts as missed, for both the grid and its lists. src/notices.stet and src/catch_ups.stet decide who is emailed, and when. Most other files in src/ export what the screens in site/src/ call.
 
 The page uses Stet's look, data_table, icons, avatar, dialog, toasts, tabs, menus, tooltips, relative_time and combobox. A recap's ticks are checkboxes and not a MultiSelect, so that the writer sees who is left unticked. Someone's few spells of leave are a plain list and not a data_table, since there's nothing to sort or filter. It leaves out shortcuts, since no action is frequent enough to learn a key for.
 
