@@ -20,7 +20,9 @@ To check it, run `stet prove --thorough` and `stet test --thorough --scripts`. A
 - **Look-alike letters make a different name.** "Ann" with a Cyrillic "А" is accepted beside "Ann".
 
 ## What's proved
-**Every mutation keeps these** (src/state.stet), and they're also checked at every save.
+These are about the server. "Where the proofs stop", below, has the gaps that they share.
+
+**Every change keeps these** (src/state.stet), and they're also checked at every save.
 - A closed topic has had a response from each person it concerns, after every recap that they missed.
 - A reply, a "nothing to add" or a correction is only ever saved in the name of whoever sent it.
 - Recaps, responses and decisions, provisional or final, are never edited or removed.
@@ -28,10 +30,11 @@ To check it, run `stet prove --thorough` and `stet test --thorough --scripts`. A
 - A topic concerns its owner.
 - Someone's leave is only ever added, changed or removed by them.
 - Only its owner can post a topic's provisional decision, and never while it's waiting for someone who isn't away.
-- Nobody steps off while it's their turn. Once a topic has a recap, nobody who is still on the team is taken off it by someone else.
+- Nobody steps off while it's their turn. Once a topic has a recap, nobody who is still on the team is taken off it by someone else. Telling whether it has a recap is only tested.
 - Each change to a topic's owner, people or closed state is in its saved history, and no entry there tells of one that didn't happen.
 - Each rewording is in that history too, saved with the title and background that it replaced, which are never changed or removed.
-- A private topic is never made public, only its owner can add people to it (apart from putting back someone who is enabled again), and only those it concerns can be ticked in it.
+- A private topic is never made public, and only those it concerns can be ticked in it.
+- Only its owner can add people to a private topic, except that enabling an account puts that person back where their seat was kept (see below).
 
 **These calls are accepted just when they should be** (src/recaps.stet, responses.stet, closing.stet, provisional.stet and leave.stet).
 - Anyone who is ticked in a recap can correct that, whether the topic is open, closed or private, and whether or not it still concerns them. They then count as absent, and a closed topic opens again just if someone on it is owed a turn.
@@ -40,29 +43,37 @@ To check it, run `stet prove --thorough` and `stet test --thorough --scripts`. A
 - The owner can post a provisional decision from an up-to-date screen, while their open topic is waiting, and only for other people who are away. It stays open, with the same people, and everyone's turn is as it was.
 - Anyone can add a spell of leave, unless it ends before it starts or overlaps another of theirs.
 
-**Two more harms can't happen** (src/responses.stet and reminders.stet). A response from a screen that's behind never covers a recap that was posted since, even one that ticks its sender. A reminder is only recorded if another current colleague, who isn't away, is owed a turn.
+**A response never covers a recap that its sender's screen hadn't shown** (src/responses.stet), even one that ticks them.
 
-**Being disabled costs nobody a turn** (src/turn_claims.stet, seating.stet and people.stet). Whatever others do to a topic, someone who is owed a turn there stays owed it, and either stays on the topic or has their seat kept. Once they're enabled, each such topic concerns them, is open and waits for them. Putting someone back changes no owner, and no topic that didn't keep their seat. That no seat is kept for someone who stepped off, or was taken off before the first recap, is only tested.
+**A reminder is only recorded if there's someone to remind** (src/reminders.stet). That's another current colleague who is owed a turn and isn't away.
+
+**Being disabled costs nobody a turn** (src/turn_claims.stet, seating.stet and people.stet). When an owner takes a disabled colleague off a topic that has a recap, that colleague's *seat is kept*.
+- Whatever others do to a topic, someone who is owed a turn there stays owed it, and either stays on the topic or has their seat kept.
+- Once they're enabled, each such topic concerns them, is open and waits for them. That enabling is accepted is only tested, and it's refused while a colleague has their name.
+- Putting them back changes no owner, and no topic that didn't keep their seat. That no other seat is kept is only tested. So it isn't proved that enabling keeps them out of a private topic that they were never on, stepped off, or were taken off before its first recap.
 
 **Being away costs nobody a turn.** The rules above on closing, taking someone off and taking over make no exception for leave or for a provisional decision. Nobody's spells ever overlap (src/spells.stet). The server has an "Away until" date for someone just while they're away, and it's the last day of their unbroken run (src/leave_claims.stet). That the screens show it, and no other date of theirs, is only tested.
 
-**Whose turn it is** (src/turn_claims.stet). A topic waits for just the people whom the spec says it should, an earlier answer never covers a new recap, and nobody else's post counts as your response.
+**Whose turn it is** (src/turn_claims.stet). A topic waits for just the people whom the spec says it should, an earlier answer never covers a new recap, and nobody else's post counts as your response. That the board and a topic's screen are told the right turns is only tested.
 
-**What a figure's list has** (src/misses.stet, absences.stet and miss_claims.stet). Each line is for a recap in the period that concerned that person when it was posted, and that they missed, after corrections, on a day outside their leave. In a cell's list, the colleague was there. The search for lines finds every such recap in the topics that the reader may read, and the code that counts for the grid counts at least as many misses as there are such recaps. That the grid shows exactly that number is only tested, and so are the day that a period starts on, what each line says, and the lines' order and pages.
+**What a figure's list has** (src/misses.stet, absences.stet and miss_claims.stet). A *miss* is a recap in the period that concerned someone when it was posted, and that they were absent from, after corrections, on a day outside their leave. For a cell, its colleague also has to have been there.
+- Each line is one of that figure's misses.
+- Every miss is found, in the topics that the reader may read. That each is then shown just once, in order and with the right details, is only tested.
+- The grid's counting leaves out no miss. That it counts nothing else, and that the grid shows its count, are only tested. So is the day that a period starts on.
 
 **Who can read a topic** (src/access.stet, thread.stet and privacy_claims.stet). Someone is *off* a private topic if it doesn't concern them, and an *outsider* if they were never ticked in it either.
-- Everyone gets the whole of a topic unless they're off it, whatever their role. When an outsider opens it, they're answered as if it didn't exist. Anyone else who is off it gets only recaps that ticked them.
-- For anyone who is off it, its title, background, earlier wordings and posts, including provisional decisions, make no difference to the board or the search. Nor do they to any topic's screen, apart from the words of those recaps. No topic's words make any difference to the grid.
-- A figure's list has no line from it for anyone who is off it, whatever their role, and its words make no difference to their lists.
-- Nothing that others add to its history, such as a correction, a provisional decision or its closing, changes what such a person gets at its link, until they're put back on it.
+- Anyone who is signed in can open a topic unless they're off it, whatever their role. An outsider is answered as if it didn't exist. Anyone else who is off it gets only recaps that ticked them.
+- For anyone who is off it, its words make no difference to the board, the search, a figure's list or any topic's screen, apart from the words of those recaps. Its *words* are its title, background, earlier wordings and posts, including provisional decisions.
+- A figure's list has no line from it for anyone who is off it, and no topic's words make any difference to the grid.
+- Nothing that others add to its history, such as a correction, a provisional decision or its closing, changes what someone who is off it gets at its link, until they're put back on it.
 - A private topic's words make no difference to anyone's catch-up email, even if they're on it.
-- The check that each of a topic's mutations begins with refuses them as if it didn't exist, unless they're correcting a tick.
+- If someone who is off it tries to change it, the permission check refuses them as if it didn't exist, unless they're correcting a tick. That every call makes that check is only tested.
 
 ### Where the proofs stop
 - They trust Stet's libraries to say who is calling, and to store rows. "Has left" means that the app has marked them so. That this follows a disabled account is only tested. A coordinator can disable a member who hasn't really left, and so take over their topic for good, or have one closed without them until they're enabled.
-- They go by the recaps as they were saved. That a recap is saved with the ticks that its writer gave, and any post with its words, is only tested.
+- They go by what was saved. It's only tested that a recap's ticks and day, a post's words and a spell's days are saved as they were entered, and that each recap is saved with the people whom its topic then concerned.
 - They're about calls that return, so they say nothing of timing, a failed disk or a panic. A correction alone is also proved not to panic, outside Stet's store.
-- The privacy proofs name five queries and the catch-up's text, so a new one needs its own. They don't cover what a mutation answers, which events a catch-up tells of, or the other mail, beyond the function that hides a private title.
+- The privacy proofs cover a topic's screen, the board, the grid, its lists and the catch-up's text, so a new query needs its own. They don't cover the answer to a change, which events a catch-up tells of, or the other mail, beyond the function that hides a private title.
 - That a private topic exists isn't a proved secret. The grid counts its conversations, a figure's list says how many it leaves out, and ids begin with a counter. A recap is sent with its position, so someone who has stepped off can tell how many entries came before it, which they could read at the time.
 - None of them covers the page.
 
