@@ -39,3 +39,46 @@ Neither file names these, though an owner might accept them.
 - **A name that's typed but not picked is dropped.** With "Cy" typed under "Who else does it concern?", the topic started without him, and gave no warning.
 - **A recap can be dated tomorrow,** in the last 14 hours of a day in UTC. That allows for offices further east, but NOTES.md says that the day can't be in the future.
 - **Recaps from while someone was disabled count as missed in the grid** once they're enabled, unless they had been taken off the topic.
+
+## 2027-01-08, a second review, at befdc96
+I ran the built server with a mail relay of my own, and its page in Chromium, looking where the review above hadn't. I found five more bugs. None closes a topic over someone's turn, or opens a topic that was saved as private. The code hasn't changed since that review, and I didn't retry its three.
+
+These held up:
+- **Saved data.** An upgrade from the release before bed4961, with a mail still queued and a turn to give back. A second server on the same folder was refused. With its log cut short, the server started without the last topics, and logged that the file was torn.
+- **Accounts.** 60 races of two admins demoting each other always left one. A coordinator couldn't withdraw or reinvite an invited admin, and a restart didn't bring back a disabled one. About 2,000 names with controls and odd spaces caused no server error.
+- **Forms.** A reload, Back and a closed tab never brought back a new topic's words without its "Keep it private". Also a session that ended in the middle of a recap, an edit from two tabs, a hand-over while Close was open, and the forms for leave and passwords.
+- **Odd text.** Markup in titles, posts and addresses, emoji and encoded words in a mail's subject, international email addresses, and curly quotes and wide spaces in the search.
+- **Size.** With 1,000 topics and 30 people's boards open, a new topic reached them all in about half a second, and 29 replies sent together were all saved. A search of 3,000 recaps of full length took at most 0.4 seconds.
+
+### Bugs
+1. **Enter on a mistyped name publishes a topic before its writer has reached "Keep it private".**
+   - *Input:* Ann fills in "New topic" from the top, with the title "Complaint about Dee". Under "Who else does it concern?" she types "Bp" for "Bo" and presses Enter, which is how a name is picked.
+   - *Right:* The form stays open, since it has just said "Nobody else has that name." The box for privacy comes after that field, and a topic can't be deleted or made private later.
+   - *Seen:* The topic is started at once, as public, and Dee finds it on her board. In the recap form, Enter on an unmatched name under "Was anyone else there?" posts the recap as it stands. The review above saw a typed name dropped, but here nobody pressed the form's button.
+2. **The recap form offers someone who has left and a current colleague as the same person.**
+   - *Input:* An admin invites Eve at a mistyped address, and Ann lists her on a topic. The admin withdraws that invitation and invites Eve properly, and Ann adds her. After a lunch with Eve, Ann opens the recap form and ticks the first "Eve".
+   - *Right:* The form shows which one has left, as the topic's list of people does. NOTES.md keeps names apart "since people are ticked by name".
+   - *Seen:* Two boxes with the same name and avatar, and "Bo, Eve, and Eve will be asked to respond". The first is the withdrawn account. The recap has Eve under both "There" and "Missed it". The real Eve is emailed that it's her turn, and the grid has her missing 1 of 1, which nobody can correct.
+3. **On a phone, one long name hides the grid's figures for everyone.**
+   - *Input:* A colleague called "María de los Ángeles Fernández de Córdoba" has a row in the grid. A coordinator opens it on a screen 360 pixels wide.
+   - *Right:* The figures can be read and chosen, at least by scrolling sideways. Names may have 100 characters, and this has 41.
+   - *Seen:* The names fill the table's width and stay put as it scrolls, so no figure in any row can be seen or tapped. At 390 pixels only a sliver is left. With "Venkata Subramanian Ramakrishnan", at 360, the last column's figures stay hidden when it's scrolled to the end. The three widest gaps still show.
+4. **If the relay is slow, someone who is enabled again gets the emails from while they were disabled.**
+   - *Input:* Ann's topic concerns ten others and then Cy. The relay takes connections, but doesn't answer yet. Cy is disabled, and Ann posts a recap that ticks everyone, and closes the topic. Five seconds later Cy is enabled, and then the relay answers.
+   - *Right:* No mail to Cy. NOTES.md says that he "gets none of the emails that they missed while disabled".
+   - *Seen:* He gets "Ticked as present" and "Decided". With one other person in place of ten, he gets neither. Likewise, if he has his emails off in place of being disabled, and then turns them on and enters leave, his catch-up tells of both. NOTES.md says that it leaves those out.
+5. **Some names that differ only in spacing or case are accepted side by side.**
+   - *Input:* Bo is called "田中 太郎", "Mary Ann" or "Işık". Cy changes his name to "田中太郎", "MaryAnn" or "IŞIK".
+   - *Right:* Each is refused, since NOTES.md says that case and spacing don't make a name different.
+   - *Seen:* All three are accepted. They can be told apart on the screen, so this is milder than the third bug of the review above.
+
+### For the owner to decide
+NOTES.md's rules allow each of these, and I saw each happen.
+- **Someone who is added to a private topic by mistake can't be taken off,** once it has a recap. Ann added Cy to "Pay", was refused when she tried to undo it, and he read what she posted next.
+- **Any colleague can hold a public topic open.** Coco joined one that was ready to close, and said nothing. Ann could neither close it nor take her off.
+- **Someone can be ticked for a day of their leave, and the topic closed at once.** Bo was away for two weeks, and Ann ticked him and closed. He can correct that, but no mail is due to him until he's back.
+- **With emails off, a wrong tick is easy to miss.** After Ann ticked Bo and closed, the topic was neither under his "Your turn" nor under "Concerning you".
+
+Neither file names these.
+- **Inviting an address that's already invited replaces its name and role, with no warning.** Dee was invited as a coordinator, and put on a private topic. Inviting "Zed" at her address as a member made that account Zed, a member, still on the topic.
+- **Disabling and enabling an invitee ends their link.** "Forgot your password?" then sends them nothing, so they have to be invited again.
