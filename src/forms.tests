@@ -1,5 +1,5 @@
 // What sends a form, and what doesn't.
-import test_tabs { css }
+import test_tabs { BrowserTab, browser_only, css }
 import server/scenarios { checkpoint, wait }
 import ./board
 import ./main { play }
@@ -58,5 +58,100 @@ test "Enter doesn't post half a recap" with test_tabs {
     tab.type(anyone_else, "")
     tab.click("Post the recap")
     expect tab.texts(css(".recap .words")) == ["Half a thought"]
+  })
+}
+
+// A form that has all that it needs to be sent.
+data Ready { writer: Actor, topic: Text, tab: BrowserTab, button: Text }
+
+type Form = new_topic | recap | private_recap
+
+// Leaves the focus in the form's first field.
+fn fill_in(form: Form) -> Ready {
+  (writer, bo, _) = (hire("Ann"), hire("Bo"), hire("Cy"))
+  topic = writer.start("Desks", [bo], is_private: form is :private_recap)
+  if form is :new_topic {
+    tab = writer.client.open_tab("/new")
+    tab.type("Title", "Rota")
+    return Ready { writer, topic, tab, button: "Start the topic" }
+  }
+
+  tab = writer.client.open_tab("/topics/{topic}")
+  tab.click("Post a recap")
+  tab.type("What was said?", "Rota")
+  Ready { writer, topic, tab, button: "Post the recap" }
+}
+
+// How many topics and posts the server has gained.
+fn Ready.sent(self) -> Int {
+  (titles_for(@writer).size - 1) + (@writer.thread(@topic).posts.size - 1)
+}
+
+// This finds the fields by tabbing, so it also covers any that are added later.
+test "no Enter in any field starts a topic or posts a recap, or changes the form" with test_tabs {
+  form = each(Form.new_topic, Form.recap, Form.private_recap)
+  play(() => {
+    ready = fill_in(form)
+    tab = ready.tab
+    while not tab.is_focused(ready.button) {
+      focused = css("form :focus")
+      if tab.count(css("textarea:focus")) == 1 {
+        tab.type(focused, "One")
+        tab.press("enter")
+        expect ready.sent() == 0 and tab.value(focused) == "One\n"
+      }
+
+      if tab.count(css("button:focus, textarea:focus")) == 0 {
+        before = tab.screen()
+        for key in ["enter", "shift+enter", "ctrl+enter", "alt+enter", "meta+enter"] {
+          tab.press(key)
+          expect ready.sent() == 0
+          expect tab.screen() == before
+        }
+      }
+
+      tab.press("tab")
+    }
+  })
+}
+
+test "its button starts a topic or posts a recap, by mouse or keyboard" with test_tabs {
+  (form, press) = (each(Form.new_topic, Form.recap), each("click", "enter", "space"))
+  play(() => {
+    ready = fill_in(form)
+    if press == "click" {
+      ready.tab.click(ready.button)
+    } else {
+      ready.tab.press_in(ready.button, press)
+    }
+
+    expect ready.sent() == 1
+  })
+}
+
+test "its button starts a topic or posts a recap, by touch" with test_tabs {
+  browser_only()
+  form = each(Form.new_topic, Form.recap)
+  play(() => {
+    ready = fill_in(form)
+    ready.tab.tap(ready.button)
+    expect ready.sent() == 1
+  })
+}
+
+test "Enter still sends the forms that reword a topic and add people" with test_tabs {
+  play(() => {
+    (ann, _) = (hire("Ann"), hire("Bo"))
+    tab = ann.client.open_tab("/topics/{ann.start("Desks", [])}")
+    tab.click("Edit")
+    tab.type("Title", "Chairs")
+    tab.press("enter")
+    expect tab.texts(css("h1")) == ["Chairs"]
+
+    tab.click("Add people")
+    tab.type("Colleagues", "Bo")
+    tab.press("enter")
+    tab.press("enter")
+    expect tab.texts(css(".seats strong")) == ["Ann (you)", "Bo"]
   })
 }
