@@ -24,6 +24,7 @@ Each has the answer that the app gives today.
 16. Being away never costs me a turn. No topic closes without me, whatever was decided provisionally.
 17. Only its owner can post a topic's provisional decision, and never while it's waiting for someone who isn't away.
 18. A figure's list never has a conversation that the figure doesn't count as missed.
+19. Only its button starts a topic or posts a recap.
 
 | Who | May |
 |-|-|
@@ -64,5 +65,6 @@ Each has the answer that the app gives today.
 - Choosing a figure in the grid, by mouse or keyboard, lists the conversations that it counts as missed in the chosen period. A cell lists those at which its column's colleague was there, and each of the widest gaps opens its cell's list. A figure with nothing missed opens nothing. Leaving a list returns to the grid, with the same period.
 - A list is headed by its figure in words. Each line has the conversation's day with its weekday, its place, its topic's current title as a link, and who was there after corrections, including anyone who has since left. Closed topics are listed as open ones are. The latest day comes first, and within a day the recap that was posted last, by the server's clock. There are 20 lines to a page.
 - A list has no line from a private topic that doesn't concern its reader. Its heading still counts those, and it says how many they are.
+- Enter in a field of a new topic or a recap sends nothing, and loses nothing. It picks a name that's offered, and starts a new line in the background or the recap's words. In other forms, Enter in a one-line field sends the form.
 - Where a topic says whom it's waiting for, the reader is "you".
 - There's no limit on how much a colleague posts.

@@ -8,7 +8,7 @@ A discussion board for a hybrid team. After a conversation in the office, someon
 
 That needs Node 22.15 or later. Open http://127.0.0.1:8081, sign in, set your name under "Your account", and invite the team under "People". Nobody can join without an invitation. `stet run` prints each mail, with its link, and so does a built server if you set SMTP=log. Admins give out roles, and can demote or disable each other.
 
-To check it, run `stet prove --thorough` and `stet test --thorough --scripts`. A few of the proofs take a long search, whose results are kept in proofs/.
+To check it, run `stet prove --thorough` and `stet test --thorough --scripts`. A few of the proofs take a long search, whose results are kept in proofs/. The tests of keys and touch need Chromium.
 
 ## Limits
 - **An owner may close a topic, or take people off it, before its first recap.** So they can take someone off, post the recap and close. That person is emailed, but can't rejoin a closed topic.

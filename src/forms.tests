@@ -1,5 +1,5 @@
 // What sends a form, and what doesn't.
-import test_tabs { BrowserTab, browser_only, css }
+import test_tabs { BrowserTab, css }
 import server/scenarios { checkpoint, wait }
 import ./board
 import ./main { play }
@@ -130,7 +130,6 @@ test "its button starts a topic or posts a recap, by mouse or keyboard" with tes
 }
 
 test "its button starts a topic or posts a recap, by touch" with test_tabs {
-  browser_only()
   form = each(Form.new_topic, Form.recap)
   play(() => {
     ready = fill_in(form)

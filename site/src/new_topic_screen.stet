@@ -2,7 +2,7 @@
 import router
 import ../../src/account
 import ../../src/topics
-import ./layout { Field, Shell }
+import ./layout { DeliberateButton, Field, Shell }
 import ./people_picker { PeoplePicker }
 
 view NewTopicScreen() at "/new" in Shell {
@@ -37,7 +37,7 @@ view NewTopicScreen() at "/new" in Shell {
       </div>
       <footer>
         <button type="button" on.click={router.push("/")}>"Cancel"</button>
-        <button class="primary">"Start the topic"</button>
+        <DeliberateButton>"Start the topic"</DeliberateButton>
       </footer>
     </form>
   </main>

@@ -9,7 +9,7 @@ import ../../src/recaps { Report }
 import ../../src/thread { Thread }
 import ../../src/words { Words }
 import ./away { AwayNote, with_away }
-import ./layout { Field }
+import ./layout { DeliberateButton, Field }
 import ./people_picker { PeoplePicker }
 import ./timeline_view { PlaceIcon }
 
@@ -77,7 +77,7 @@ pub view RecapDialog(topic: Thread, edit draft: RecapDraft, on.close) {
       }
       <footer>
         <button type="button" on.click={on.close()}>"Cancel"</button>
-        <button class="primary">"Post the recap"</button>
+        <DeliberateButton>"Post the recap"</DeliberateButton>
       </footer>
     </form>
   </dialog.AlertDialog>
