@@ -9,6 +9,7 @@ with scenarios
 
 const concerns = "Who else does it concern?"
 const anyone_else = "Was anyone else there?"
+const pick_or_clear = "Pick the name from the list, or clear it."
 
 fn titles_for(reader: Actor) -> List<Text> {
   reader.client.send(Server.board.list(:open, "", 1)).cards.map(card => card.title)
@@ -55,9 +56,56 @@ test "Enter doesn't post half a recap" with test_tabs {
     expect ann.thread(desks).posts.size == 1 and since.outgoing_calls("MAIL").is_empty()
     expect tab.value("What was said?") == "Half a thought"
 
+    tab.click("Post the recap")
+    expect ann.thread(desks).posts.size == 1 and tab.is_visible(pick_or_clear)
     tab.type(anyone_else, "")
     tab.click("Post the recap")
     expect tab.texts(css(".recap .words")) == ["Half a thought"]
+  })
+}
+
+pub fn pick(tab: BrowserTab, field: Str, name: Str) {
+  tab.type(field, name)
+  tab.click(css("[role=option]", text: name))
+}
+
+test "a topic doesn't start without someone whose name was only typed" with test_tabs {
+  typed = each("Cy", "  ")
+  play(() => {
+    (ann, _, _) = (hire("Ann"), hire("Bo"), hire("Cy"))
+    tab = ann.client.open_tab("/new")
+    tab.type("Title", "Rota")
+    pick(tab, concerns, "Bo")
+    tab.type(concerns, typed)
+    tab.click("Start the topic")
+    if typed == "  " {
+      expect tab.texts(css(".seats strong")) == ["Ann (you)", "Bo"]
+      return
+    }
+
+    expect titles_for(ann).is_empty() and tab.has_text(css(".picker"), pick_or_clear)
+    pick(tab, concerns, "Cy")
+    expect not tab.is_visible(pick_or_clear)
+    tab.click("Start the topic")
+    expect titles_for(ann) == ["Rota"]
+    expect tab.texts(css(".seats strong")) == ["Ann (you)", "Bo", "Cy"]
+  })
+}
+
+test "nobody is added while a name is only typed" with test_tabs {
+  play(() => {
+    (ann, bo, _, _) = (hire("Ann"), hire("Bo"), hire("Cy"), hire("Dee"))
+    desks = ann.start("Desks", [bo])
+    tab = ann.client.open_tab("/topics/{desks}")
+    tab.click("Add people")
+    pick(tab, "Colleagues", "Cy")
+    tab.type("Colleagues", "Dee")
+    tab.click("Add them")
+    expect ann.thread(desks).seats.size == 2
+    expect tab.has_text(css(".chip"), "Cy") and tab.has_text(css(".picker"), pick_or_clear)
+    tab.type("Colleagues", "")
+    tab.click("Add them")
+    expect tab.texts(css(".seats strong")) == ["Ann (you)", "Bo", "Cy"]
   })
 }
 
