@@ -110,24 +110,31 @@ test "nobody is added while a name is only typed" with test_tabs {
 }
 
 // A form that has all that it needs to be sent.
-data Ready { writer: Actor, topic: Text, tab: BrowserTab, button: Text }
+data Ready { writer: Actor, topic: Text, tab: BrowserTab, picker: Text, button: Text }
 
-type Form = new_topic | recap | private_recap
+type Form = new_topic | recap | private_recap | add_people
 
 // Leaves the focus in the form's first field.
 fn fill_in(form: Form) -> Ready {
-  (writer, bo, _) = (hire("Ann"), hire("Bo"), hire("Cy"))
+  (writer, bo, _, _) = (hire("Ann"), hire("Bo"), hire("Cy"), hire("Dee"))
   topic = writer.start("Desks", [bo], is_private: form is :private_recap)
-  if form is :new_topic {
-    tab = writer.client.open_tab("/new")
-    tab.type("Title", "Rota")
-    return Ready { writer, topic, tab, button: "Start the topic" }
+  tab = writer.client.open_tab(if form is :new_topic { "/new" } else { "/topics/{topic}" })
+  match form {
+    :new_topic => {
+      tab.type("Title", "Rota")
+      Ready { writer, topic, tab, picker: concerns, button: "Start the topic" }
+    }
+    :recap | :private_recap => {
+      tab.click("Post a recap")
+      tab.type("What was said?", "Rota")
+      Ready { writer, topic, tab, picker: anyone_else, button: "Post the recap" }
+    }
+    :add_people => {
+      tab.click("Add people")
+      pick(tab, "Colleagues", "Dee")
+      Ready { writer, topic, tab, picker: "Colleagues", button: "Add them" }
+    }
   }
-
-  tab = writer.client.open_tab("/topics/{topic}")
-  tab.click("Post a recap")
-  tab.type("What was said?", "Rota")
-  Ready { writer, topic, tab, button: "Post the recap" }
 }
 
 // How many topics and posts the server has gained.
@@ -200,5 +207,38 @@ test "Enter still sends the forms that reword a topic and add people" with test_
     tab.press("enter")
     tab.press("enter")
     expect tab.texts(css(".seats strong")) == ["Ann (you)", "Bo"]
+  })
+}
+
+test "no form is sent while its picker has any text, and each stays as it was" with test_tabs {
+  form = each(Form.new_topic, Form.recap, Form.add_people)
+  play(() => {
+    ready = fill_in(form)
+    Ready { tab, picker, button, .. } = ready
+    for text in ["Cy", "c", " Cy ", "Zz", "Ann", "Dee", "Cy, Dee", ","] {
+      for is_pasted in [false, true] {
+        tab.type(picker, if is_pasted { "" } else { text })
+        if is_pasted { tab.paste(picker, text) }
+        tab.focus(button)
+        before = tab.screen().lines().filter(line => line != pick_or_clear)
+        tab.press("enter")
+        expect ready.sent() == 0
+        expect tab.texts(css(".picker .field-error")) == [pick_or_clear]
+        expect tab.screen().lines().filter(line => line != pick_or_clear) == before
+      }
+    }
+  })
+}
+
+test "a form that was stopped is sent once its picker is blank" with test_tabs {
+  form = each(Form.new_topic, Form.recap, Form.add_people)
+  blank = each("", " \u{a0}\u{3000}")
+  play(() => {
+    ready = fill_in(form)
+    for (text, sent) in [("Cy", 0), (blank, 1)] {
+      ready.tab.type(ready.picker, text)
+      ready.tab.press_in(ready.button, "enter")
+      expect ready.sent() == sent
+    }
   })
 }
