@@ -47,7 +47,7 @@ Each has the answer that the app gives today.
 - Someone who is enabled again gets none of the emails that they missed while disabled.
 - Withdrawing an invitation removes its account, so a second one makes a new colleague, whom owners have to add.
 - An owner can reword an open topic at any time. Nobody is asked again or emailed. The edit shows the title and background that it replaced to those who may read the whole topic, unless it was saved before those were kept. The search uses only the current wording and the posts.
-- A recap's day can't be in the future or over a year ago. It needs at least one tick, and its writer needn't be ticked. Any colleague can be ticked, but in a private topic only those it concerns. Its form keeps what was entered if it's closed, until the writer leaves the topic's screen.
+- A recap's day can't be in the future or over a year ago. It needs at least one tick, and its writer needn't be ticked. Any colleague can be ticked, but in a private topic only those it concerns. Its form keeps what was entered if it's closed, until the writer leaves the topic's screen, apart from a name that's only typed.
 - Someone who is no longer on a private topic gets the recaps that ticked them at its link, under the heading "A private topic". Each has its writer, day, place, words and ticks as posted, and they can correct their own tick and see that they have. The topic isn't on their board or in their search, and any other call is refused as if it didn't exist. Mail about it that's still unsent is dropped, unless it says that they were ticked or taken off.
 - In the grid, a conversation is everyone's who was there, and not just its writer's or the topic's owner's. The grid goes by the day of each conversation, and its periods start by the date in UTC. It counts private topics, without their words, and leaves people who have left out of all its figures.
 - Nobody can choose, or be invited under, a current colleague's name, since people are ticked by name. Case, spacing and invisible characters don't make a name different, but a letter that only looks the same does. A leaver's name is free, and old posts show their author's name as it is today. An admin whom the settings add is called "Admin", or "Admin 2" and so on if that's taken.
@@ -66,5 +66,6 @@ Each has the answer that the app gives today.
 - A list is headed by its figure in words. Each line has the conversation's day with its weekday, its place, its topic's current title as a link, and who was there after corrections, including anyone who has since left. Closed topics are listed as open ones are. The latest day comes first, and within a day the recap that was posted last, by the server's clock. There are 20 lines to a page.
 - A list has no line from a private topic that doesn't concern its reader. Its heading still counts those, and it says how many they are.
 - Enter in a field of a new topic or a recap sends nothing, and loses nothing. It picks a name that's offered, and starts a new line in the background or the recap's words. In other forms, Enter in a one-line field sends the form.
+- A new topic, a recap or "Add people" isn't sent while its field for picking people has text that hasn't been picked, even a colleague's whole name. The form stays filled in, and says beside that field to pick the name or clear it. Spaces alone count as no text.
 - Where a topic says whom it's waiting for, the reader is "you".
 - There's no limit on how much a colleague posts.

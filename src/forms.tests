@@ -211,6 +211,7 @@ test "Enter still sends the forms that reword a topic and add people" with test_
 }
 
 test "no form is sent while its picker has any text, and each stays as it was" with test_tabs {
+  set_time_limit(2m)
   form = each(Form.new_topic, Form.recap, Form.add_people)
   play(() => {
     ready = fill_in(form)

@@ -1,4 +1,5 @@
-// A field for choosing colleagues by typing their names. A form reads it as a list of their ids.
+// A field for choosing colleagues by typing their names. A form reads it as a list of their ids, and
+// isn't sent while it has a name that's typed but not picked.
 import text_search
 import widgets/combobox { Option }
 import ../../src/team
@@ -20,7 +21,8 @@ pub view PeoplePicker(
       .map(person => Option { value: person.id, label: with_away(person.name, person.away_until) })
   })
 
-  <div class="picker">
+  // With the name, the form's messages about this field are shown here.
+  <fieldset class="picker" name={name}>
     <label for={name}>{label}</label>
     <combobox.MultiSelect
       id={name}
@@ -35,5 +37,8 @@ pub view PeoplePicker(
         on.change(@chosen)
       }
     />
-  </div>
+    if not @typed.is_blank() {
+      <input type="hidden" name={name} form-problem="Pick the name from the list, or clear it."/>
+    }
+  </fieldset>
 }
