@@ -8,7 +8,7 @@ import ./office { Actor, hire }
 with scenarios
 
 const concerns = "Who else does it concern?"
-const anyone_else = "Was anyone else there?"
+pub const anyone_else = "Was anyone else there?"
 const pick_or_clear = "Pick the name from the list, or clear it."
 
 fn titles_for(reader: Actor) -> List<Text> {
