@@ -122,3 +122,11 @@ pub fn Actor.awaited(self, topic: Str) -> List<Text> {
 pub fn Actor.sees_away(self, topic: Str) -> List<(Text, time.Date)> {
   @thread(topic).seats.filter_map(seat => (seat.person.name, try seat.away_until))
 }
+
+// Adds a colleague who has yet to accept, which is quicker than `hire`, and returns their id.
+pub fn Actor.invite(self, name: Str, email: Str = "") -> Text {
+  address = if email.is_empty() { "{name}@example.com" } else { Text(email) }
+  @client.send(Server.people.invite(name, address, :member))
+  everyone = @client.send(Server.people.list())
+  copy (everyone.first_where(it => it.email == address) else panic("they aren't listed")).id
+}

@@ -5,6 +5,7 @@ import ./forms { anyone_else, pick }
 import ./main { play }
 import ./office { Actor, hire }
 import ./seating
+import ./topics
 
 with scenarios
 
@@ -51,5 +52,86 @@ test "someone who is picked, and joins while the form is open, can be unticked" 
     expect not tab.is_checked("Dee was there")
     tab.click("Post the recap")
     expect tab.texts(css(".present .name")) == ["Ann"] and ann.awaited(desks) == ["Bo", "Dee"]
+  })
+}
+
+// Where someone stands, and what the writer last said of them.
+type Said = not_there | ticked | picked
+data Person { id: Text, name: Text, is_on_topic: Bool, said: Said = :not_there }
+
+// A tick goes with its box, if they come off the topic.
+fn Person.is_there(self) -> Bool { @said is :picked or (@said is :ticked and @is_on_topic) }
+
+fn change_mind(tab: BrowserTab, edit person: Person) {
+  if person.is_on_topic {
+    tab.click("{person.name} was there")
+    person.said = if person.is_there() { :not_there } else { :ticked }
+  } else if person.is_there() {
+    tab.click("Remove: {person.name}")
+    person.said = :not_there
+  } else {
+    pick(tab, anyone_else, person.name)
+    person.said = :picked
+  }
+}
+
+fn come_or_go(owner: Actor, topic: Str, edit person: Person) {
+  owner.client.send(
+    if person.is_on_topic {
+      Server.seating.remove(topic, person.id)
+    } else {
+      Server.seating.add(topic, [person.id])
+    }
+  )
+  person.is_on_topic = not person.is_on_topic
+}
+
+fn names(people: [Person], is_wanted: fn(Person) -> Bool) -> List<Text> {
+  people.filter(is_wanted).map(person => person.name)
+}
+
+const rounds = 5
+
+// In each round, someone either comes or goes, or has the writer change her mind about them. The
+// bits of their number say which, so every such history is some person's.
+test "the form shows each person once, as the writer left them, and saves what it shows"
+    with test_tabs {
+  set_time_limit(2m)
+  (is_on_topic, is_put_aside) = (each(false, true), each(false, true))
+  play(() => {
+    ann = hire("Ann", :coordinator)
+    var people = List.filled_by(1 << rounds, n => {
+      name = "P{n.zero_pad(2)}"
+      Person { id: ann.invite(name), name, is_on_topic }
+    })
+
+    listed = people.filter(it => it.is_on_topic).map(it => it.id)
+    desks = ann.client.send(Server.topics.start("Desks", "", listed, false))
+    tab = write_recap(ann, desks)
+    for round in 0..rounds {
+      for n in 0..people.size {
+        if (n >> round) & 1 == 0 { change_mind(tab, edit people[n]) }
+      }
+
+      if is_put_aside { tab.click("Cancel") }
+      for n in 0..people.size {
+        if (n >> round) & 1 == 1 { come_or_go(ann, desks, edit people[n]) }
+      }
+
+      wait(5s)
+      if is_put_aside { tab.click("Post a recap") }
+
+      expect tab.texts(css(".ticks label:has(:checked) .who"))
+        == ["Ann"] + names(people, it => it.is_on_topic and it.is_there())
+      expect tab.texts(css(".chip")).sorted()
+        == names(people, it => not it.is_on_topic and it.is_there()).map(name => "{name} ×")
+      asked = tab.texts(css(".asked"))[0]
+      expect names(people, it => asked.contains(it.name))
+        == names(people, it => it.is_on_topic and not it.is_there())
+    }
+
+    tab.click("Post the recap")
+    expect tab.texts(css(".present .name")) == ["Ann"] + names(people, it => it.is_there())
+    expect ann.awaited(desks) == names(people, it => it.is_on_topic and not it.is_there())
   })
 }
