@@ -1,5 +1,6 @@
 // The form that starts a topic.
 import router
+import widgets/combobox { Option }
 import ../../src/account
 import ../../src/topics
 import ./layout { DeliberateButton, Field, Shell }
@@ -7,6 +8,7 @@ import ./people_picker { PeoplePicker }
 
 view NewTopicScreen() at "/new" in Shell {
   live me = await Server.account.me()
+  var colleagues: List<Option> = []
 
   <title>"New topic"</title>
   <main class="flow narrow">
@@ -28,7 +30,7 @@ view NewTopicScreen() at "/new" in Shell {
           "Background" <textarea name="background" rows="4" placeholder="Optional"></textarea>
         </label>
       </div>
-      <PeoplePicker name="colleagues" label="Who else does it concern?" leave_out={[@me.id]}/>
+      <PeoplePicker name="colleagues" label="Who else does it concern?" leave_out={[@me.id]} chosen={@colleagues} on.change={@colleagues = value}/>
       <div>
         <label><input type="checkbox" name="is_private"/> "Keep it private"</label>
         <small class="muted">

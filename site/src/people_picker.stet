@@ -9,12 +9,11 @@ pub view PeoplePicker(
   name: HtmlName,
   label: Str,
   leave_out: [Text],
-  initial: [Option] = [],
+  chosen: [Option],
   on.change: List<Option>,
 ) {
   live everyone = Server.team.everyone()
   var typed = ""
-  var chosen: List<Option> = copy initial
   live options = @everyone.map(people => {
     people
       .filter(person => not leave_out.has(person.id) and text_search.contains(person.name, @typed))
@@ -29,13 +28,10 @@ pub view PeoplePicker(
       name={name}
       placeholder="Type a name"
       no_options="Nobody else has that name."
-      chosen={@chosen}
+      chosen={chosen}
       options={@options}
       on.search={@typed = value}
-      on.change={
-        @chosen = value
-        on.change(@chosen)
-      }
+      on.change={on.change(value)}
     />
     if not @typed.is_blank() {
       <input type="hidden" name={name} form-problem="Pick the name from the list, or clear it."/>

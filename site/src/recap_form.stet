@@ -19,11 +19,21 @@ pub data RecapDraft {
   place: Place = :lunch,
   day: time.Date? = none,
   ticked: List<Text>,
-  others: List<Option> = [],
+  picked: List<Option> = [],  // Any of these who come onto the topic are shown as ticked.
 }
 
 // Only the writer starts out ticked, so that a slip gives someone a turn and doesn't take one away.
 pub fn RecapDraft.new(writer: Str) -> RecapDraft { RecapDraft { ticked: [writer] } }
+
+fn RecapDraft.was_there(self, person: Str) -> Bool {
+  @ticked.has(person) or @picked.any(other => other.value == person)
+}
+
+fn RecapDraft.tick(edit self, person: Str, is_ticked: Bool) {
+  @ticked.retain(other => other != person)
+  @picked.retain(other => other.value != person)
+  if is_ticked { @ticked.push(person) }
+}
 
 // The caller keeps `draft`, so that the writer can close this to reread the topic.
 pub view RecapDialog(topic: Thread, edit draft: RecapDraft, on.close) {
@@ -65,16 +75,8 @@ pub view RecapDialog(topic: Thread, edit draft: RecapDraft, on.close) {
         on.change={@draft.day = time.Date.parse(value)}
         required
       />
-      <Ticks topic={topic} ticked={edit @draft.ticked}/>
-      if not topic.is_private {
-        <PeoplePicker
-          name="others"
-          label="Was anyone else there?"
-          leave_out={topic.seats.map(seat => seat.person.id)}
-          initial={@draft.others}
-          on.change={@draft.others = value}
-        />
-      }
+      <Ticks topic={topic} draft={edit @draft}/>
+      if not topic.is_private { <Others topic={topic} draft={edit @draft}/> }
       <footer>
         <button type="button" on.click={on.close()}>"Cancel"</button>
         <DeliberateButton>"Post the recap"</DeliberateButton>
@@ -103,13 +105,8 @@ view PlaceChoices(edit chosen: Place) {
   </fieldset>
 }
 
-view Ticks(topic: Thread, edit ticked: List<Text>) {
-  live absent = topic.seats.filter(seat => not @ticked.has(seat.person.id))
-
-  fn tick(person: Str, is_ticked: Bool) {
-    @ticked.retain(other => other != person)
-    if is_ticked { @ticked.push(person) }
-  }
+view Ticks(topic: Thread, edit draft: RecapDraft) {
+  live absent = topic.seats.filter(seat => not @draft.was_there(seat.person.id))
 
   <fieldset name="ticked" class="ticks">
     <legend>"Who was there?"</legend>
@@ -120,8 +117,8 @@ view Ticks(topic: Thread, edit ticked: List<Text>) {
           name="ticked"
           aria-label="{with_away(seat.person.name, seat.away_until)} was there"
           value={seat.person.id}
-          checked={@ticked.has(seat.person.id)}
-          on.change={tick(seat.person.id, checked)}
+          checked={@draft.was_there(seat.person.id)}
+          on.change={@draft.tick(seat.person.id, checked)}
         />
         <span class="person">
           <Avatar name={seat.person.name}/>
@@ -137,4 +134,24 @@ view Ticks(topic: Thread, edit ticked: List<Text>) {
       }
     </small>
   </fieldset>
+}
+
+// Those who were there, but have no box.
+view Others(topic: Thread, edit draft: RecapDraft) {
+  live with_box = topic.seats.map(seat => seat.person.id)
+
+  fn choose(others: List<Option>) {
+    @draft.picked = @draft.picked.filter(person => @with_box.has(person.value)) + others
+
+    // Someone who has come off the topic may still have a tick, which would outlast this choice.
+    @draft.ticked.retain(id => not others.any(person => person.value == id))
+  }
+
+  <PeoplePicker
+    name="others"
+    label="Was anyone else there?"
+    leave_out={@with_box}
+    chosen={@draft.picked.filter(person => not @with_box.has(person.value))}
+    on.change={choose(value)}
+  />
 }

@@ -1,6 +1,7 @@
 // The buttons that change who a topic concerns, and who owns it.
 import icons { Icon }
 import router
+import widgets/combobox { Option }
 import widgets/dialog
 import widgets/menus
 import ../../src/seating
@@ -44,6 +45,8 @@ action step_off(id: Text) {
 }
 
 view AddDialog(topic: Thread, on.close) {
+  var colleagues: List<Option> = []
+
   <dialog.Dialog aria-label="People to add" on.close={on.close()}>
     <form
       on.submit={
@@ -57,6 +60,8 @@ view AddDialog(topic: Thread, on.close) {
         name="colleagues"
         label="Colleagues"
         leave_out={topic.seats.map(seat => seat.person.id)}
+        chosen={@colleagues}
+        on.change={@colleagues = value}
       />
       <p class="muted">
         "They'll be asked to respond to any recap they missed. Once there's a recap, only they can take themselves off."
