@@ -4,6 +4,7 @@ import server/scenarios { wait }
 import ./forms { anyone_else, pick }
 import ./main { play }
 import ./office { Actor, hire }
+import ./people
 import ./seating
 import ./topics
 
@@ -52,6 +53,28 @@ test "someone who is picked, and joins while the form is open, can be unticked" 
     expect not tab.is_checked("Dee was there")
     tab.click("Post the recap")
     expect tab.texts(css(".present .name")) == ["Ann"] and ann.awaited(desks) == ["Bo", "Dee"]
+  })
+}
+
+test "a withdrawn invitation is told apart from the colleague who has its name" with test_tabs {
+  play(() => {
+    (ann, bo, coco) = (hire("Ann"), hire("Bo"), hire("Coco", :coordinator))
+    desks = ann.start("Desks", [bo])
+    mistyped = coco.invite("Eve", "eve@exmaple.com")
+    ann.client.send(Server.seating.add(desks, [mistyped]))
+    coco.client.send(Server.people.withdraw(mistyped))
+    ann.client.send(Server.seating.add(desks, [coco.invite("Eve")]))
+
+    tab = write_recap(ann, desks)
+    expect tab.texts(css(".ticks .who")).sorted() == ["Ann", "Bo", "Eve", "Eve (has left)"]
+    tab.click("Bo was there")
+    tab.click("Eve was there")
+    expect tab.is_visible("Eve (has left) will be asked to respond.")
+    tab.click("Post the recap")
+
+    grid = coco.client.open_tab("/grid")
+    expect grid.texts(css(".who")) == ["Ann", "Bo", "Eve"]
+    expect grid.texts(css(".total")) == ["0 of 1", "0 of 1", "0 of 1"]
   })
 }
 
