@@ -66,7 +66,7 @@ test "Enter doesn't post half a recap" with test_tabs {
 
 pub fn pick(tab: BrowserTab, field: Str, name: Str) {
   tab.type(field, name)
-  tab.click(css("[role=option]", text: name))
+  tab.click(css("[role=option]", showing: name))
 }
 
 test "a topic doesn't start without someone whose name was only typed" with test_tabs {

@@ -78,6 +78,39 @@ test "a withdrawn invitation is told apart from the colleague who has its name" 
   })
 }
 
+// What the form shows, and what a screen reader calls its boxes and its picked names.
+fn all_words(tab: BrowserTab) -> Text {
+  form = tab.screen().cut_text("(dialog: Recap)").1 else panic("the form isn't open")
+
+  // This leaves out what the picker announced when she was picked.
+  form.cut_text("[Post the recap]").0.replace("Added: Zoe (Away until Mar 12, 2027)", "")
+}
+
+fn mentions(tab: BrowserTab, words: Str) -> Int { all_words(tab).split_text(words).size - 1 }
+
+test "the form says that someone has left wherever it names them, and only while they have"
+    with test_tabs {
+  (is_on_topic, is_put_aside) = (each(true, false), each(false, true))
+  play(() => {
+    ann = hire("Ann", :coordinator)
+    zoe = hire("Zoe")
+    zoe.add_leave(1, 12)
+    desks = ann.start("Desks", if is_on_topic { [zoe] } else { [] })
+    tab = write_recap(ann, desks)
+    if not is_on_topic { pick(tab, anyone_else, "Zoe") }
+
+    for has_left in [true, false, true] {
+      if is_put_aside { tab.click("Cancel") }
+      ann.client.send(Server.people.set_disabled(zoe.id, has_left))
+      wait(5s)
+      if is_put_aside { tab.click("Post a recap") }
+      expect mentions(tab, "Zoe") > 0
+      expect mentions(tab, "Zoe (has left)") == if has_left { mentions(tab, "Zoe") } else { 0 }
+      expect (mentions(tab, "Away until") == 0) == has_left
+    }
+  })
+}
+
 // Where someone stands, and what the writer last said of them.
 type Said = not_there | ticked | picked
 data Person { id: Text, name: Text, is_on_topic: Bool, said: Said = :not_there }

@@ -82,8 +82,8 @@ view AccountMenu(name: Str) {
 pub view Field(label: Str, ...input) {<div><label>{label} <input .../></label></div>}
 
 // A form's button, where what it sends can't be taken back, so Enter in a field mustn't send it.
-// That key presses a form's first submit button, even a hidden one, and the first here does nothing.
-// It can't just be disabled, since Enter on a checkbox would then go on to the second.
+// That key presses a form's first submit button, even a hidden one, and the first here does
+// nothing. It can't just be disabled, since Enter on a checkbox would then go on to the second.
 pub view DeliberateButton(children: view()) {
   <button hidden on.click={event.prevent_default()}></button>
   <button class="primary">children()</button>

@@ -30,7 +30,13 @@ view NewTopicScreen() at "/new" in Shell {
           "Background" <textarea name="background" rows="4" placeholder="Optional"></textarea>
         </label>
       </div>
-      <PeoplePicker name="colleagues" label="Who else does it concern?" leave_out={[@me.id]} chosen={@colleagues} on.change={@colleagues = value}/>
+      <PeoplePicker
+        name="colleagues"
+        label="Who else does it concern?"
+        leave_out={[@me.id]}
+        chosen={@colleagues}
+        on.change={@colleagues = value}
+      />
       <div>
         <label><input type="checkbox" name="is_private"/> "Keep it private"</label>
         <small class="muted">

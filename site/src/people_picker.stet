@@ -1,5 +1,5 @@
-// A field for choosing colleagues by typing their names. A form reads it as a list of their ids, and
-// isn't sent while it has a name that's typed but not picked.
+// A field for choosing colleagues by typing their names. A form reads it as a list of their ids,
+// and isn't sent while it has a name that's typed but not picked.
 import text_search
 import widgets/combobox { Option }
 import ../../src/team
