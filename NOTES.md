@@ -50,6 +50,7 @@ Each has the answer that the app gives today.
 - An owner can reword an open topic at any time. Nobody is asked again or emailed. The edit shows the title and background that it replaced to those who may read the whole topic, unless it was saved before those were kept. The search uses only the current wording and the posts.
 - A recap's day can't be in the future or over a year ago. It needs at least one tick, and its writer needn't be ticked. Any colleague can be ticked, but in a private topic only those it concerns. Its form keeps what was entered if it's closed, until the writer leaves the topic's screen, apart from a name that's only typed.
 - Someone who is picked in a recap's form, and then comes onto the topic, shows once, as a ticked box, whether the form was open or put aside. Unticking it gives them a turn. If someone whom the writer ticked comes off the topic, their box goes, and they aren't saved as there unless they're picked.
+- Wherever a recap's form names someone who has left, it adds "(has left)", also for a screen reader. If they're on the topic, they can still be ticked. Someone who leaves after being picked is marked in the same way in any form, which is refused until their name is removed.
 - Someone who is no longer on a private topic gets the recaps that ticked them at its link, under the heading "A private topic". Each has its writer, day, place, words and ticks as posted, and they can correct their own tick and see that they have. The topic isn't on their board or in their search, and any other call is refused as if it didn't exist. Mail about it that's still unsent is dropped, unless it says that they were ticked or taken off.
 - In the grid, a conversation is everyone's who was there, and not just its writer's or the topic's owner's. The grid goes by the day of each conversation, and its periods start by the date in UTC. It counts private topics, without their words, and leaves people who have left out of all its figures.
 - Nobody can choose, or be invited under, a current colleague's name, since people are ticked by name. Case, spacing and invisible characters don't make a name different, but a letter that only looks the same does. A leaver's name is free, and old posts show their author's name as it is today. An admin whom the settings add is called "Admin", or "Admin 2" and so on if that's taken.

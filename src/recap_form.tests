@@ -111,6 +111,18 @@ test "the form says that someone has left wherever it names them, and only while
   })
 }
 
+test "someone who has left can still be ticked" with test_tabs {
+  play(() => {
+    (ann, bo) = (hire("Ann", :coordinator), hire("Bo"))
+    desks = ann.start("Desks", [bo])
+    ann.disable(bo)
+    tab = write_recap(ann, desks)
+    tab.click("Bo (has left) was there")
+    tab.click("Post the recap")
+    expect tab.texts(css(".present .name")) == ["Ann", "Bo"] and ann.awaited(desks).is_empty()
+  })
+}
+
 // Where someone stands, and what the writer last said of them.
 type Said = not_there | ticked | picked
 data Person { id: Text, name: Text, is_on_topic: Bool, said: Said = :not_there }

@@ -1,14 +1,14 @@
 // The form that starts a topic.
 import router
-import widgets/combobox { Option }
 import ../../src/account
+import ../../src/team { Choice }
 import ../../src/topics
 import ./layout { DeliberateButton, Field, Shell }
 import ./people_picker { PeoplePicker }
 
 view NewTopicScreen() at "/new" in Shell {
   live me = await Server.account.me()
-  var colleagues: List<Option> = []
+  var colleagues: List<Choice> = []
 
   <title>"New topic"</title>
   <main class="flow narrow">

@@ -2,13 +2,13 @@
 import avatar { Avatar }
 import locale
 import time
-import widgets/combobox { Option }
 import widgets/dialog
 import ../../share/place { Place }
 import ../../src/recaps { Report }
-import ../../src/thread { Thread }
+import ../../src/team { Choice }
+import ../../src/thread { Seat, Thread }
 import ../../src/words { Words }
-import ./away { AwayNote, with_away }
+import ./away { AwayNote, with_away, with_left }
 import ./layout { DeliberateButton, Field }
 import ./people_picker { PeoplePicker }
 import ./timeline_view { PlaceIcon }
@@ -19,19 +19,19 @@ pub data RecapDraft {
   place: Place = :lunch,
   day: time.Date? = none,
   ticked: List<Text>,
-  picked: List<Option> = [],  // Any of these who come onto the topic are shown as ticked.
+  picked: List<Choice> = [],  // Any of these who come onto the topic are shown as ticked.
 }
 
 // Only the writer starts out ticked, so that a slip gives someone a turn and doesn't take one away.
 pub fn RecapDraft.new(writer: Str) -> RecapDraft { RecapDraft { ticked: [writer] } }
 
 fn RecapDraft.was_there(self, person: Str) -> Bool {
-  @ticked.has(person) or @picked.any(other => other.value == person)
+  @ticked.has(person) or @picked.any(other => other.id == person)
 }
 
 fn RecapDraft.tick(edit self, person: Str, is_ticked: Bool) {
   @ticked.retain(other => other != person)
-  @picked.retain(other => other.value != person)
+  @picked.retain(other => other.id != person)
   if is_ticked { @ticked.push(person) }
 }
 
@@ -105,6 +105,8 @@ view PlaceChoices(edit chosen: Place) {
   </fieldset>
 }
 
+fn name_of(seat: Seat) -> Text { with_left(seat.person.name, seat.person.has_left) }
+
 view Ticks(topic: Thread, edit draft: RecapDraft) {
   live absent = topic.seats.filter(seat => not @draft.was_there(seat.person.id))
 
@@ -115,14 +117,14 @@ view Ticks(topic: Thread, edit draft: RecapDraft) {
         <input
           type="checkbox"
           name="ticked"
-          aria-label="{with_away(seat.person.name, seat.away_until)} was there"
+          aria-label="{with_away(name_of(seat), seat.away_until)} was there"
           value={seat.person.id}
           checked={@draft.was_there(seat.person.id)}
           on.change={@draft.tick(seat.person.id, checked)}
         />
         <span class="person">
-          <Avatar name={seat.person.name}/>
-          <span class="who">{seat.person.name}<AwayNote away_until={seat.away_until}/></span>
+          <Avatar name={seat.person.name} aria-hidden="true"/>
+          <span class="who">{name_of(seat)}<AwayNote away_until={seat.away_until}/></span>
         </span>
       </label>
     }
@@ -130,7 +132,7 @@ view Ticks(topic: Thread, edit draft: RecapDraft) {
       if @absent.is_empty() {
         "Everyone was there, so nobody will be asked to respond."
       } else {
-        "{locale.list(@absent.map(seat => seat.person.name))} will be asked to respond."
+        "{locale.list(@absent.map(name_of))} will be asked to respond."
       }
     </small>
   </fieldset>
@@ -140,18 +142,18 @@ view Ticks(topic: Thread, edit draft: RecapDraft) {
 view Others(topic: Thread, edit draft: RecapDraft) {
   live with_box = topic.seats.map(seat => seat.person.id)
 
-  fn choose(others: List<Option>) {
-    @draft.picked = @draft.picked.filter(person => @with_box.has(person.value)) + others
+  fn choose(others: List<Choice>) {
+    @draft.picked = @draft.picked.filter(person => @with_box.has(person.id)) + others
 
     // Someone who has come off the topic may still have a tick, which would outlast this choice.
-    @draft.ticked.retain(id => not others.any(person => person.value == id))
+    @draft.ticked.retain(id => not others.any(person => person.id == id))
   }
 
   <PeoplePicker
     name="others"
     label="Was anyone else there?"
     leave_out={@with_box}
-    chosen={@draft.picked.filter(person => not @with_box.has(person.value))}
+    chosen={@draft.picked.filter(person => not @with_box.has(person.id))}
     on.change={choose(value)}
   />
 }

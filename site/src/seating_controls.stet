@@ -1,11 +1,10 @@
 // The buttons that change who a topic concerns, and who owns it.
 import icons { Icon }
 import router
-import widgets/combobox { Option }
 import widgets/dialog
 import widgets/menus
 import ../../src/seating
-import ../../src/team { Teammate }
+import ../../src/team { Choice, Teammate }
 import ../../src/thread { Thread }
 import ./people_picker { PeoplePicker }
 
@@ -45,7 +44,7 @@ action step_off(id: Text) {
 }
 
 view AddDialog(topic: Thread, on.close) {
-  var colleagues: List<Option> = []
+  var colleagues: List<Choice> = []
 
   <dialog.Dialog aria-label="People to add" on.close={on.close()}>
     <form
