@@ -1,10 +1,11 @@
-import test_tabs { css }
+import test_tabs { BrowserTab, css }
 import server/scenarios { checkpoint, wait }
 import ./main { play }
 import ./notices { mail_to }
-import ./office { hire, skip_to }
+import ./office { Actor, hire, skip_to }
 import ./people
 import ./seating
+import ./topics
 
 with scenarios
 
@@ -129,5 +130,34 @@ test "a conversation that someone missed in their leave is counted apart" with t
     tab.reload()
     expect tab.texts(css(".total")) == ["4 of 4", "0 of 4"] and tab.count(css(".in-leave")) == 0
     expect ann.awaited(desks) == ["Cy"] and mail_to("Cy", since).is_empty()
+  })
+}
+
+// Ann posts a recap that ticks only her, in a topic of `size` people, of whom she's one.
+fn Actor.recap_among(self, team: [Text], size: Int, day: Str) {
+  @recap(@client.send(Server.topics.start("Desks", "", team[..size - 1], false)), [self], day)
+}
+
+fn invite_team(coordinator: Actor) -> List<Text> {
+  List.filled_by(29, n => coordinator.invite("P{n.zero_pad(2)}"))
+}
+
+test "a shorter period's rows can all be reached, ten to a page" with test_tabs {
+  page = each(1, 2, 3)
+  play(() => {
+    (ann, coco) = (hire("Ann"), hire("Coco", :coordinator))
+    team = invite_team(coco)
+    ann.recap_among(team, 30, "2026-12-31")
+    ann.recap_among(team, 20, "2027-03-01")
+    tab = coco.client.open_tab("/grid")
+    tab.type("Rows per page", "10")
+    tab.click("Page {page}")
+    tab.click("30 days")
+    expect tab.is_visible(if page == 1 { "1–10 of 20" } else { "11–20 of 20" })
+
+    tab.click("Page 1")
+    first = tab.texts(css(".who"))
+    tab.click("Page 2")
+    expect first + tab.texts(css(".who")) == List.filled_by(19, n => "P{n.zero_pad(2)}") + ["Ann"]
   })
 }
