@@ -161,3 +161,53 @@ test "a shorter period's rows can all be reached, ten to a page" with test_tabs 
     expect first + tab.texts(css(".who")) == List.filled_by(19, n => "P{n.zero_pad(2)}") + ["Ann"]
   })
 }
+
+// The rows that a reader can get to, who has to be told of any that aren't shown. This ends on the
+// last page.
+fn reachable_rows(tab: BrowserTab, total: Int) -> List<Text> {
+  if tab.count(css(".who")) == total { return tab.texts(css(".who")) }
+  expect tab.screen().contains(" of {total}\n")
+  tab.click("Page 1")
+  var rows = tab.texts(css(".who"))
+  while tab.is_enabled("Next page") {
+    tab.click("Next page")
+    rows.append(tab.texts(css(".who")))
+  }
+
+  rows
+}
+
+test "every row can be reached, whatever the page's size, as periods change and people leave"
+    with test_tabs {
+  set_time_limit(2m)
+  play(() => {
+    (ann, coco) = (hire("Ann"), hire("Coco", :coordinator))
+    team = invite_team(coco)
+    ann.recap_among(team, 30, "2026-06-01")
+    ann.recap_among(team, 25, "2026-12-31")
+    ann.recap_among(team, 11, "2027-03-01")
+    periods = [
+      ("All time", Period.all_time),
+      ("90 days", Period.quarter),
+      ("30 days", Period.month),
+    ]
+
+    tab = coco.client.open_tab("/grid?period=all_time")
+    for leaver, size in tab.texts(css("select option")) {
+      tab.click("All time")
+      tab.type("Rows per page", size)
+
+      // Each period follows each other one.
+      for i in [0, 1, 2, 0, 2, 1, 0] {
+        (label, period) = periods[i]
+        tab.click(label)
+        wanted = coco.client.send(Server.grid.get(period)).rows.map(row => row.name)
+        expect reachable_rows(tab, wanted.size).sorted() == wanted.sorted()
+      }
+
+      coco.client.send(Server.people.set_disabled(team[leaver], true))
+      wait(5s)
+      expect Set.of(reachable_rows(tab, 29 - leaver)).size == 29 - leaver
+    }
+  })
+}
