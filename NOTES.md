@@ -26,6 +26,7 @@ Each has the answer that the app gives today.
 18. A figure's list never has a conversation that the figure doesn't count as missed.
 19. Only its button starts a topic or posts a recap.
 20. A recap is saved with just the people whom its form showed as there.
+21. Every row of the grid can be reached.
 
 | Who | May |
 |-|-|
@@ -65,6 +66,7 @@ Each has the answer that the app gives today.
 - Someone who is disabled and enabled again within one run of leave still gets a catch-up when it ends. It has nothing from while they were disabled.
 - A catch-up lists the topics that are waiting for their response, and then the others that they'd have been emailed about, even if they've since dealt with them. Each comes once, with its link and what happened. It leaves out what happened while their emails were off. A private topic has no title there, and of one that they're no longer on it says only that they were ticked or taken off, with a link to the topic only for a tick.
 - In the grid, a conversation that someone missed on a day of their leave counts neither as missed nor among their chances, in any figure. Their row says how many those were, though a coordinator can work out some days of leave from that, and it stays even if that's all of them. Being present counts as usual, and changes to leave apply to earlier recaps too.
+- Under its table, the grid always says how many rows there are, and offers their pages.
 - Choosing a figure in the grid, by mouse or keyboard, lists the conversations that it counts as missed in the chosen period. A cell lists those at which its column's colleague was there, and each of the widest gaps opens its cell's list. A figure with nothing missed opens nothing. Leaving a list returns to the grid, with the same period.
 - A list is headed by its figure in words. Each line has the conversation's day with its weekday, its place, its topic's current title as a link, and who was there after corrections, including anyone who has since left. Closed topics are listed as open ones are. The latest day comes first, and within a day the recap that was posted last, by the server's clock. There are 20 lines to a page.
 - A list has no line from a private topic that doesn't concern its reader. Its heading still counts those, and it says how many they are.

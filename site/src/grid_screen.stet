@@ -123,7 +123,7 @@ view HeatTable(counts: Grid, period: Period) {
         }
       }
     </data_table.Table>
-    if counts.rows.size > 25 { <data_table.Footer table={@table}/> }
+    <data_table.Footer table={@table}/>
   </div>
 }
 
