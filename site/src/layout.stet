@@ -85,6 +85,7 @@ pub view Field(label: Str, ...input) {<div><label>{label} <input .../></label></
 // That key presses a form's first submit button, even a hidden one, and the first here does
 // nothing. It can't just be disabled, since Enter on a checkbox would then go on to the second.
 pub view DeliberateButton(children: view()) {
+  // allow(a11y): Nobody can see, hear or reach this one.
   <button hidden on.click={event.prevent_default()}></button>
   <button class="primary">children()</button>
 }
