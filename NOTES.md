@@ -1,9 +1,7 @@
 # Notes
 
 ## Open questions
-Each has the answer that the app gives today.
-
-- **Should a figure's list say anything of a conversation in a private topic that its reader isn't on?** The ticket asks for every missed conversation, but rule 8 keeps the day, place and people from them, as well as the title. So it has no line, and the list only says how many those are. That goes for a recap that ticked them too, since its line would show other people's corrections.
+There are none.
 
 ## Rules that must always hold
 1. A topic is never closed while someone it concerns has yet to respond after the latest recap that they missed, however recently that was posted.
@@ -27,6 +25,7 @@ Each has the answer that the app gives today.
 19. Only its button starts a topic or posts a recap.
 20. A recap is saved with just the people whom its form showed as there.
 21. Every row of the grid can be reached.
+22. A figure's list has no line from a private topic that its reader isn't on, even for a recap that ticked them.
 
 | Who | May |
 |-|-|
@@ -46,16 +45,19 @@ Each has the answer that the app gives today.
 - One response covers every recap before it. Posting a recap isn't a response.
 - A response is refused unless the person's screen had shown every recap, and which was the latest that they missed. It still counts if they later correct a tick in one of those recaps. Closing, reopening or a provisional decision is refused if anything has happened that the owner's screen hadn't shown.
 - Enabling an account puts that person back on each topic that someone else took them off after its first recap, unless they've been on it since. That includes closed and private topics, and whoever enables them learns nothing of those that they can't read. Recaps posted meanwhile count toward their turn, but not in the grid, and a closed topic opens again just if they're owed one. The history shows the return and any reopening in the enabler's name, and the emails are those for being added and for a reopening. A topic that was taken over stays with its new owner. Enabling an account that isn't disabled changes nothing.
+- Once someone is enabled again, the grid counts the recaps that they missed while disabled, in topics that they weren't taken off.
 - Someone who is enabled again gets none of the emails that they missed while disabled.
+- Inviting an address that's already invited replaces that account's name and role, with no warning, and it stays on its topics. Disabling someone who is only invited ends their link, so once they're enabled they have to be invited again.
 - Withdrawing an invitation removes its account, so a second one makes a new colleague, whom owners have to add.
 - An owner can reword an open topic at any time. Nobody is asked again or emailed. The edit shows the title and background that it replaced to those who may read the whole topic, unless it was saved before those were kept. The search uses only the current wording and the posts.
-- A recap's day can't be in the future or over a year ago. It needs at least one tick, and its writer needn't be ticked. Any colleague can be ticked, but in a private topic only those it concerns. Its form keeps what was entered if it's closed, until the writer leaves the topic's screen, apart from a name that's only typed.
+- A recap's day can't be over a year ago, or still to come in every time zone. So it can be tomorrow in the last 14 hours of a day in UTC. It needs at least one tick, and its writer needn't be ticked. Any colleague can be ticked, but in a private topic only those it concerns. Its form keeps what was entered if it's closed, until the writer leaves the topic's screen, apart from a name that's only typed.
 - Someone who is picked in a recap's form, and then comes onto the topic, shows once, as a ticked box, whether the form was open or put aside. Unticking it gives them a turn. If someone whom the writer ticked comes off the topic, their box goes, and they aren't saved as there unless they're picked.
 - Wherever a recap's form names someone who has left, it adds "(has left)", also for a screen reader. If they're on the topic, they can still be ticked. Someone who leaves after being picked is marked in the same way in any form, which is refused until their name is removed.
 - Someone who is no longer on a private topic gets the recaps that ticked them at its link, under the heading "A private topic". Each has its writer, day, place, words and ticks as posted, and they can correct their own tick and see that they have. The topic isn't on their board or in their search, and any other call is refused as if it didn't exist. Mail about it that's still unsent is dropped, unless it says that they were ticked or taken off.
 - In the grid, a conversation is everyone's who was there, and not just its writer's or the topic's owner's. The grid goes by the day of each conversation, and its periods start by the date in UTC. It counts private topics, without their words, and leaves people who have left out of all its figures.
 - Nobody can choose, or be invited under, a current colleague's name, since people are ticked by name. Case, spacing and invisible characters don't make a name different, but a letter that only looks the same does. A leaver's name is free, and old posts show their author's name as it is today. An admin whom the settings add is called "Admin", or "Admin 2" and so on if that's taken.
 - People are emailed when they're listed, taken off, ticked, handed a topic or owed a turn, and when a topic closes, reopens or gets a provisional decision. An owner is also told when everyone has been heard. Nobody is emailed about their own action, while they're away, or once they've left. Anyone can turn these off, and none has a private topic's title.
+- An email that the relay hasn't taken after three days is dropped. That includes a catch-up.
 - An owner can send one reminder on a topic in 24 hours, if it's waiting for someone else who is on the team and isn't away. It skips those who are.
 - Closing takes a written decision. Until a topic has a recap, its owner can close it, or take anyone off it, at any time.
 - A spell of leave has a first and a last day, both included, and may be past or future. It's refused if it ends before it starts, or overlaps another of theirs. Someone is away if today, in UTC, is in one of their spells and their account isn't disabled.
@@ -69,7 +71,7 @@ Each has the answer that the app gives today.
 - Under its table, the grid always says how many rows there are, and offers their pages.
 - Choosing a figure in the grid, by mouse or keyboard, lists the conversations that it counts as missed in the chosen period. A cell lists those at which its column's colleague was there, and each of the widest gaps opens its cell's list. A figure with nothing missed opens nothing. Leaving a list returns to the grid, with the same period.
 - A list is headed by its figure in words. Each line has the conversation's day with its weekday, its place, its topic's current title as a link, and who was there after corrections, including anyone who has since left. Closed topics are listed as open ones are. The latest day comes first, and within a day the recap that was posted last, by the server's clock. There are 20 lines to a page.
-- A list has no line from a private topic that doesn't concern its reader. Its heading still counts those, and it says how many they are.
+- A list's heading still counts the conversations that rule 22 leaves out, and it says how many they are.
 - Enter in a field of a new topic or a recap sends nothing, and loses nothing. It picks a name that's offered, and starts a new line in the background or the recap's words. In other forms, Enter in a one-line field sends the form.
 - A new topic, a recap or "Add people" isn't sent while its field for picking people has text that hasn't been picked, even a colleague's whole name. The form stays filled in, and says beside that field to pick the name or clear it. Spaces alone count as no text.
 - Where a topic says whom it's waiting for, the reader is "you".
