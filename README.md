@@ -64,7 +64,7 @@ These are about the server. "Where the proofs stop", below, has the gaps that th
 **Who can read a topic** (src/access.stet, thread.stet and privacy_claims.stet). Someone is *off* a private topic if it doesn't concern them, and an *outsider* if they were never ticked in it either.
 - Anyone who is signed in can open a topic unless they're off it, whatever their role. An outsider is answered as if it didn't exist. Anyone else who is off it gets only recaps that ticked them.
 - For anyone who is off it, its words make no difference to the board, the search, a figure's list or any topic's screen, apart from the words of those recaps. Its *words* are its title, background, earlier wordings and posts, including provisional decisions.
-- A figure's list has no line from it for anyone who is off it, and no topic's words make any difference to the grid.
+- A figure's list has no line from it for anyone who is off it, even for a recap that ticked them, and no topic's words make any difference to the grid.
 - Nothing that others add to its history, such as a correction, a provisional decision or its closing, changes what someone who is off it gets at its link, until they're put back on it.
 - A private topic's words make no difference to anyone's catch-up email, even if they're on it.
 - If someone who is off it tries to change it, the permission check refuses them as if it didn't exist, unless they're correcting a tick. That every call makes that check is only tested.
@@ -88,6 +88,7 @@ Every save checks these.
 - Just what someone who has stepped off a private topic is shown of each recap that ticked them, and that it isn't listed on their board.
 - That no other route tells them or an outsider what a private topic says, that a member's board gives no sign of one, and that members and visitors can't see the grid, its lists or email addresses.
 - That nobody is emailed about topics while they're away, when a catch-up is sent, and how long a topic says "Going ahead for now".
+- That only its button starts a topic or posts a recap, that no form is sent with a name that's only typed, that a recap is saved with just the people whom its form showed as there, and that every row of the grid can be reached.
 - Races, lost replies, crashes and restarts.
 - The grid's counts, the board, the search, how a topic's history is shown (including what each edit replaced), the mail, accounts, and everything on the page.
 - Its size: 50 people, 1,000 topics and 3,200 recaps, a list of all of those, a topic with 200 edits, a return to 200 closed topics at once, and someone with 1,000 spells of leave whose catch-up lists 1,000 topics. The board, the grid and its lists read every topic, so this is for a team and not a whole company.

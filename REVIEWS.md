@@ -1,4 +1,5 @@
 # Reviews
+A bug is still open unless it's marked as fixed. The owner has since kept today's answer to each point that was theirs to decide, apart from a name that's typed but not picked, which now stops its form.
 
 ## 2027-01-08, at 2f3b290
 I ran the built server, with its page in Chromium, and a few scenes. I found three bugs, and no way to close a topic over someone's turn or to read a private topic's words.
@@ -11,11 +12,11 @@ These held up:
 - **Size.** With 1,000 recaps in a topic of 51 people, posting, the topic, the board and the grid each took under half a second.
 
 ### Bugs
-1. **The grid can leave people out, with no sign that it has.**
+1. **The grid can leave people out, with no sign that it has.** Fixed.
    - *Input:* Ann posts a recap held 60 days ago in a topic of 30 people, and one held today in a topic of 20 of them. Both tick only her. A coordinator opens the 90-day grid, sets "Rows per page" to 10, and chooses "30 days".
    - *Right:* All 20 rows, or a way to reach them, since the spec's grid is to show who is missing.
    - *Seen:* Ten rows, with no page numbers, no count and no "Rows per page". Nine people who missed the conversation aren't shown. If the coordinator was on page 2, it's the first ten rows that are gone, which are the ones with the most misses. A reload brings them back.
-2. **The recap form says that someone will be asked to respond, and then saves them as present.**
+2. **The recap form says that someone will be asked to respond, and then saves them as present.** Fixed.
    - *Input:* Ann's public topic concerns her and Bo. She writes a recap, picks Dee under "Was anyone else there?" and presses Cancel. She adds Dee to the topic, opens the form again and posts it. The same happens if Dee joins while the form is open.
    - *Right:* What the form says is what's saved, since the writer relies on it to see who gets a turn. Either Dee is shown as ticked, or she's asked.
    - *Seen:* Dee's box is unticked, and the form says "Bo and Dee will be asked to respond", though her name is still in the picker below. The recap has Ann and Dee as present, and the topic waits only for Bo.
@@ -51,11 +52,11 @@ These held up:
 - **Size.** With 1,000 topics and 30 people's boards open, a new topic reached them all in about half a second, and 29 replies sent together were all saved. A search of 3,000 recaps of full length took at most 0.4 seconds.
 
 ### Bugs
-1. **Enter on a mistyped name publishes a topic before its writer has reached "Keep it private".**
+1. **Enter on a mistyped name publishes a topic before its writer has reached "Keep it private".** Fixed.
    - *Input:* Ann fills in "New topic" from the top, with the title "Complaint about Dee". Under "Who else does it concern?" she types "Bp" for "Bo" and presses Enter, which is how a name is picked.
    - *Right:* The form stays open, since it has just said "Nobody else has that name." The box for privacy comes after that field, and a topic can't be deleted or made private later.
    - *Seen:* The topic is started at once, as public, and Dee finds it on her board. In the recap form, Enter on an unmatched name under "Was anyone else there?" posts the recap as it stands. The review above saw a typed name dropped, but here nobody pressed the form's button.
-2. **The recap form offers someone who has left and a current colleague as the same person.**
+2. **The recap form offers someone who has left and a current colleague as the same person.** Fixed.
    - *Input:* An admin invites Eve at a mistyped address, and Ann lists her on a topic. The admin withdraws that invitation and invites Eve properly, and Ann adds her. After a lunch with Eve, Ann opens the recap form and ticks the first "Eve".
    - *Right:* The form shows which one has left, as the topic's list of people does. NOTES.md keeps names apart "since people are ticked by name".
    - *Seen:* Two boxes with the same name and avatar, and "Bo, Eve, and Eve will be asked to respond". The first is the withdrawn account. The recap has Eve under both "There" and "Missed it". The real Eve is emailed that it's her turn, and the grid has her missing 1 of 1, which nobody can correct.
