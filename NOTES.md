@@ -46,7 +46,7 @@ There are none.
 - A response is refused unless the person's screen had shown every recap, and which was the latest that they missed. It still counts if they later correct a tick in one of those recaps. Closing, reopening or a provisional decision is refused if anything has happened that the owner's screen hadn't shown.
 - Enabling an account puts that person back on each topic that someone else took them off after its first recap, unless they've been on it since. That includes closed and private topics, and whoever enables them learns nothing of those that they can't read. Recaps posted meanwhile count toward their turn, but not in the grid, and a closed topic opens again just if they're owed one. The history shows the return and any reopening in the enabler's name, and the emails are those for being added and for a reopening. A topic that was taken over stays with its new owner. Enabling an account that isn't disabled changes nothing.
 - Once someone is enabled again, the grid counts the recaps that they missed while disabled, in topics that they weren't taken off.
-- Someone who is enabled again gets none of the emails that they missed while disabled.
+- Someone who is enabled again gets none of the emails that they missed while disabled, unless a slow relay has left them queued.
 - Inviting an address that's already invited replaces that account's name and role, with no warning, and it stays on its topics. Disabling someone who is only invited ends their link, so once they're enabled they have to be invited again.
 - Withdrawing an invitation removes its account, so a second one makes a new colleague, whom owners have to add.
 - An owner can reword an open topic at any time. Nobody is asked again or emailed. The edit shows the title and background that it replaced to those who may read the whole topic, unless it was saved before those were kept. The search uses only the current wording and the posts.
@@ -55,7 +55,7 @@ There are none.
 - Wherever a recap's form names someone who has left, it adds "(has left)", also for a screen reader. If they're on the topic, they can still be ticked. Someone who leaves after being picked is marked in the same way in any form, which is refused until their name is removed.
 - Someone who is no longer on a private topic gets the recaps that ticked them at its link, under the heading "A private topic". Each has its writer, day, place, words and ticks as posted, and they can correct their own tick and see that they have. The topic isn't on their board or in their search, and any other call is refused as if it didn't exist. Mail about it that's still unsent is dropped, unless it says that they were ticked or taken off.
 - In the grid, a conversation is everyone's who was there, and not just its writer's or the topic's owner's. The grid goes by the day of each conversation, and its periods start by the date in UTC. It counts private topics, without their words, and leaves people who have left out of all its figures.
-- Nobody can choose, or be invited under, a current colleague's name, since people are ticked by name. Case, spacing and invisible characters don't make a name different, but a letter that only looks the same does. A leaver's name is free, and old posts show their author's name as it is today. An admin whom the settings add is called "Admin", or "Admin 2" and so on if that's taken.
+- Nobody can choose, or be invited under, a current colleague's name, since people are ticked by name. Extra spaces don't make a name different, and nor do most changes of case or most invisible characters. README.md's limits have the exceptions. A leaver's name is free, and old posts show their author's name as it is today. An admin whom the settings add is called "Admin", or "Admin 2" and so on if that's taken.
 - People are emailed when they're listed, taken off, ticked, handed a topic or owed a turn, and when a topic closes, reopens or gets a provisional decision. An owner is also told when everyone has been heard. Nobody is emailed about their own action, while they're away, or once they've left. Anyone can turn these off, and none has a private topic's title.
 - An email that the relay hasn't taken after three days is dropped. That includes a catch-up.
 - An owner can send one reminder on a topic in 24 hours, if it's waiting for someone else who is on the team and isn't away. It skips those who are.
@@ -65,8 +65,8 @@ There are none.
 - Leave ends no turn, and lets nobody take that person off a topic or take theirs over. They can do all that they could before.
 - An owner can post a written provisional decision just when their open topic is waiting, and only for other people who are away. It's searched, and is as private as its topic. It's nobody's response, and starts no turn. Until the next recap or closing, the topic's card says "Going ahead for now", and its screen has the latest one at the top.
 - When someone's leave runs out, or a change of theirs means that they're no longer away, they get one catch-up email within the hour, or once the server is running again. If they're away again by then, it waits for that leave to end. There's none if it would be empty, if their emails are off, if they're disabled, or for a spell that was entered after it ended.
-- Someone who is disabled and enabled again within one run of leave still gets a catch-up when it ends. It has nothing from while they were disabled.
-- A catch-up lists the topics that are waiting for their response, and then the others that they'd have been emailed about, even if they've since dealt with them. Each comes once, with its link and what happened. It leaves out what happened while their emails were off. A private topic has no title there, and of one that they're no longer on it says only that they were ticked or taken off, with a link to the topic only for a tick.
+- Someone who is disabled and enabled again within one run of leave still gets a catch-up when it ends. It has nothing from while they were disabled, unless a slow relay has left that queued.
+- A catch-up lists the topics that are waiting for their response, and then the others that they'd have been emailed about, even if they've since dealt with them. Each comes once, with its link and what happened. It leaves out what happened while their emails were off, with the same exception. A private topic has no title there, and of one that they're no longer on it says only that they were ticked or taken off, with a link to the topic only for a tick.
 - In the grid, a conversation that someone missed on a day of their leave counts neither as missed nor among their chances, in any figure. Their row says how many those were, though a coordinator can work out some days of leave from that, and it stays even if that's all of them. Being present counts as usual, and changes to leave apply to earlier recaps too.
 - Under its table, the grid always says how many rows there are, and offers their pages.
 - Choosing a figure in the grid, by mouse or keyboard, lists the conversations that it counts as missed in the chosen period. A cell lists those at which its column's colleague was there, and each of the widest gaps opens its cell's list. A figure with nothing missed opens nothing. Leaving a list returns to the grid, with the same period.

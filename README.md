@@ -12,12 +12,21 @@ To check it, run `stet prove --thorough` and `stet test --thorough --scripts`. A
 
 ## Limits
 - **An owner may close a topic, or take people off it, before its first recap.** So they can take someone off, post the recap and close. That person is emailed, but can't rejoin a closed topic.
+- **Adding someone to a private topic by mistake can't be undone** by its owner, once it has a recap. That person can read it until they step off.
+- **A silent joiner holds a topic open.** Any colleague can join an open public topic. If they missed a recap there and say nothing, its owner can neither close it nor take them off.
+- **Taking a disabled colleague's name blocks their return.** Their account can't be enabled, even by an admin, until whoever took the name changes it.
 - **There's no limit on how much a colleague posts,** and nothing can be deleted. A script with one member's password can fill a 512 MB server in half a minute, and it then needs more memory before anyone can post or load the board.
 - **The grid counts private topics.** By comparing it from day to day, a coordinator can tell who was at such a conversation and who missed it, though not what was said. A figure's list has no line for one unless its reader is on the topic, so it can be shorter than the figure, and then says by how many.
 - **Leave goes by the date in UTC.** Someone far from that zone becomes away, and comes back, some hours before or after their own midnight.
 - **Leave is taken on trust.** Anyone can enter it for past days, which takes what they missed then out of the grid's figures. The grid counts those apart, and its lists leave them out, so a coordinator can work out some of those days.
 - **An email can arrive twice,** if the server stops just as the relay takes it. That includes a catch-up.
 - **Look-alike letters make a different name.** "Ann" with a Cyrillic "А" is accepted beside "Ann".
+
+These four are bugs that haven't been fixed.
+- **On a phone, a name of about 40 characters hides the grid's figures,** in every row.
+- **Two invisible characters make a different name.** "Ann" followed by U+2800 or U+FFFC is accepted beside "Ann", and looks the same.
+- **Some changes of spacing or case make a different name.** "MaryAnn" is accepted beside "Mary Ann", and "IŞIK" beside "Işık".
+- **With a slow mail relay, someone can get mail from while they were disabled or had emails off.** That happens to mail that's still queued when they're enabled, or turn emails on again.
 
 ## What's proved
 These are about the server. "Where the proofs stop", below, has the gaps that they share.
