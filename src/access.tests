@@ -1,12 +1,12 @@
 import calls { Edit, Seen }
 import server/access_test { Customer }
-import server/scenarios { Reply, TestClient, anonymous }
+import server/scenarios { Reply, anonymous }
 import server/two_worlds
 import ./absences { Figure }
 import ./account { signed_in }
 import ./closing
 import ./main { play }
-import ./office { Actor, hire, lunch, on_day }
+import ./office { Actor, first_admin, hire, lunch, on_day }
 import ./people { invited }
 import ./recaps { Report }
 import ./topics { Details }
@@ -166,7 +166,7 @@ const only_for_admins = """
 // This is called for each of two users, on one server. If the test can't make an export work, it
 // prints a line to add here, and a release waits for that.
 fn set_up_users(name: Str) -> Customer {
-  (user, signed_out, admin) = (hire(name), invited("old-{name}").0, signed_in("admin"))
+  (user, signed_out, admin) = (hire(name), invited("old-{name}").0, first_admin())
   expect signed_out.post("/_calls/sign_out", "").status() == 204
   ((clerk, _), (leaver, leaver_id)) =
     (invited("clerk-{name}", :coordinator), invited("left-{name}", :coordinator))
@@ -174,10 +174,10 @@ fn set_up_users(name: Str) -> Customer {
   plan_leave(user)
   Customer {
     people: [user.client],
-    staff: [copy admin, copy clerk],  // They may see every user's data.
+    staff: [copy admin.client, copy clerk],  // They may see every user's data.
     staff_only: ["/_calls/people/*", "/_calls/grid/*", "/_calls/misses/*"],
     refused: [(signed_out, "/_calls/account/me"), (clerk, only_for_admins)],
-    leavers: [(leaver, admin.new_call(Server.people.set_disabled(leaver_id, true)))],
+    leavers: [(leaver, admin.client.new_call(Server.people.set_disabled(leaver_id, true)))],
   }
 }
 
@@ -189,12 +189,12 @@ fn plan_leave(user: Actor) {
 }
 
 // Sends each kind of call once, so that the test has a request to copy.
-fn work_on_private_topics(name: Str, user: Actor, admin: TestClient, colleague: Text) {
+fn work_on_private_topics(name: Str, user: Actor, admin: Actor, colleague: Text) {
   former = hire("former-{name}")
   id = former.start("The pay of {name}", [user], is_private: true)
-  admin.send(Server.people.set_disabled(former.id, true))
+  admin.disable(former)
   user.client.send(Server.seating.take_over(id))
-  user.client.send(Server.seating.remove(id, former.id))
+  user.take_off(id, former)
   user.close(id)
   user.reopen(id)
 
@@ -215,6 +215,6 @@ fn work_on_private_topics(name: Str, user: Actor, admin: TestClient, colleague: 
 
   other_id = user.client.send(Server.topics.start("The desk of {name}", "", [colleague], true))
   user.client.send(Server.seating.hand_over(other_id, colleague))
-  user.client.send(Server.seating.step_off(other_id))
-  user.client.send(Server.seating.join(admin.send(Server.topics.start("Plants", "", [], false))))
+  user.step_off(other_id)
+  user.client.send(Server.seating.join(admin.start("Plants", [])))
 }

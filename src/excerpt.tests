@@ -5,8 +5,7 @@ import server/scenarios { checkpoint, wait }
 import ./board { Shelf }
 import ./closing
 import ./main { play }
-import ./notices { mail_to }
-import ./office { Actor, hire, lunch }
+import ./office { Actor, hire, lunch, mail_to }
 import ./recaps { Report }
 import ./reminders
 import ./responses
@@ -57,9 +56,7 @@ test "it isn't on their board or in their search, until they're put back on it" 
     (ann, bo, cy) = (hire("Ann"), hire("Bo"), hire("Cy"))
     id = rota(ann, bo, cy)
     for search in ["", "Rota", "apple", "zebra"] {
-      for shelf in Shelf.all {
-        expect bo.client.send(Server.board.list(shelf, search, 1)).cards.is_empty()
-      }
+      for shelf in Shelf.all { expect bo.titles(shelf, search).is_empty() }
     }
 
     bo.correct(id, 1)
@@ -67,7 +64,7 @@ test "it isn't on their board or in their search, until they're put back on it" 
     shown = bo.thread(id)
     expect shown.is_my_turn and shown.details.title == "Rota"
     expect shown.posts.size == ann.thread(id).posts.size
-    expect bo.client.send(Server.board.list(:mine, "zebra", 1)).cards.size == 1
+    expect bo.titles(:mine, "zebra") == ["Rota"]
   })
 }
 

@@ -1,19 +1,10 @@
 // What sends a form, and what doesn't.
 import test_tabs { BrowserTab, css }
 import server/scenarios { checkpoint, wait }
-import ./board
 import ./main { play }
-import ./office { Actor, hire }
+import ./office { Actor, anyone_else, concerns, hire, pick, pick_or_clear }
 
 with scenarios
-
-const concerns = "Who else does it concern?"
-pub const anyone_else = "Was anyone else there?"
-const pick_or_clear = "Pick the name from the list, or clear it."
-
-fn titles_for(reader: Actor) -> List<Text> {
-  reader.client.send(Server.board.list(:open, "", 1)).cards.map(card => card.title)
-}
 
 test "Enter doesn't publish a topic before its writer has made it private" with test_tabs {
   play(() => {
@@ -21,19 +12,19 @@ test "Enter doesn't publish a topic before its writer has made it private" with 
     tab = ann.client.open_tab("/new")
     tab.type("Title", "Complaint about Dee")
     tab.press("enter")
-    expect titles_for(dee).is_empty()
+    expect dee.titles().is_empty()
     tab.type(concerns, "Bp")
     tab.press("enter")
     tab.type(concerns, "Bo")
     tab.press("enter")
     tab.press("enter")
-    expect titles_for(ann).is_empty() and tab.value("Title") == "Complaint about Dee"
+    expect ann.titles().is_empty() and tab.value("Title") == "Complaint about Dee"
     expect tab.count(css(".chip")) == 1 and tab.has_text(css(".chip"), "Bo")
 
     tab.click("Keep it private")
     tab.press_in("Start the topic", "enter")
     expect tab.is_visible("Private") and tab.texts(css(".seats strong")) == ["Ann (you)", "Bo"]
-    expect titles_for(ann) == ["Complaint about Dee"] and titles_for(dee).is_empty()
+    expect ann.titles() == ["Complaint about Dee"] and dee.titles().is_empty()
   })
 }
 
@@ -42,9 +33,7 @@ test "Enter doesn't post half a recap" with test_tabs {
     (ann, bo) = (hire("Ann"), hire("Bo"))
     desks = ann.start("Desks", [bo])
     wait(1m)
-    (tab, since) = (ann.client.open_tab("/topics/{desks}"), checkpoint())
-    tab.click("Post a recap")
-    tab.type("What was said?", "Half a thought")
+    (since, tab) = (checkpoint(), ann.write_recap(desks, "Half a thought"))
     for field in ["When?", "Lunch", "Bo was there"] {
       tab.press_in(field, "enter")
       expect ann.thread(desks).posts.size == 1
@@ -64,11 +53,6 @@ test "Enter doesn't post half a recap" with test_tabs {
   })
 }
 
-pub fn pick(tab: BrowserTab, field: Str, name: Str) {
-  tab.type(field, name)
-  tab.click(css("[role=option]", showing: name))
-}
-
 test "a topic doesn't start without someone whose name was only typed" with test_tabs {
   typed = each("Cy", "  ")
   play(() => {
@@ -83,11 +67,11 @@ test "a topic doesn't start without someone whose name was only typed" with test
       return
     }
 
-    expect titles_for(ann).is_empty() and tab.has_text(css(".picker"), pick_or_clear)
+    expect ann.titles().is_empty() and tab.has_text(css(".picker"), pick_or_clear)
     pick(tab, concerns, "Cy")
     expect not tab.is_visible(pick_or_clear)
     tab.click("Start the topic")
-    expect titles_for(ann) == ["Rota"]
+    expect ann.titles() == ["Rota"]
     expect tab.texts(css(".seats strong")) == ["Ann (you)", "Bo", "Cy"]
   })
 }
@@ -118,18 +102,18 @@ type Form = new_topic | recap | private_recap | add_people
 fn fill_in(form: Form) -> Ready {
   (writer, bo, _, _) = (hire("Ann"), hire("Bo"), hire("Cy"), hire("Dee"))
   topic = writer.start("Desks", [bo], is_private: form is :private_recap)
-  tab = writer.client.open_tab(if form is :new_topic { "/new" } else { "/topics/{topic}" })
   match form {
     :new_topic => {
+      tab = writer.client.open_tab("/new")
       tab.type("Title", "Rota")
       Ready { writer, topic, tab, picker: concerns, button: "Start the topic" }
     }
     :recap | :private_recap => {
-      tab.click("Post a recap")
-      tab.type("What was said?", "Rota")
+      tab = writer.write_recap(topic, "Rota")
       Ready { writer, topic, tab, picker: anyone_else, button: "Post the recap" }
     }
     :add_people => {
+      tab = writer.client.open_tab("/topics/{topic}")
       tab.click("Add people")
       pick(tab, "Colleagues", "Dee")
       Ready { writer, topic, tab, picker: "Colleagues", button: "Add them" }
@@ -139,7 +123,7 @@ fn fill_in(form: Form) -> Ready {
 
 // How many topics and posts the server has gained.
 fn Ready.sent(self) -> Int {
-  (titles_for(@writer).size - 1) + (@writer.thread(@topic).posts.size - 1)
+  (@writer.titles().size - 1) + (@writer.thread(@topic).posts.size - 1)
 }
 
 // This finds the fields by tabbing, so it also covers any that are added later.

@@ -1,8 +1,7 @@
 import test_tabs { BrowserTab, css }
 import server/scenarios { checkpoint, wait }
 import ./main { play }
-import ./notices { mail_to }
-import ./office { Actor, hire, skip_to }
+import ./office { Actor, hire, mail_to, skip_to }
 import ./people
 import ./seating
 import ./topics
@@ -44,7 +43,7 @@ test "the grid counts who missed whose conversations" with test_tabs {
       "Cy missed 1 of 1 conversation with Di",
     ]
 
-    di.client.send(Server.people.set_disabled(bo.id, true))
+    di.disable(bo)
     tab.reload()
     expect tab.texts(css(".tile")) == ["2/3", "–", "1/1", "–", "0/1", "0/1"]
   })
@@ -82,7 +81,7 @@ test "someone who has left isn't counted as missing, or as wrongly ticked" {
     desks = ann.start("Desks", [bo, cy])
     ann.recap(desks, [ann, bo, cy])
     bo.correct(desks, 1)
-    ann.client.send(Server.people.set_disabled(bo.id, true))
+    ann.disable(bo)
     ann.recap(desks, [ann, cy])
     grid = ann.client.send(Server.grid.get(:all_time))
     expect grid.rows.map(row => row.total.missed) == [0, 0]

@@ -11,9 +11,7 @@ with scenarios
 test "a recap is posted once, whatever the network does" with test_tabs {
   play(() => {
     ann = hire("Ann")
-    tab = ann.client.open_tab("/topics/{ann.start("Desks", [])}")
-    tab.click("Post a recap")
-    tab.type("What was said?", "Window seats rotate.")
+    tab = ann.write_recap(ann.start("Desks", []))
     tab.set_network(each(:lost_request(1), :lost_reply(1), :repeat(5s)))
     tab.click("Post the recap")
     wait(45s)

@@ -4,7 +4,7 @@ import test_tabs { css }
 import server/scenarios { kill, move_clock, start }
 import ./account { signed_in }
 import ./main { play }
-import ./office { hire, in_march, march, on_day, skip_to }
+import ./office { concerns, hire, in_march, march, on_day, skip_to }
 import ./seating
 
 with scenarios
@@ -121,7 +121,7 @@ test "others see when an unbroken run of leave ends, and no other date" with tes
     expect not tab.is_checked("{cy_away} was there")
 
     tab.visit("/new")
-    tab.type("Who else does it concern?", "Cy")
+    tab.type(concerns, "Cy")
     expect tab.texts(css("[role=option]")) == [cy_away]
     tab.click(css("[role=option]"))
     expect tab.has_text(css(".chip"), cy_away)

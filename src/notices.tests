@@ -1,21 +1,13 @@
 import test_tabs
-import server/scenarios { Checkpoint, anonymous, checkpoint, wait }
+import server/scenarios { anonymous, checkpoint, wait }
 import ./main { play }
-import ./office { hire, skip_to }
-import ./people
+import ./office { hire, mail_to, skip_to }
 import ./account { mailed_code }
 import ./reset
 import ./reminders
 import ./seating
 
 with scenarios
-
-// The title and the sentence of each mail to them.
-pub fn mail_to(name: Str, since: Checkpoint) -> List<Text> {
-  wait(20s)
-  since.outgoing_calls("MAIL {name}@example.com")
-    .map(call => scenarios.last_as_reply([call]).body.lines()[..2].join(": "))
-}
 
 test "everyone but its writer is told of a recap, and the owner of the last response" {
   play(() => {
@@ -82,7 +74,7 @@ test "there's no reminder while a topic waits only for its owner, or for those w
   play(() => {
     (ann, bo, cy) = (hire("Ann", :coordinator), hire("Bo"), hire("Cy"))
     desks = ann.start("Desks", [bo, cy])
-    ann.client.send(Server.people.set_disabled(cy.id, true))
+    ann.disable(cy)
     bo.recap(desks, [copy bo, each(copy ann, copy cy)])
     reminder = Server.reminders.send(desks)
     expect ann.client.send(reminder) fails e and e.message == "Nobody is left to remind."
@@ -123,7 +115,7 @@ test "someone who is taken off is told, even if they can no longer read the topi
     desks = ann.start("Desks", [bo], is_private)
     wait(1m)
     since = checkpoint()
-    ann.client.send(Server.seating.remove(desks, bo.id))
+    ann.take_off(desks, bo)
     expect mail_to("Bo", since) == ["{title}: This topic will no longer wait for you."]
   })
 }

@@ -1,11 +1,14 @@
-// The people in the scenes, and shorthands for the calls that their pages would make.
+// The helpers that scenes share: their people, shorthands for the calls that their pages would
+// make, steps on a page, and the mail that they get.
 import calls { Edit, ExportCall, Seen }
+import test_tabs { BrowserTab, css }
 import time
-import server/scenarios { TestClient, checkpoint, move_clock, wait }
+import server/scenarios { Checkpoint, TestClient, checkpoint, move_clock, wait }
 import ./account { signed_in }
+import ./board { Shelf }
 import ./closing
 import ./leave
-import ./people { invited }
+import ./people { id_of, invited }
 import ./provisional
 import ./recaps { Report }
 import ./responses
@@ -15,6 +18,8 @@ import ./spells { Days, Spell }
 import ./thread { Thread }
 import ./topics
 
+// ## People
+
 pub data Actor { client: TestClient, id: Text }
 
 pub fn hire(name: Str, role: Role = :member) -> Actor {
@@ -22,8 +27,30 @@ pub fn hire(name: Str, role: Role = :member) -> Actor {
   Actor { client, id }
 }
 
-// A scene starts on 2027-03-01.
-pub fn on_day(day: Str) -> time.Date { time.Date.parse(day) else panic("that isn't a date") }
+// The admin whom the settings add.
+pub fn first_admin() -> Actor {
+  client = signed_in("admin")
+  Actor { id: id_of(client, "admin@example.com"), client }
+}
+
+// Adds a colleague who has yet to accept, which is quicker than `hire`, and returns their id.
+pub fn Actor.invite(self, name: Str, email: Str = "") -> Text {
+  address = if email.is_empty() { "{name}@example.com" } else { Text(email) }
+  @client.send(Server.people.invite(name, address, :member))
+  id_of(@client, address)
+}
+
+pub fn Actor.disable(self, other: Actor) {
+  @client.send(Server.people.set_disabled(other.id, true))
+}
+
+// Disabling signed them out, so they sign in again.
+pub fn Actor.enable(self, edit other: Actor, name: Str) {
+  @client.send(Server.people.set_disabled(other.id, false))
+  other.client = signed_in(name)
+}
+
+// ## Topics
 
 pub fn lunch(present: [Actor], day: Str = "2027-03-01") -> Report {
   Report {
@@ -77,15 +104,20 @@ pub fn Actor.take_off(self, topic: Str, other: Actor) {
   @client.send(Server.seating.remove(topic, other.id))
 }
 
-pub fn Actor.disable(self, other: Actor) {
-  @client.send(Server.people.set_disabled(other.id, true))
+// The names of those whom the topic is waiting for.
+pub fn Actor.awaited(self, topic: Str) -> List<Text> {
+  @thread(topic).seats.filter(seat => seat.turn is :awaited).map(seat => seat.person.name)
 }
 
-// Disabling signed them out, so they sign in again.
-pub fn Actor.enable(self, edit other: Actor, name: Str) {
-  @client.send(Server.people.set_disabled(other.id, false))
-  other.client = signed_in(name)
+// The titles on the first page of their board.
+pub fn Actor.titles(self, shelf: Shelf = :open, search: Str = "") -> List<Text> {
+  @client.send(Server.board.list(shelf, search, 1)).cards.map(card => card.title)
 }
+
+// ## Days and leave
+
+// A scene starts on 2027-03-01.
+pub fn on_day(day: Str) -> time.Date { time.Date.parse(day) else panic("that isn't a date") }
 
 pub fn march(day: Int) -> time.Date { on_day("2027-03-{day.zero_pad(2)}") }
 
@@ -113,20 +145,38 @@ pub fn Actor.change_leave(self, first: Int, last: Int) {
 
 pub fn Actor.remove_leave(self) { @client.send(Server.leave.remove(Seen.of(@spells()[0]))) }
 
-// The names of those whom the topic is waiting for.
-pub fn Actor.awaited(self, topic: Str) -> List<Text> {
-  @thread(topic).seats.filter(seat => seat.turn is :awaited).map(seat => seat.person.name)
-}
-
 // Each of its people who is shown as away, and until when.
 pub fn Actor.sees_away(self, topic: Str) -> List<(Text, time.Date)> {
   @thread(topic).seats.filter_map(seat => (seat.person.name, try seat.away_until))
 }
 
-// Adds a colleague who has yet to accept, which is quicker than `hire`, and returns their id.
-pub fn Actor.invite(self, name: Str, email: Str = "") -> Text {
-  address = if email.is_empty() { "{name}@example.com" } else { Text(email) }
-  @client.send(Server.people.invite(name, address, :member))
-  everyone = @client.send(Server.people.list())
-  copy (everyone.first_where(it => it.email == address) else panic("they aren't listed")).id
+// ## On a page
+
+// The labels of the fields for picking people, and what they say of a name that's only typed.
+pub const concerns = "Who else does it concern?"
+pub const anyone_else = "Was anyone else there?"
+pub const pick_or_clear = "Pick the name from the list, or clear it."
+
+// Types their name, or else `typed`, which has to leave them as the only one who is offered.
+pub fn pick(tab: BrowserTab, field: Str, name: Str, typed: Str? = none) {
+  tab.type(field, typed else name)
+  expect tab.count(css("[role=option]")) == 1
+  tab.click(css("[role=option]", showing: name))
+}
+
+// Opens the topic's screen and then its recap form, and types these words there.
+pub fn Actor.write_recap(self, topic: Str, words: Str = "Window seats rotate.") -> BrowserTab {
+  tab = @client.open_tab("/topics/{topic}")
+  tab.click("Post a recap")
+  tab.type("What was said?", words)
+  tab
+}
+
+// ## Mail
+
+// The title and the sentence of each mail to them.
+pub fn mail_to(name: Str, since: Checkpoint) -> List<Text> {
+  wait(20s)
+  since.outgoing_calls("MAIL {name}@example.com")
+    .map(call => scenarios.last_as_reply([call]).body.lines()[..2].join(": "))
 }

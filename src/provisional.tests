@@ -5,17 +5,11 @@ import server/scenarios { checkpoint, wait }
 import ./board
 import ./leave
 import ./main { play }
-import ./notices { mail_to }
-import ./office { Actor, hire, lunch, march, skip_to }
+import ./office { Actor, hire, lunch, mail_to, march, skip_to }
 import ./recaps
 import ./thread
 
 with scenarios
-
-// The titles of the open topics that their search finds.
-fn found_by(reader: Actor, search: Str) -> List<Text> {
-  reader.client.send(Server.board.list(:open, search, 1)).cards.map(card => card.title)
-}
 
 fn is_going_ahead(reader: Actor) -> Bool {
   reader.client.send(Server.board.list(:open, "", 1)).cards[0].is_going_ahead
@@ -48,7 +42,7 @@ test "an owner goes ahead for now, and the topic closes only once it has heard e
     expect not ann.thread(desks).is_closed and ann.awaited(desks) == ["Cy"]
     expect ann.close(desks) fails e and e.message.contains("still waiting for Cy")
     expect mail_to("Bo", since) == ["Desks: This topic has a provisional decision, and stays open."]
-    expect mail_to("Ann", since).is_empty() and found_by(bo, "mezzanine") == ["Desks"]
+    expect mail_to("Ann", since).is_empty() and bo.titles(search: "mezzanine") == ["Desks"]
 
     skip_to(13)
     expect ann.sees_away(desks).is_empty()
@@ -118,8 +112,8 @@ test "a provisional decision is as private as its topic" {
 
     expect before is :excerpt(recaps) and recaps.size == 1
     expect bo.client.send(Server.thread.get(pay)) == before and mail_to("Bo", since).is_empty()
-    expect found_by(bo, "zebra").is_empty() and found_by(coco, "zebra").is_empty()
-    expect found_by(cy, "zebra") == ["Pay"] and since.places_reached("zebra").is_empty()
+    expect bo.titles(search: "zebra").is_empty() and coco.titles(search: "zebra").is_empty()
+    expect cy.titles(search: "zebra") == ["Pay"] and since.places_reached("zebra").is_empty()
   })
 }
 

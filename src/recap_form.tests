@@ -1,27 +1,19 @@
 // Whom the recap's form shows as there. recaps.tests has the rest of that form.
 import test_tabs { BrowserTab, css }
 import server/scenarios { wait }
-import ./forms { anyone_else, pick }
 import ./main { play }
-import ./office { Actor, hire }
+import ./office { Actor, anyone_else, hire, pick }
 import ./people
 import ./seating
 import ./topics
 
 with scenarios
 
-fn write_recap(writer: Actor, topic: Str) -> BrowserTab {
-  tab = writer.client.open_tab("/topics/{topic}")
-  tab.click("Post a recap")
-  tab.type("What was said?", "Window seats rotate.")
-  tab
-}
-
 test "someone who is picked, and added while the form is put aside, is ticked" with test_tabs {
   play(() => {
     (ann, bo, _) = (hire("Ann"), hire("Bo"), hire("Dee"))
     desks = ann.start("Desks", [bo])
-    tab = write_recap(ann, desks)
+    tab = ann.write_recap(desks)
     pick(tab, anyone_else, "Dee")
     tab.click("Cancel")
     tab.click("Add people")
@@ -40,7 +32,7 @@ test "someone who is picked, and joins while the form is open, can be unticked" 
   play(() => {
     (ann, bo, dee) = (hire("Ann"), hire("Bo"), hire("Dee"))
     desks = ann.start("Desks", [bo])
-    tab = write_recap(ann, desks)
+    tab = ann.write_recap(desks)
     pick(tab, anyone_else, "Dee")
     dee.client.send(Server.seating.join(desks))
     wait(5s)
@@ -65,7 +57,7 @@ test "a withdrawn invitation is told apart from the colleague who has its name" 
     coco.client.send(Server.people.withdraw(mistyped))
     ann.client.send(Server.seating.add(desks, [coco.invite("Eve")]))
 
-    tab = write_recap(ann, desks)
+    tab = ann.write_recap(desks)
     expect tab.texts(css(".ticks .who")).sorted() == ["Ann", "Bo", "Eve", "Eve (has left)"]
     tab.click("Bo was there")
     tab.click("Eve was there")
@@ -96,7 +88,7 @@ test "the form says that someone has left wherever it names them, and only while
     zoe = hire("Zoe")
     zoe.add_leave(1, 12)
     desks = ann.start("Desks", if is_on_topic { [zoe] } else { [] })
-    tab = write_recap(ann, desks)
+    tab = ann.write_recap(desks)
     if not is_on_topic { pick(tab, anyone_else, "Zoe") }
 
     for has_left in [true, false, true] {
@@ -116,7 +108,7 @@ test "someone who has left can still be ticked" with test_tabs {
     (ann, bo) = (hire("Ann", :coordinator), hire("Bo"))
     desks = ann.start("Desks", [bo])
     ann.disable(bo)
-    tab = write_recap(ann, desks)
+    tab = ann.write_recap(desks)
     tab.click("Bo (has left) was there")
     tab.click("Post the recap")
     expect tab.texts(css(".present .name")) == ["Ann", "Bo"] and ann.awaited(desks).is_empty()
@@ -175,7 +167,7 @@ test "the form shows each person once, as the writer left them, and saves what i
 
     listed = people.filter(it => it.is_on_topic).map(it => it.id)
     desks = ann.client.send(Server.topics.start("Desks", "", listed, false))
-    tab = write_recap(ann, desks)
+    tab = ann.write_recap(desks)
     for round in 0..rounds {
       for n in 0..people.size {
         if (n >> round) & 1 == 0 { change_mind(tab, edit people[n]) }

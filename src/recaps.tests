@@ -2,8 +2,7 @@ import test_tabs { BrowserTab, css }
 import server/scenarios
 import ../share/place { Place }
 import ./main { play }
-import ./office { hire, on_day }
-import ./seating
+import ./office { anyone_else, hire, on_day, pick }
 
 with scenarios
 
@@ -51,7 +50,7 @@ test "the page lets someone correct a tick in a closed, private topic that they'
     (ann, bo) = (hire("Ann"), hire("Bo"))
     pay = ann.start("Pay", [bo], is_private: true)
     ann.recap(pay, [ann, bo])
-    bo.client.send(Server.seating.step_off(pay))
+    bo.step_off(pay)
     ann.recap(pay, [ann])
     ann.close(pay)
 
@@ -79,15 +78,12 @@ test "a private topic can't be read or posted to from outside, or shared by a ti
 test "the form says who will be asked, and posts just what was ticked" with test_tabs {
   play(() => {
     (ann, bo, cy, _) = (hire("Ann"), hire("Bo"), hire("Cy"), hire("Ed"))
-    tab = bo.client.open_tab("/topics/{ann.start("Desks", [bo, cy])}")
-    tab.click("Post a recap")
+    tab = bo.write_recap(ann.start("Desks", [bo, cy]))
     expect tab.is_visible("Ann and Cy will be asked to respond.")
     tab.click("Cy was there")
     expect tab.is_visible("Ann will be asked to respond.")
-    tab.type("What was said?", "Window seats rotate.")
     tab.click("Coffee")
-    tab.type("Was anyone else there?", "ed")
-    tab.click(css("[role=option]"))
+    pick(tab, anyone_else, "Ed", typed: "ed")
     expect tab.value("When?") == "2027-03-01"
 
     tab.type("When?", "2027-03-09")
@@ -105,9 +101,7 @@ test "the form says who will be asked, and posts just what was ticked" with test
 test "a recap's words are kept when its dialog is closed, until they're posted" with test_tabs {
   play(() => {
     ann = hire("Ann")
-    tab = ann.client.open_tab("/topics/{ann.start("Desks", [])}")
-    tab.click("Post a recap")
-    tab.type("What was said?", "Window seats rotate.")
+    tab = ann.write_recap(ann.start("Desks", []))
     tab.press("escape")
     tab.click("Post a recap")
     expect tab.value("What was said?") == "Window seats rotate."
@@ -120,15 +114,12 @@ test "a recap's words are kept when its dialog is closed, until they're posted" 
 test "a recap that's put aside is posted with the day, place and ticks that it had" with test_tabs {
   play(() => {
     (ann, bo, _) = (hire("Ann"), hire("Bo"), hire("Ed"))
-    tab = ann.client.open_tab("/topics/{ann.start("Desks", [bo])}")
-    tab.click("Post a recap")
-    tab.type("What was said?", "Window seats rotate.")
+    tab = ann.write_recap(ann.start("Desks", [bo]))
     tab.click("Coffee")
     tab.type("When?", "2027-02-26")
     tab.click("Ann was there")
     tab.click("Bo was there")
-    tab.type("Was anyone else there?", "ed")
-    tab.click(css("[role=option]"))
+    pick(tab, anyone_else, "Ed", typed: "ed")
     tab.click("Cancel")
 
     tab.click("Post a recap")
@@ -153,11 +144,8 @@ fn enter(tab: BrowserTab, input: Input) {
     :tick_writer => tab.click("Ann was there")
     :tick_colleague => tab.click("Bo was there")
     :pick_other if tab.count(css("input[name=others]")) > 0 =>
-      tab.press_in("Was anyone else there?", "backspace")
-    :pick_other => {
-      tab.type("Was anyone else there?", "ed")
-      tab.click(css("[role=option]"))
-    }
+      tab.press_in(anyone_else, "backspace")
+    :pick_other => { pick(tab, anyone_else, "Ed", typed: "ed") }
   }
 }
 

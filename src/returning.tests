@@ -7,8 +7,7 @@ import ./board
 import ./closing
 import ./grid
 import ./main { play }
-import ./notices { mail_to }
-import ./office { hire }
+import ./office { hire, mail_to }
 import ./people
 import ./seating
 import ./team

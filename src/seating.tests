@@ -1,9 +1,7 @@
 import test_tabs { css }
 import server/scenarios
-import ./account { signed_in }
 import ./main { play }
-import ./office { hire }
-import ./people
+import ./office { first_admin, hire, pick }
 
 with scenarios
 
@@ -18,8 +16,7 @@ test "someone who joins or is added after a recap is asked about it too" with te
 
     tab = ann.client.open_tab("/topics/{desks}")
     tab.click("Add people")
-    tab.type("Colleagues", "Cy")
-    tab.click(css("[role=option]"))
+    pick(tab, "Colleagues", "Cy")
     tab.click("Add them")
     expect tab.is_visible("Waiting for Bo and Cy.")
     expect tab.texts(css(".note > span")) == ["Ann started the topic", "Bo joined", "Ann added Cy"]
@@ -30,7 +27,7 @@ test "the owner can take someone off only until there's a recap" with test_tabs 
   play(() => {
     (ann, bo, cy, di) = (hire("Ann"), hire("Bo"), hire("Cy"), hire("Di"))
     desks = ann.start("Desks", [bo, cy, di])
-    expect bo.client.send(Server.seating.remove(desks, di.id)) fails e and e.kind is :forbidden
+    expect bo.take_off(desks, di) fails e and e.kind is :forbidden
     tab = ann.client.open_tab("/topics/{desks}")
     tab.click("Options for Di")
     tab.click("Take them off this topic")
@@ -38,8 +35,8 @@ test "the owner can take someone off only until there's a recap" with test_tabs 
 
     // Bo is protected too, since his tick may be wrong.
     ann.recap(desks, [ann, bo])
-    for person in [ann.id, bo.id, cy.id] {
-      expect ann.client.send(Server.seating.remove(desks, person)) fails e and e.kind is :forbidden
+    for person in [ann, bo, cy] {
+      expect ann.take_off(desks, person) fails e and e.kind is :forbidden
     }
 
     expect ann.thread(desks).removable.is_empty()
@@ -52,7 +49,7 @@ test "someone steps off once they've had their turn, and the owner once they've 
     (ann, bo, cy) = (hire("Ann"), hire("Bo"), hire("Cy"))
     pay = ann.start("Pay", [bo, cy], is_private: true)
     ann.recap(pay, [ann, bo])
-    expect cy.client.send(Server.seating.step_off(pay)) fails e and e.message.contains("your turn")
+    expect cy.step_off(pay) fails e and e.message.contains("your turn")
     tab = cy.client.open_tab("/topics/{pay}")
     tab.click("I have nothing to add")
     tab.click("This doesn't concern me")
@@ -60,14 +57,14 @@ test "someone steps off once they've had their turn, and the owner once they've 
     expect tab.address() == "/"
     expect cy.client.send(Server.seating.join(pay)) fails e and e.kind is :not_found
 
-    expect ann.client.send(Server.seating.step_off(pay)) fails e and e.message.contains("Hand")
+    expect ann.step_off(pay) fails e and e.message.contains("Hand")
     expect ann.client.send(Server.seating.hand_over(pay, cy.id)) fails e and e.kind is :invalid
     owner_tab = ann.client.open_tab("/topics/{pay}")
     owner_tab.click("Options for Bo")
     owner_tab.click("Make them the owner")
     owner_tab.click("Hand it over")
     expect owner_tab.is_visible("Owned by Bo")
-    ann.client.send(Server.seating.step_off(pay))
+    ann.step_off(pay)
 
     // She was ticked, so she can still correct that, but she can't let herself back in.
     ann.correct(pay, 1)
@@ -77,11 +74,11 @@ test "someone steps off once they've had their turn, and the owner once they've 
 
 test "a topic isn't stuck when its owner and someone it waits for have left" with test_tabs {
   play(() => {
-    (ann, bo, cy, admin) = (hire("Ann"), hire("Bo"), hire("Cy"), signed_in("admin"))
+    (ann, bo, cy, admin) = (hire("Ann"), hire("Bo"), hire("Cy"), first_admin())
     desks = ann.start("Desks", [bo, cy])
     ann.recap(desks, [ann, bo])
     expect bo.client.send(Server.seating.take_over(desks)) fails e and e.kind is :forbidden
-    for leaver in [ann.id, cy.id] { admin.send(Server.people.set_disabled(leaver, true)) }
+    for leaver in [ann, cy] { admin.disable(leaver) }
 
     tab = bo.client.open_tab("/topics/{desks}")
     tab.click("Take over as owner")
@@ -111,7 +108,7 @@ test "a closed topic offers and allows nothing but reopening, and outlives its o
       expect person.client.send(call) fails e and e.message.contains("has been closed")
     }
 
-    signed_in("admin").send(Server.people.set_disabled(ann.id, true))
+    first_admin().disable(ann)
     bo.client.send(Server.seating.take_over(desks))
     expect bo.thread(desks).owner.name == "Bo" and not bo.thread(desks).is_closed
   })

@@ -2,31 +2,32 @@ import server/scenarios { start }
 import ./account { signed_in }
 import ./colleague { Colleague }
 import ./main { play }
+import ./office { first_admin, hire }
 import ./people { invited }
 
 test "the team is listed by name, without those who have left" with scenarios {
   play(() => {
-    (admin, (_, cy), _) = (signed_in("admin"), invited("Cy"), invited("bo"))
-    expect admin.send(Server.team.everyone()).map(it => it.name) == ["Admin", "bo", "Cy"]
-    admin.send(Server.people.set_disabled(cy, true))
-    expect admin.send(Server.team.everyone()).map(it => it.name) == ["Admin", "bo"]
-    admin.send(Server.people.set_disabled(cy, false))
-    expect admin.send(Server.team.everyone()).size == 3
+    var cy = hire("Cy")
+    (admin, _) = (first_admin(), hire("bo"))
+    expect admin.client.send(Server.team.everyone()).map(it => it.name) == ["Admin", "bo", "Cy"]
+    admin.disable(cy)
+    expect admin.client.send(Server.team.everyone()).map(it => it.name) == ["Admin", "bo"]
+    admin.enable(edit cy, "Cy")
+    expect admin.client.send(Server.team.everyone()).size == 3
   })
 }
 
 test "no two colleagues share a name" with scenarios {
   play(() => {
-    (admin, (_, ann_id), (bo, _)) = (signed_in("admin"), invited("Ann"), invited("Bo"))
+    var ann = hire("Ann")
+    (admin, bo) = (first_admin(), hire("Bo").client)
     expect bo.send(Server.account.rename(calls.Edit.of("Bo", " ANN"))) fails e and e.field == "name"
-    expect admin.send(Server.people.invite("ann", "other@example.com", :member)) fails e
-      and e.field == "name"
+    expect admin.invite("ann", "other@example.com") fails e and e.field == "name"
 
     // A name is free once its owner has left, and then it stands in the way of their return.
-    admin.send(Server.people.set_disabled(ann_id, true))
+    admin.disable(ann)
     expect bo.send(Server.account.rename(calls.Edit.of("Bo", " Ann "))) == "Ann"
-    expect admin.send(Server.people.set_disabled(ann_id, false)) fails e
-      and e.message.contains("is now called Ann")
+    expect admin.enable(edit ann, "Ann") fails e and e.message.contains("is now called Ann")
   })
 }
 

@@ -1,8 +1,7 @@
 import test_tabs { css }
 import server/scenarios { checkpoint, kill, wait }
-import ./board
 import ./main { play }
-import ./office { hire }
+import ./office { concerns, hire, pick }
 
 with scenarios
 
@@ -12,8 +11,7 @@ test "someone starts a topic, and picks who it concerns" with test_tabs {
     tab = ann.client.open_tab("/new")
     tab.type("Title", "Desks")
     tab.type("Background", "We're moving upstairs.")
-    tab.type("Who else does it concern?", "b")
-    tab.click(css("[role=option]"))
+    pick(tab, concerns, "Bo", typed: "b")
     tab.click("Keep it private")
     tab.click("Start the topic")
     expect tab.texts(css("h1")) == ["Desks"] and tab.is_visible("We're moving upstairs.")
@@ -75,7 +73,7 @@ test "each edit shows what it replaced, and asks nothing more of anyone" with te
     expect tab.texts(css("#post-4 .replaced dd")) == ["Move stand-up to 7:30", "From March"]
     expect not bo.thread(id).is_my_turn
     for (search, count) in [("March", 0), ("9:30", 0), ("Monday", 1)] {
-      expect bo.client.send(Server.board.list(:open, search, 1)).cards.size == count
+      expect bo.titles(search: search).size == count
     }
 
     ann.close(id)
