@@ -1,13 +1,12 @@
 // Scenes in which someone comes back from leave.
 import calls { Seen }
-import tasks
 import server/scenarios {
   Checkpoint, checkpoint, kill, move_clock, power_loss, set_peer, start, wait,
 }
 import ./account
 import ./leave
 import ./main { play }
-import ./office { Actor, hire, lunch, skip_to }
+import ./office { Actor, hire, lunch, race, skip_to }
 import ./recaps
 
 with scenarios
@@ -249,9 +248,8 @@ test "a tick that races the end of their leave is in just one mail" {
       (copy ann, Server.recaps.post(desks, lunch([ann, cy]))),
       (copy cy, Server.leave.remove(Seen.of(cy.spells()[0]))),
     ]
-    simulate(only: [], () => {
-      expect tasks.map_index(2, i => racers[i].0.client.post_call(racers[i].1).status())
-        == [200, 200]
+    race(racers, statuses => {
+      expect statuses == [200, 200]
       sent = letters(since)
       expect sent == [[meanwhile, "Desks", ticked, link(desks)]]
         or sent

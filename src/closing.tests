@@ -1,8 +1,7 @@
-import tasks
 import test_tabs { css }
 import server/scenarios { becomes_true }
 import ./main { play }
-import ./office { hire, lunch }
+import ./office { hire, lunch, race }
 import ./recaps
 import ./responses
 
@@ -108,9 +107,8 @@ test "when a close, a recap and a response race, the recap is either refused or 
       (copy bo, Server.recaps.post(desks, lunch([ann, bo]))),
       (cy, reply),
     ]
-    simulate(only: [], () => {
-      saved = tasks.map_index(3, i => racers[i].0.client.post_call(racers[i].1).status() == 200)
-      (was_closed, was_recapped) = (saved[0], saved[1])
+    race(racers, statuses => {
+      (was_closed, was_recapped) = (statuses[0] == 200, statuses[1] == 200)
       expect was_closed != was_recapped and ann.thread(desks).is_closed == was_closed
       expect ann.awaited(desks).has("Cy") == was_recapped
     })
@@ -124,8 +122,7 @@ test "when a correction races a close, it's saved, and the topic is left waiting
     ann.recap(desks, [ann, bo])
     close = Server.closing.close(Seen.of(ann.thread(desks).revision), "The window.")
     racers = [(copy ann, close), (bo, Server.recaps.correct(desks, 1))]
-    simulate(only: [], () => {
-      statuses = tasks.map_index(2, i => racers[i].0.client.post_call(racers[i].1).status())
+    race(racers, statuses => {
       expect statuses[0] < 500 and statuses[1] == 200
       expect not ann.thread(desks).is_closed and ann.awaited(desks) == ["Bo"]
     })

@@ -1,10 +1,9 @@
 // Scenes in which people enter their leave, and others see it.
-import tasks
 import test_tabs { css }
 import server/scenarios { kill, move_clock, start }
 import ./account { signed_in }
 import ./main { play }
-import ./office { concerns, hire, in_march, march, on_day, skip_to }
+import ./office { concerns, hire, in_march, march, on_day, race, skip_to }
 import ./seating
 
 with scenarios
@@ -90,9 +89,8 @@ test "a screen that's behind can't change or remove a spell" {
 test "of three overlapping spells that are sent together, one is saved" {
   play(() => {
     cy = hire("Cy")
-    simulate(only: [], () => {
-      statuses =
-        tasks.map_index(3, i => cy.client.post_call(Server.leave.add(in_march(1 + i, 9))).status())
+    racers = [1, 2, 3].map(first => (copy cy, Server.leave.add(in_march(first, 9))))
+    race(racers, statuses => {
       expect statuses.sorted() == [200, 400, 400] and cy.spells().size == 1
     })
   })

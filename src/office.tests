@@ -1,6 +1,7 @@
 // The helpers that scenes share: their people, shorthands for the calls that their pages would
-// make, steps on a page, and the mail that they get.
+// make, steps on a page, the mail that they get, and races.
 import calls { Edit, ExportCall, Seen }
+import tasks
 import test_tabs { BrowserTab, css }
 import time
 import server/scenarios { Checkpoint, TestClient, checkpoint, move_clock, wait }
@@ -179,4 +180,13 @@ pub fn mail_to(name: Str, since: Checkpoint) -> List<Text> {
   wait(20s)
   since.outgoing_calls("MAIL {name}@example.com")
     .map(call => scenarios.last_as_reply([call]).body.lines()[..2].join(": "))
+}
+
+// ## Races
+
+// Sends these calls at once, in many orders. After each, `check` gets their statuses, as listed.
+pub fn race(racers: [(Actor, ExportCall<()>)], check: fn(List<Int>)) {
+  simulate(only: [], () => {
+    check(tasks.map_index(racers.size, i => Int(racers[i].0.client.post_call(racers[i].1).status())))
+  })
 }

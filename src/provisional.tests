@@ -1,11 +1,10 @@
 // Scenes in which an owner goes ahead for now.
-import tasks
 import test_tabs { css }
 import server/scenarios { checkpoint, wait }
 import ./board
 import ./leave
 import ./main { play }
-import ./office { Actor, hire, lunch, mail_to, march, skip_to }
+import ./office { Actor, hire, lunch, mail_to, march, race, skip_to }
 import ./recaps
 import ./thread
 
@@ -135,8 +134,7 @@ test "when a provisional decision races a recap and a return, it's never saved b
       (copy bo, Server.recaps.post(desks, lunch([ann]))),
       (copy cy, Server.leave.remove(Seen.of(cy.spells()[0]))),
     ]
-    simulate(only: [], () => {
-      statuses = tasks.map_index(3, i => racers[i].0.client.post_call(racers[i].1).status())
+    race(racers, statuses => {
       expect statuses[0] is 200 | 400 and statuses[1..] == [200, 200]
       shown = ann.thread(desks)
       expect (shown.posts[3].happening is :provisional(_)) == (statuses[0] == 200)

@@ -1,13 +1,12 @@
 // Scenes in which an account is disabled, and then enabled again.
 import calls { Seen }
-import tasks
 import test_tabs { css }
 import server/scenarios { checkpoint, wait }
 import ./board
 import ./closing
 import ./grid
 import ./main { play }
-import ./office { hire, mail_to }
+import ./office { hire, mail_to, race }
 import ./people
 import ./seating
 import ./team
@@ -142,8 +141,7 @@ test "when enabling races a close, the topic is left open and waiting for them" 
     close = Server.closing.close(Seen.of(ann.thread(desks).revision), "The window.")
     enable = Server.people.set_disabled(cy.id, false)
     racers = [(copy ann, close), (copy coco, copy enable), (coco, enable)]
-    simulate(only: [], () => {
-      statuses = tasks.map_index(3, i => racers[i].0.client.post_call(racers[i].1).status())
+    race(racers, statuses => {
       expect statuses[0] is 200 | 400 and statuses[1..] == [200, 200]
       expect not ann.thread(desks).is_closed and ann.awaited(desks) == ["Cy"]
     })
