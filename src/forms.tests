@@ -1,6 +1,7 @@
-// What sends a form, and what doesn't.
+// What sends a form, and what doesn't. The tests that go through several forms include the recap's,
+// but any that's about that form alone is in recap_form.tests.
 import test_tabs { BrowserTab, css }
-import server/scenarios { checkpoint, wait }
+import server/scenarios
 import ./main { play }
 import ./office { Actor, anyone_else, concerns, hire, pick, pick_or_clear }
 
@@ -25,31 +26,6 @@ test "Enter doesn't publish a topic before its writer has made it private" with 
     tab.press_in("Start the topic", "enter")
     expect tab.is_visible("Private") and tab.texts(css(".seats strong")) == ["Ann (you)", "Bo"]
     expect ann.titles() == ["Complaint about Dee"] and dee.titles().is_empty()
-  })
-}
-
-test "Enter doesn't post half a recap" with test_tabs {
-  play(() => {
-    (ann, bo) = (hire("Ann"), hire("Bo"))
-    desks = ann.start("Desks", [bo])
-    wait(1m)
-    (since, tab) = (checkpoint(), ann.write_recap(desks, "Half a thought"))
-    for field in ["When?", "Lunch", "Bo was there"] {
-      tab.press_in(field, "enter")
-      expect ann.thread(desks).posts.size == 1
-    }
-
-    tab.type(anyone_else, "Zz")
-    tab.press("enter")
-    wait(1m)
-    expect ann.thread(desks).posts.size == 1 and since.outgoing_calls("MAIL").is_empty()
-    expect tab.value("What was said?") == "Half a thought"
-
-    tab.click("Post the recap")
-    expect ann.thread(desks).posts.size == 1 and tab.is_visible(pick_or_clear)
-    tab.type(anyone_else, "")
-    tab.click("Post the recap")
-    expect tab.texts(css(".recap .words")) == ["Half a thought"]
   })
 }
 
