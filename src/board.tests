@@ -55,6 +55,15 @@ test "a search finds words anywhere in the topics that the reader may see" with 
   })
 }
 
+test "only the first 200 bytes of a search count" {
+  play(() => {
+    ann = hire("Ann")
+    _ = ann.start("Desks", [])
+    expect ann.titles(search: "{"desks ".repeat(33)}zebra").is_empty()
+    expect ann.titles(search: "{"desks ".repeat(34)}zebra") == ["Desks"]
+  })
+}
+
 test "the second page starts where the first one ends" with test_tabs {
   play(() => {
     ann = hire("Ann")

@@ -158,3 +158,17 @@ test "someone who is away gets no mail about topics, and a reminder skips them" 
     expect not mailed_code("Cy", since).is_empty()
   })
 }
+
+test "a mail outlasts a relay that's down for two days, but is dropped after three" {
+  (outage, count) = each((48h, 1), (80h, 0))
+  play(() => {
+    (ann, bo) = (hire("Ann"), hire("Bo"))
+    scenarios.set_peer("smtp", :down)
+    _ = ann.start("Desks", [bo])
+    wait(outage)
+    scenarios.set_peer("smtp", :ok)
+    since = checkpoint()
+    wait(6h)
+    expect mail_to("Bo", since) == List.filled(count, Text("Desks: You've been listed on a topic."))
+  })
+}

@@ -142,3 +142,35 @@ test "when a provisional decision races a recap and a return, it's never saved b
     })
   })
 }
+
+test "each dialog keeps its own words when it's canceled, until they're recorded" with test_tabs {
+  play(() => {
+    (ann, _, cy, desks) = stalled_desks()
+    (for_now, decided) = ("What will you do for now?", "What was decided?")
+    tab = ann.client.open_tab("/topics/{desks}")
+    tab.click("Go ahead for now")
+    tab.type(for_now, "Try the loft")
+    tab.click("Cancel")
+    tab.click("Go ahead for now")
+    expect tab.value(for_now) == "Try the loft"
+    tab.click("Cancel")
+
+    cy.add_nothing(desks)
+    wait(5s)
+    tab.click("Close the topic")
+    expect tab.value(decided) == ""
+    tab.type(decided, "The window")
+    tab.click("Cancel")
+    tab.click("Close the topic")
+    expect tab.value(decided) == "The window"
+
+    // Cy's response came while her screen was open, so her first press is stopped.
+    tab.click("Record it and close")
+    expect tab.has_text(css("body"), "has changed since") and not ann.thread(desks).is_closed
+    tab.click("Record it and close")
+    expect tab.texts(css(".decision .words")) == ["The window"] and ann.thread(desks).is_closed
+    tab.click("Reopen")
+    tab.click("Close the topic")
+    expect tab.value(decided) == ""
+  })
+}

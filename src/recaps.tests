@@ -1,6 +1,6 @@
 // Posting a recap, and correcting a tick. recap_form.tests has the form.
 import test_tabs
-import server/scenarios
+import server/scenarios { move_clock }
 import ./main { play }
 import ./office { hire }
 
@@ -26,6 +26,22 @@ test "a recap needs someone who was there, and a day in the past year" {
       and e.message == "That day hasn't come yet."
     expect ann.recap(desks, [ann], "2026-02-27") fails e and e.message == "That's over a year ago."
     ann.recap(desks, [ann], "2026-03-01")
+  })
+}
+
+test "a recap can be dated tomorrow once that day has begun somewhere, or 366 days ago" {
+  play(() => {
+    ann = hire("Ann")
+    desks = ann.start("Desks", [])
+    move_clock(50m)  // It's 09:50 in UTC.
+    expect ann.recap(desks, [ann], "2027-03-02") fails e
+      and e.message == "That day hasn't come yet."
+
+    move_clock(20m)
+    for day in ["2027-03-02", "2026-02-28"] { ann.recap(desks, [ann], day) }
+    expect ann.recap(desks, [ann], "2027-03-03") fails e
+      and e.message == "That day hasn't come yet."
+    expect ann.recap(desks, [ann], "2026-02-27") fails e and e.message == "That's over a year ago."
   })
 }
 

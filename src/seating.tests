@@ -113,3 +113,28 @@ test "a closed topic offers and allows nothing but reopening, and outlives its o
     expect bo.thread(desks).owner.name == "Bo" and not bo.thread(desks).is_closed
   })
 }
+
+test "the screen tells who was added, who stepped off and how the topic changed hands"
+    with test_tabs {
+  play(() => {
+    (ann, bo, cy, dee) = (hire("Ann"), hire("Bo"), hire("Cy"), hire("Dee"))
+    desks = ann.start("Desks", [bo])
+    ann.client.send(Server.seating.add(desks, [dee.id, cy.id]))
+    dee.step_off(desks)
+    ann.client.send(Server.seating.hand_over(desks, bo.id))
+    tab = cy.client.open_tab("/topics/{desks}")
+    expect tab.is_visible("Nobody is waiting for a turn, so Bo can close this.")
+
+    hire("Coco", :coordinator).disable(bo)
+    tab.reload()
+    tab.click("Take over as owner")
+    expect tab.texts(css(".note > span")) == [
+      "Ann started the topic",
+      "Ann added Dee, Cy",
+      "Dee stepped off",
+      "Ann handed the topic to Bo",
+      "Cy took over as owner",
+    ]
+    expect tab.texts(css(".seats strong")) == ["Ann", "Bo (has left)", "Cy (you)"]
+  })
+}

@@ -4,6 +4,7 @@ import ./colleague { Colleague }
 import ./main { play }
 import ./office { first_admin, hire }
 import ./people { invited }
+import ./topics
 
 test "the team is listed by name, without those who have left" with scenarios {
   play(() => {
@@ -105,5 +106,17 @@ test "an invitee who is disabled or withdrawn is off the team" with scenarios {
     admin.send(Server.people.set_disabled(ann, false))
     admin.send(Server.people.withdraw(ann))
     expect admin.send(Server.team.everyone()).size == 1
+  })
+}
+
+test "inviting an address again renames its account, which stays on its topics" with scenarios {
+  play(() => {
+    (ann, coco) = (hire("Ann"), hire("Coco", :coordinator))
+    eve = coco.invite("Eve", "eve@example.com")
+    desks = ann.client.send(Server.topics.start("Desks", "", [eve], false))
+    expect coco.invite("Zed", "eve@example.com") == eve
+    expect coco.client.send(Server.people.list()).map(it => it.name).sorted()
+      == ["Admin", "Ann", "Coco", "Zed"]
+    expect ann.thread(desks).seats.map(seat => seat.person.name) == ["Ann", "Zed"]
   })
 }

@@ -79,3 +79,48 @@ test "each edit shows what it replaced, and asks nothing more of anyone" with te
     ann.close(id)
   })
 }
+
+test "a topic doesn't start with someone who has left since they were picked" with test_tabs {
+  play(() => {
+    (ann, _, cy, coco) = (hire("Ann"), hire("Bo"), hire("Cy"), hire("Coco", :coordinator))
+    tab = ann.client.open_tab("/new")
+    tab.type("Title", "Desks")
+    for name in ["Bo", "Cy"] { pick(tab, concerns, name) }
+    coco.disable(cy)
+    wait(5s)
+    expect tab.texts(css(".chip")) == ["Bo ×", "Cy (has left) ×"]
+    tab.click("Start the topic")
+    expect ann.titles().is_empty()
+    expect tab.is_visible("Someone you chose isn't on the team any more.")
+
+    tab.click("Remove: Cy (has left)")
+    tab.click("Start the topic")
+    expect tab.texts(css(".seats strong")) == ["Ann (you)", "Bo"]
+  })
+}
+
+test "a title, a background and a reply are limited by their characters, and not their bytes"
+    with test_tabs {
+  play(() => {
+    ann = hire("Ann")
+    tab = ann.client.open_tab("/new")
+    tab.type("Title", "é".repeat(121))
+    tab.type("Background", "é".repeat(5_001))
+    tab.click("Start the topic")
+    expect tab.is_visible("Enter a title of up to 120 characters.")
+    expect tab.is_visible("Keep this to 5,000 characters.") and ann.titles().is_empty()
+    tab.type("Title", "é".repeat(120))
+    tab.type("Background", "é".repeat(5_000))
+    tab.click("Start the topic")
+    expect tab.texts(css("h1")) == ["é".repeat(120)]
+    expect tab.texts(css(".background")) == ["é".repeat(5_000)]
+
+    tab.type("Your reply", "é".repeat(5_001))
+    tab.click("Reply")
+    expect tab.is_visible("Write something, in up to 5,000 characters.")
+    expect tab.count(css(".reply")) == 0
+    tab.type("Your reply", "é".repeat(5_000))
+    tab.click("Reply")
+    expect tab.texts(css(".reply .words")) == ["é".repeat(5_000)]
+  })
+}
