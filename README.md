@@ -37,6 +37,7 @@ These are about the server. "Where the proofs stop", below, has the gaps that th
 - Recaps, responses and decisions, provisional or final, are never edited or removed.
 - Only its owner can close or reword a topic. It changes hands only if they hand it over, or if they've left and someone it concerns takes it.
 - A topic concerns its owner.
+- Only a coordinator or an admin changes someone else's details.
 - Someone's leave is only ever added, changed or removed by them.
 - Only its owner can post a topic's provisional decision, and never while it's waiting for someone who isn't away.
 - Nobody steps off while it's their turn. Once a topic has a recap, nobody who is still on the team is taken off it by someone else. Telling whether it has a recap is only tested.
@@ -88,7 +89,6 @@ These are about the server. "Where the proofs stop", below, has the gaps that th
 
 ## What's only checked at run time
 Every save checks these.
-- Only a coordinator or an admin changes someone else's details.
 - Nobody is given a current colleague's name.
 - Whoever comes back to the team, by any route, is on each topic that kept their seat.
 

@@ -187,6 +187,8 @@ pub fn mail_to(name: Str, since: Checkpoint) -> List<Text> {
 // Sends these calls at once, in many orders. After each, `check` gets their statuses, as listed.
 pub fn race(racers: [(Actor, ExportCall<()>)], check: fn(List<Int>)) {
   simulate(only: [], () => {
-    check(tasks.map_index(racers.size, i => Int(racers[i].0.client.post_call(racers[i].1).status())))
+    check(
+      tasks.map_index(racers.size, i => Int(racers[i].0.client.post_call(racers[i].1).status()))
+    )
   })
 }

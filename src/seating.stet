@@ -3,10 +3,10 @@ import calls
 import server/backend { Tx, User }
 import ./access
 import ./history
+import ./history_rules
 import ./state { State }
 import ./team
 import ./topic { Topic }
-import ./topic_rules
 import ./turn_claims { is_owed_a_turn }
 
 export mutation add(user: User, edit db: State, edit tx: Tx, id: Text, colleagues: List<Text>) {
@@ -93,7 +93,7 @@ spec fn is_put_back(before: Topic?, after: Topic?, person: Text) -> Bool {
     and now.owner == was.owner
     and now.is_private == was.is_private
     and now.concerned[..] == was.concerned + [person]
-    and topic_rules.agrees_with_history(was, now)
+    and history_rules.agrees_with_history(was, now)
     and is_owed_a_turn(now, person) == is_owed_a_turn(was, person)
     and now.is_closed
       == (was.is_closed and every listed in now.concerned { not is_owed_a_turn(now, listed) })

@@ -7,11 +7,13 @@ import server/saved_state
 import server/store
 import ./catch_ups { ReturnIndexes }
 import ./colleague { Colleague }
+import ./history_rules
 import ./notices { Reason }
+import ./people_rules
+import ./record_rules
 import ./roles { Role }
 import ./spells { Leave }
-import ./team
-import ./topic { Topic }
+import ./topic { Entry, Topic }
 import ./topic_rules
 import ./words { Subject }
 
@@ -78,142 +80,111 @@ pub State is saved_state.Stored {
   staff_role = Role.coordinator.rank()  // The lowest rank for an export that takes `Staff`.
 
   // This runs after every change, whichever mutation, job or sign-up made it. If a rule is broken,
-  // nothing is saved.
+  // nothing is saved. A `keeps_rule` is also proved of every change, by its `proved require`, which
+  // wouldn't work in a helper. So this lists all the rules, and the *_rules.stet files define them.
   fn rules(before: State, after: State, edit tx: saved_state.Tx) {
-    State { colleagues, topics, subjects, posts, replaced, leave, held_notices: _, returns: _ } =
-      after
+    // A new table won't compile until it's listed here, so decide what its rules are.
+    State {
+      colleagues: _,
+      topics: _,
+      subjects: _,
+      posts: _,
+      replaced: _,
+      leave: _,
+      held_notices: _,
+      returns: _,
+    } = after
+
     user = copy tx.user_id
 
-    only_own_details = colleagues.all_changes(before.colleagues, (id, _, _) => id == user)
-    tx.guard_rule(
-      "only a coordinator can change someone else's details",
-      only_own_details or tx.role >= Role.coordinator.rank(),
-    )
+    // ## Colleagues' details and leave
 
-    // This isn't an invariant, since a store that already has such a pair has to start.
-    names_differ = colleagues.all_changes(before.colleagues, (id, old_details, new_details) => {
-      details = new_details else return true
-      had_it = old_details is some(was) and was.name == details.name and not was.has_left
-      details.has_left or had_it or not team.is_name_taken(after, id, details.name)
-    })
+    is_allowed = people_rules.changes_own_details(before, after, user, tx.role)
+    kept_details = tx.keeps_rule("only a coordinator can change someone else's details", is_allowed)
+    proved require kept_details
 
-    tx.guard_rule("nobody is given a current colleague's name", names_differ)
-
-    only_own_leave = leave.all_changes(before.leave, (id, _, _) => id == user)
-    kept_leave = tx.keeps_rule("nobody can say when someone else is away", only_own_leave)
+    is_own_leave = people_rules.changes_own_leave(before, after, user)
+    kept_leave = tx.keeps_rule("nobody can say when someone else is away", is_own_leave)
     proved require kept_leave
 
-    edited_by_owner =
-      subjects.all_changes(before.subjects, (id, _, _) => topics.get(id)?.owner == user)
-    kept_subjects = tx.keeps_rule("only its owner can say what a topic is about", edited_by_owner)
-    proved require kept_subjects
+    // This is only guarded. A name is compared with the whole team's before it's tidied and saved,
+    // and the prover can't tell that it's still free afterward.
+    names_differ = people_rules.takes_no_name(before, after)
+    tx.guard_rule("nobody is given a current colleague's name", names_differ)
 
-    in_own_name = topics.all_changes(before.topics, (_, old_topic, new_topic) => {
-      topic = new_topic else return true
-      topic_rules.adds_only_own_entries(old_topic?.entries.size else 0, topic, user)
-    })
+    // So is this. Only the accounts library knows that an invitation never reuses a leaver's id,
+    // which would bring them back. Enabling has its own claim, in `people.set_disabled`.
+    all_are_back = people_rules.puts_returners_back(before, after)
+    tx.guard_rule("whoever comes back to the team is put back on their topics", all_are_back)
 
+    // ## What's posted
+
+    in_own_name = record_rules.posts_in_own_name(before, after, user)
     kept_names = tx.keeps_rule("nobody can post in someone else's name", in_own_name)
     proved require kept_names
 
-    only_added_to = all_edits(before, after, (was, now) => topic_rules.keeps_the_record(was, now))
+    only_added_to = record_rules.keeps_entries(before, after)
     kept_entries = tx.keeps_rule("a topic's entries are only ever added to", only_added_to)
     proved require kept_entries
 
-    written_once = posts.all_changes(before.posts, (key, old_words, _) => {
-      (id, position) = key
-      old_words is none and before.entry_count(id) <= position < after.entry_count(id)
-    })
-
+    written_once = record_rules.writes_words_once(before, after)
     kept_words = tx.keeps_rule("words are saved with their entry, and never change", written_once)
     proved require kept_words
 
-    by_owner = all_edits(before, after, (was, now) => topic_rules.closes_by_owner(was, now, user))
-    kept_closing = tx.keeps_rule("only its owner can close a topic", by_owner)
-    proved require kept_closing
+    // ## What only a topic's owner decides
 
-    only_without_the_away = topics.all_changes(before.topics, (_, old_topic, new_topic) => {
-      topic = new_topic else return true
-      topic_rules.goes_ahead_fairly(before, old_topic, topic, user, tx.now)
-    })
+    edited_by_owner = topic_rules.rewords_as_owner(before, after, user)
+    kept_subjects = tx.keeps_rule("only its owner can say what a topic is about", edited_by_owner)
+    proved require kept_subjects
+
+    closed_by_owner = topic_rules.closes_as_owner(before, after, user)
+    kept_closing = tx.keeps_rule("only its owner can close a topic", closed_by_owner)
+    proved require kept_closing
 
     kept_going_ahead = tx.keeps_rule(
       "only its owner decides a topic provisionally, when all it awaits are away",
-      only_without_the_away,
+      topic_rules.goes_ahead_fairly(before, after, user, tx.now),
     )
     proved require kept_going_ahead
 
-    all_stay =
-      all_edits(before, after, (was, now) => topic_rules.silences_nobody(before, was, now, user))
+    // ## Who is on a topic, and who owns it
+
+    all_stay = topic_rules.silences_nobody(before, after, user)
     kept_people =
       tx.keeps_rule("after a recap, no colleague is taken off a topic by another", all_stay)
     proved require kept_people
 
-    all_are_back = colleagues.all_changes(before.colleagues, (id, _, _) => {
-      not topic_rules.comes_back(before, after, id)
-        or topics.all().values().all(topic => not topic.keeps_a_seat_for(id))
-    })
-
-    tx.guard_rule("whoever comes back to the team is put back on their topics", all_are_back)
-
-    turns_taken = all_edits(before, after, (was, now) => topic_rules.skips_no_turn(was, now, user))
+    turns_taken = topic_rules.skips_no_turn(before, after, user)
     kept_stepping_off = tx.keeps_rule("nobody steps off a topic while it's their turn", turns_taken)
     proved require kept_stepping_off
 
-    is_fair = all_edits(
-      before,
-      after,
-      (was, now) => topic_rules.changes_hands_fairly(before, was, now, user),
-    )
+    is_fair = topic_rules.changes_hands_fairly(before, after, user)
     kept_owners =
       tx.keeps_rule("a topic is only taken from an owner who has left, by someone on it", is_fair)
     proved require kept_owners
 
-    is_hidden = all_edits(
-      before,
-      after,
-      (was, now) => topic_rules.stays_private(before, after, was, now, user),
-    )
+    is_hidden = topic_rules.stays_private(before, after, user)
     kept_privacy =
       tx.keeps_rule("a private topic stays so, and only its owner adds new people", is_hidden)
     proved require kept_privacy
 
-    ticks_inside = topics.all_changes(before.topics, (_, old_topic, new_topic) => {
-      topic = new_topic else return true
-      topic_rules.ticks_no_outsider(old_topic?.entries.size else 0, topic)
-    })
-
+    ticks_inside = topic_rules.ticks_no_outsider(before, after)
     kept_ticks = tx.keeps_rule("no outsider is ticked in a private topic", ticks_inside)
     proved require kept_ticks
 
-    is_shown = all_edits(before, after, (was, now) => topic_rules.agrees_with_history(was, now))
+    // ## What its history tells
+
+    is_shown = history_rules.tells_each_change(before, after)
     kept_history =
       tx.keeps_rule("a topic's owner, people and closed state follow its history", is_shown)
     proved require kept_history
 
-    rewording_shown = subjects.all_changes(before.subjects, (id, old_subject, _) => {
-      topic = topics.get(id) else return false
-      old_subject is none
-        or topic_rules.adds_rewording(before.topics.get(id)?.entries.size else 0, topic)
-    })
-
-    kept_rewording = tx.keeps_rule("rewording a topic shows in its history", rewording_shown)
-    proved require kept_rewording
-
-    none_lost = subjects.all_changes(before.subjects, (id, old_subject, _) => {
-      old_subject is none or topic_rules.keeps_replaced_wording(before, after, id)
-    })
-
-    kept_wordings = tx.keeps_rule("an edit is saved with the wording that it replaced", none_lost)
+    none_lost = history_rules.loses_no_wording(before, after)
+    kept_wordings =
+      tx.keeps_rule("a rewording is in the history, with the wording that it replaced", none_lost)
     proved require kept_wordings
 
-    none_made_up = replaced.all_changes(before.replaced, (key, old_wording, wording) => {
-      (id, position) = key
-      old_wording is none
-        and before.entry_count(id) <= position < after.entry_count(id)
-        and wording == before.subjects.get(id)
-    })
-
+    none_made_up = history_rules.makes_up_no_wording(before, after)
     kept_earlier =
       tx.keeps_rule("an earlier wording is one that the topic had, and never changes", none_made_up)
     proved require kept_earlier
@@ -241,12 +212,33 @@ pub State is saved_state.Stored {
   }
 }
 
+// The rest of this file is for writing rules.
+
 pub fn State.entry_count(self, topic_id: Str) -> Int { @topics.get(topic_id)?.entries.size else 0 }
 
+// Whether the change from `before` added the topic's entry in that position.
+pub fn is_new_entry(before: State, after: State, topic_id: Str, position: Int) -> Bool {
+  before.entry_count(topic_id) <= position < after.entry_count(topic_id)
+}
+
 // Whether no topic has been removed, and `rule` is true of each that has been edited.
-inline fn all_edits(before: State, after: State, rule: fn(Topic, Topic) -> Bool) -> Bool {
+pub inline fn all_edits(before: State, after: State, rule: fn(Topic, Topic) -> Bool) -> Bool {
   after.topics.all_changes(before.topics, (_, old_topic, new_topic) => {
     was = old_topic else return true
     new_topic is some(now) and rule(was, now)
+  })
+}
+
+// Whether `rule` is true of each topic that's new or edited, as it was and as it is, and of the
+// entries that it has gained. One that has lost some is left to the rule against that.
+pub inline fn all_news(
+  before: State,
+  after: State,
+  rule: fn(Topic?, Topic, [Entry]) -> Bool,
+) -> Bool {
+  after.topics.all_changes(before.topics, (_, was, new_topic) => {
+    now = new_topic else return true
+    known = was?.entries.size else 0
+    known > now.entries.size or rule(was, now, now.entries[known..])
   })
 }

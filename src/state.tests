@@ -101,6 +101,7 @@ test "only its owner can say what a topic is about" {
   subject = Private("desks", Subject { title: "Desks", background: "" })
   expect broken_rule("ann", db => db.subjects.put("desks", subject)) == ""
   expect broken_rule("bo", db => db.subjects.put("desks", subject)).contains("is about")
+  expect broken_rule("ann", db => db.subjects.put("no-topic", subject)).contains("is about")
 }
 
 test "nobody can post in someone else's name" {

@@ -1,139 +1,73 @@
-// How a saved topic may change, from `before` to `after`, in a change that's made by `user`.
-// `State.rules` holds every change to each of these.
-import ./state { State }
-import ./topic { Entry, Topic }
+// What `State.rules` asks of a change that `user` makes to a topic. `before` and `after` are all
+// that's saved, and `was` and `now` are one topic in each.
+import ./people_rules { comes_back }
+import ./state { State, all_edits, all_news }
 
-pub fn keeps_the_record(before: Topic, after: Topic) -> Bool {
-  size = before.entries.size
-  after.entries.size >= size and after.entries[..size] == before.entries[..]
+// ## What only its owner decides
+
+pub fn rewords_as_owner(before: State, after: State, user: Text) -> Bool {
+  after.subjects.all_changes(before.subjects, (id, _, _) => after.topics.get(id)?.owner == user)
 }
 
-// `known` is how many entries the topic had before.
-pub fn adds_only_own_entries(known: Size, after: Topic, user: Str) -> Bool {
-  known > after.entries.size or after.entries[known..].all(entry => entry.author == user)
+pub fn closes_as_owner(before: State, after: State, user: Str) -> Bool {
+  all_edits(before, after, (was, now) => was.is_closed or not now.is_closed or was.owner == user)
 }
 
-pub fn adds_rewording(known: Size, after: Topic) -> Bool {
-  known <= after.entries.size and after.entries[known..].any(entry => entry.event is :reworded)
-}
-
-// Whether the wording that the topic had is saved with a new entry, where its history will show it.
-pub fn keeps_replaced_wording(db_before: State, db_after: State, id: Text) -> Bool {
-  topic = db_after.topics.get(id) else return false
-  known = db_before.entry_count(id)
-  topic.positions().any(position => {
-    position >= known
-      and topic.entries[position].event is :reworded
-      and db_after.replaced.get((id, position)) == db_before.subjects.get(id)
+// A provisional decision has to be a change's only entry, so `was` is the topic that it was posted
+// on.
+pub fn goes_ahead_fairly(before: State, after: State, user: Str, at: Moment) -> Bool {
+  all_news(before, after, (was, _, news) => {
+    if not news.any(entry => entry.event is :provisional) { return true }
+    topic = was else return false
+    news.size == 1
+      and topic.owner == user
+      and topic.concerned.all(person => not topic.awaits(person) or before.is_away(person, at))
   })
 }
 
-pub fn closes_by_owner(before: Topic, after: Topic, user: Str) -> Bool {
-  before.is_closed or not after.is_closed or before.owner == user
-}
-
-// A provisional decision has to be a change's only entry, so `before` is the topic that it was
-// posted on.
-pub fn goes_ahead_fairly(db: State, before: Topic?, after: Topic, user: Str, now: Moment) -> Bool {
-  known = before?.entries.size else 0
-  if known > after.entries.size
-      or not after.entries[known..].any(entry => entry.event is :provisional) {
-    return true
-  }
-
-  was = before else return false
-  after.entries.size == known + 1
-    and was.owner == user
-    and was.concerned.all(person => not was.awaits(person) or db.is_away(person, now))
-}
+// ## Who is on it, and who owns it
 
 // Taking someone off a topic would be a way to answer for them.
-pub fn silences_nobody(db: State, before: Topic, after: Topic, user: Str) -> Bool {
-  before.concerned.all(person => {
-    is_removable = not before.has_recap() or not db.is_on_team(person)
-    after.concerns(person) or person == user or (before.owner == user and is_removable)
+pub fn silences_nobody(before: State, after: State, user: Str) -> Bool {
+  all_edits(before, after, (was, now) => {
+    was.concerned.all(person => {
+      is_removable = not was.has_recap() or not before.is_on_team(person)
+      now.concerns(person) or person == user or (was.owner == user and is_removable)
+    })
   })
-}
-
-pub fn comes_back(db_before: State, db_after: State, person: Str) -> Bool {
-  db_before.colleagues.get(person)?.has_left == true and db_after.is_on_team(person)
 }
 
 // This looks at the topic afterward, so it also covers a turn that begins in the same change.
-pub fn skips_no_turn(before: Topic, after: Topic, user: Text) -> Bool {
-  has_stepped_off = before.concerns(user) and not after.concerns(user)
-  not (has_stepped_off and after.has_unanswered(user))
-}
-
-pub fn changes_hands_fairly(db: State, before: Topic, after: Topic, user: Str) -> Bool {
-  takes_over =
-    after.owner == user and before.concerns(after.owner) and not db.is_on_team(before.owner)
-  after.owner == before.owner or before.owner == user or takes_over
-}
-
-pub fn stays_private(
-  db_before: State,
-  db_after: State,
-  before: Topic,
-  after: Topic,
-  user: Str,
-) -> Bool {
-  adds_nobody_new = after.concerned.all(person => {
-    before.concerns(person)
-      or (before.keeps_a_seat_for(person) and comes_back(db_before, db_after, person))
+pub fn skips_no_turn(before: State, after: State, user: Text) -> Bool {
+  all_edits(before, after, (was, now) => {
+    has_stepped_off = was.concerns(user) and not now.concerns(user)
+    not (has_stepped_off and now.has_unanswered(user))
   })
+}
 
-  not before.is_private or (after.is_private and (adds_nobody_new or before.owner == user))
+pub fn changes_hands_fairly(before: State, after: State, user: Str) -> Bool {
+  all_edits(before, after, (was, now) => {
+    takes_over = now.owner == user and was.concerns(now.owner) and not before.is_on_team(was.owner)
+    now.owner == was.owner or was.owner == user or takes_over
+  })
+}
+
+pub fn stays_private(before: State, after: State, user: Str) -> Bool {
+  all_edits(before, after, (was, now) => {
+    adds_nobody_new = now.concerned.all(person => {
+      was.concerns(person) or (was.keeps_a_seat_for(person) and comes_back(before, after, person))
+    })
+
+    not was.is_private or (now.is_private and (adds_nobody_new or was.owner == user))
+  })
 }
 
 // A tick lets someone read a private topic, so it would be another way to let an outsider in.
-pub fn ticks_no_outsider(known: Size, after: Topic) -> Bool {
-  if not after.is_private or known > after.entries.size { return true }
-  after.entries[known..].all(entry => {
-    :recap(recap) = entry.event else return true
-    recap.ticked.all(person => after.concerns(person))
-  })
-}
-
-// Whether the owner, the people and the closed state are just what the new entries say they are.
-// This doesn't call `Topic.record`, so that it would catch a slip there.
-pub fn agrees_with_history(before: Topic, after: Topic) -> Bool {
-  if before.entries.size > after.entries.size { return false }
-  news = after.entries[before.entries.size..]
-  after.owner == owner_after(before, news)
-    and after.is_closed == is_closed_after(before, news)
-    and are_seated_as_told(before.concerned, before, after, news)
-    and are_seated_as_told(after.concerned, before, after, news)
-    and news.all(entry => match entry.event {
-      :added(people) => are_seated_as_told(people, before, after, news)
-      :returned(person) => after.concerns(person) == is_concerned_after(before, news, person)
-      else => true
+pub fn ticks_no_outsider(before: State, after: State) -> Bool {
+  all_news(before, after, (_, now, news) => {
+    not now.is_private or news.all(entry => {
+      :recap(recap) = entry.event else return true
+      recap.ticked.all(person => now.concerns(person))
     })
-}
-
-fn owner_after(before: Topic, news: [Entry]) -> Text {
-  latest = news.last_where(entry => entry.event is :handed_to(_))
-  if latest is some(entry) and entry.event is :handed_to(person) { person } else { before.owner }
-}
-
-fn is_closed_after(before: Topic, news: [Entry]) -> Bool {
-  latest = news.last_where(entry => entry.event is :closed | :reopened) else return before.is_closed
-  latest.event is :closed
-}
-
-fn are_seated_as_told(people: [Text], before: Topic, after: Topic, news: [Entry]) -> Bool {
-  people.all(person => after.concerns(person) == is_concerned_after(before, news, person))
-}
-
-fn is_concerned_after(before: Topic, news: [Entry], person: Text) -> Bool {
-  latest = news.last_where(entry => moves(entry, person)) else return before.concerns(person)
-  latest.event is :added(_) | :returned(_)
-}
-
-fn moves(entry: Entry, person: Text) -> Bool {
-  match entry.event {
-    :added(people) => people.has(person)
-    :removed(other) | :returned(other) => other == person
-    else => false
-  }
+  })
 }
