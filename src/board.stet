@@ -2,6 +2,7 @@
 import text_search
 import server/backend { Now, User }
 import ./access { Reading }
+import ./paging { Page }
 import ./state { State }
 import ./thread { Seat }
 import ./topic { Topic }
@@ -46,8 +47,6 @@ fn waiting_for(db: State, user: User) -> (List<Reading>, List<Reading>) {
 
 pub data Listing { cards: List<Card>, page: Size, page_count: Size }
 
-const page_size = 20
-
 // Gives the latest activity first. A page that's out of range gets the nearest one.
 export query list(
   user: User,
@@ -59,21 +58,24 @@ export query list(
 ) -> Listing {
   topics = readable(db, user)
   is_found = topics.map(it => is_on(shelf, it) and matches(db, it, search))
-  (on_page, shown, page_count) = turn_to(page, topics, is_found)
-  Listing { cards: on_page.map(it => card(db, it, now)), page: shown, page_count }
+  (on_page, shown) = turn_to(page, topics, is_found)
+  Listing {
+    cards: on_page.map(it => card(db, it, now)),
+    page: shown.number,
+    page_count: shown.count,
+  }
 }
 
-// Returns one page of the topics that were found, its number, and how many pages there are.
-fn turn_to(page: Int, topics: [Reading], is_found: [Bool]) -> (List<Reading>, Size, Size) {
+// Returns one page of the topics that were found. This is given the search's answers, and doesn't
+// search as it filters, since the proofs in privacy_claims.stet can't follow words into a `filter`.
+fn turn_to(page: Int, topics: [Reading], is_found: [Bool]) -> (List<Reading>, Page) {
   claim every shown in result.0 {
     any topic in topics { topic.id == shown.id }
   }
 
   found = List.filled_by(topics.size, i => i).filter(i => is_found[i])
-  page_count = max(1, found.size.ceil_div(page_size))
-  number = page.clamp(1, page_count)
-  on_page = found[(number - 1) * page_size..min(number * page_size, found.size)]
-  (on_page.map(i => topics[i]), number, page_count)
+  cut = Page(page, found.size)
+  (found[cut.start..cut.end].map(i => topics[i]), cut)
 }
 
 spec fn are_readable(db: State, user: User, topics: [Reading]) -> Bool {
@@ -97,6 +99,10 @@ fn is_on(shelf: Shelf, reading: Reading) -> Bool {
   }
 }
 
+// Each word of a search is looked for in every topic, so without a limit, one long search could
+// keep the server busy. The rest of it is ignored.
+const max_search_bytes = 200
+
 // Whether each word is somewhere in what has been written in the topic.
 fn matches(db: State, reading: Reading, search: Str) -> Bool {
   if search.is_blank() { return true }
@@ -106,7 +112,8 @@ fn matches(db: State, reading: Reading, search: Str) -> Bool {
   })
 
   written = text_search.fold("{subject.title} {subject.background} {posts.join(" ")}")
-  text_search.fold(search.first_bytes(200)).words().list().all(word => written.contains(word))
+  wanted = text_search.fold(search.first_bytes(max_search_bytes))
+  wanted.words().list().all(word => written.contains(word))
 }
 
 fn stage_of(topic: Topic) -> Stage {

@@ -51,7 +51,9 @@ fn send(mailer: Mailer, site_url: Href, catch_up: CatchUp) -> Outcome {
 // What there is to say of one topic. If it has no reasons, it's left out.
 data Item { title: Text, link: Href, reasons: List<Reason>, is_waiting: Bool }
 
-// Returns none if there's nothing to tell.
+// Returns none if there's nothing to tell. This makes an item for every topic, and leaves `letter`
+// to drop the empty ones, since the proof in privacy_claims.stet can follow a title through a `map`
+// but not into a `filter` or a loop.
 pub fn write(db: State, site_url: Href, catch_up: CatchUp) -> Text? {
   held = Map.of(catch_up.news, news => (news.topic, news.reasons))
   items =

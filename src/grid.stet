@@ -55,9 +55,9 @@ fn row_for(person: Teammate, columns: [Teammate], counts: Absences) -> Row {
   Row {
     id: person.id,
     name: person.name,
-    total: counts.by_person.get(person.id) else Tally {},
+    total: counts.tally(Figure { person: person.id }),
     in_leave: counts.in_leave.get(person.id) else 0,
-    cells: columns.map(other => counts.by_pair.get((person.id, other.id)) else Tally {}),
+    cells: columns.map(other => counts.tally(Figure { person: person.id, colleague: other.id })),
   }
 }
 

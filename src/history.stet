@@ -25,3 +25,11 @@ pub fn post(
   db.posts.insert((id, topic.entries.size), Private(id, Text(words.trim())))
   record(edit db, edit tx, id, edit topic, event)
 }
+
+// For after an entry that may have given someone a turn, which a closed topic wouldn't wait for.
+// Its callers' proofs are quicker with it `inline`.
+pub inline fn reopen_if_waiting(edit db: State, edit tx: Tx, id: Str, edit topic: Topic) {
+  if topic.is_closed and not topic.has_heard_everyone() {
+    record(edit db, edit tx, id, edit topic, :reopened)
+  }
+}

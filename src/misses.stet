@@ -7,6 +7,7 @@ import ./absences { Figure, Tally }
 import ./access { Reading }
 import ./grid { Period }
 import ./miss_claims { counts_as_missed }
+import ./paging { Page }
 import ./spells { Leave }
 import ./state { State }
 import ./team
@@ -34,8 +35,6 @@ pub data Misses {
   page_count: Size,
 }
 
-const page_size = 20
-
 // Gives none if the figure names anyone who isn't on the team, since the grid leaves them out. A
 // page that's out of range gets the nearest one.
 export query list(
@@ -61,17 +60,15 @@ export query list(
   since = grid.first_day(period, now)
   tally = absences.count(db.topics.all().values(), leave, since).tally(figure)
   found = readable_misses(db, staff.id, figure, leave, since)
-  page_count = max(1, found.size.ceil_div(page_size))
-  number = page.clamp(1, page_count)
-  on_page = found[(number - 1) * page_size..min(number * page_size, found.size)]
+  cut = Page(page, found.size)
   Misses {
     person: db.name_of(figure.person),
     colleague: figure.colleague.map(id => db.name_of(id)),
     tally,
     unlisted: tally.missed - found.size,
-    lines: on_page.map(miss => Line(db, staff.id, miss)),
-    page: number,
-    page_count,
+    lines: found[cut.start..cut.end].map(miss => Line(db, staff.id, miss)),
+    page: cut.number,
+    page_count: cut.count,
   }
 }
 

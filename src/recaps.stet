@@ -91,7 +91,5 @@ export mutation correct(user: User, edit db: State, edit tx: Tx, id: Text, posit
   history.record(edit db, edit tx, id, edit topic, :correction(position))
 
   // Otherwise, ticking everyone and closing at once would take their turn away for good.
-  if topic.is_closed and not topic.has_heard_everyone() {
-    history.record(edit db, edit tx, id, edit topic, :reopened)
-  }
+  history.reopen_if_waiting(edit db, edit tx, id, edit topic)
 }

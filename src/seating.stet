@@ -79,9 +79,7 @@ fn put_back_on(edit db: State, edit tx: Tx, id: Text, person: Text) {
   var topic = db.topics.get(id) else return
   if not topic.keeps_a_seat_for(person) { return }
   history.record(edit db, edit tx, id, edit topic, :returned(person))
-  if topic.is_closed and not topic.has_heard_everyone() {
-    history.record(edit db, edit tx, id, edit topic, :reopened)
-  }
+  history.reopen_if_waiting(edit db, edit tx, id, edit topic)
 }
 
 // A topic that kept their seat has them back, and stays closed just if nobody on it is owed a turn.

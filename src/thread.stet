@@ -54,7 +54,8 @@ export query get(user: User, db: State, now: Now, id: Text) -> Shown {
   :whole(around_words(db, reading, now, Details(reading.subject(db)), timeline.posts(db, reading)))
 }
 
-// Fills in the rest of a thread, none of which depends on what people wrote.
+// Fills in the rest of a thread, none of which depends on what people wrote. It's given the words,
+// and reads none itself, so the proofs in privacy_claims.stet needn't follow them through all this.
 fn around_words(
   db: State,
   reading: Reading,

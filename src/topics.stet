@@ -28,6 +28,8 @@ export mutation start(
   id
 }
 
+// A `Subject` as the page sees and edits it. They're two types so that a field that's added to the
+// saved one isn't sent to readers, or set by them, until it's added here too.
 pub data Details { title: Title, background: Background }
 
 pub fn Details.new(subject: Subject) -> Details {

@@ -10,5 +10,5 @@ pub type Words = Text
   where not it.is_blank() and it.char_count() <= 5_000,
     "Write something, in up to 5,000 characters."
 
-// What a topic is about.
+// What a topic is about, as it's saved. The page gets `topics.Details` in its place.
 pub data Subject { title: Title, background: Background }
