@@ -1,11 +1,9 @@
-// Sends each catch-up, the one email that stands for all those which someone's leave held back.
-import server/jobs { Queue }
+// Writes and sends each catch-up, the one email for all that someone's leave held back.
 import ./access { Reading }
 import ./catch_ups { CatchUp, CatchUps }
-import ./mail_settings { Mailer }
-import ./notice_mail { Outcome }
 import ./notices { Reason }
-import ./state { database, State }
+import ./state { State }
+import ./topic_mail { Letter }
 
 // These are in the past, since later events may have overtaken them.
 table what_happened(reason: Reason) -> Str {
@@ -20,32 +18,9 @@ table what_happened(reason: Reason) -> Str {
   :going_ahead            => "It got a provisional decision."
 }
 
-// Runs until the server stops. `account_mail.send_links` logs what's wrong with the settings.
+// Runs until the server stops.
 pub fn send_catch_ups() {
-  (mailer, site_url) = (mail_settings.mailer(), mail_settings.site_url()) catch _ { return }
-  CatchUps {}.run(
-    database,
-    :one_peer,
-    job => send(mailer, site_url, job.value),
-    (db, tx, catch_up, outcome) => if outcome is :away {
-      catch_ups.put_off(edit db, edit tx, catch_up)
-    },
-  )
-}
-
-// A catch-up may have waited, so this looks at how things stand now.
-fn send(mailer: Mailer, site_url: Href, catch_up: CatchUp) -> Outcome {
-  db = database.state()
-  if not db.takes_mail(catch_up.person) { return :done }
-  if db.is_away(catch_up.person, Clock.now()) { return :away }
-  text = write(db, site_url, catch_up) else return :done
-  notice_mail.send_to(
-    mailer,
-    catch_up.person,
-    "Welcome back: what happened while you were away",
-    text,
-  )
-  :done
+  topic_mail.send_all(CatchUps {}, to: it => it.person, write: write, keep: catch_ups.put_off)
 }
 
 // What there is to say of one topic. If it has no reasons, it's left out.
@@ -54,7 +29,7 @@ data Item { title: Text, link: Href, reasons: List<Reason>, is_waiting: Bool }
 // Returns none if there's nothing to tell. This makes an item for every topic, and leaves `letter`
 // to drop the empty ones, since the proof in privacy_claims.stet can follow a title through a `map`
 // but not into a `filter` or a loop.
-pub fn write(db: State, site_url: Href, catch_up: CatchUp) -> Text? {
+pub fn write(db: State, site_url: Href, catch_up: CatchUp) -> Letter? {
   held = Map.of(catch_up.news, news => (news.topic, news.reasons))
   items =
     db.topics.all().keys().map(id => item(db, site_url, catch_up.person, id, held.get(id) else []))
@@ -66,24 +41,27 @@ fn item(db: State, site_url: Href, person: Text, id: Text, held: [Reason]) -> It
   is_waiting = reading is some(found) and found.topic.awaits(person)
   reasons = to_tell(reading, is_waiting, held)
   Item {
-    title: notice_mail.title_for_mail(db, reading),
-    link: notice_mail.link_to(site_url, id, reading, reasons),
+    title: topic_mail.title_for_mail(db, reading),
+    link: topic_mail.link_to(site_url, id, reading, reasons),
     reasons,
     is_waiting,
   }
 }
 
 fn to_tell(reading: Reading?, is_waiting: Bool, held: [Reason]) -> List<Reason> {
-  var reasons = held.filter(reason => notice_mail.may_tell(reading, reason))
+  var reasons = held.filter(reason => topic_mail.may_tell(reading, reason))
   if is_waiting and not reasons.has(:your_turn) { reasons.insert(0, :your_turn) }
   reasons
 }
 
-fn letter(items: [Item]) -> Text? {
+fn letter(items: [Item]) -> Letter? {
   told = items.filter(it => not it.reasons.is_empty())
   if told.is_empty() { return none }
-  section("Waiting for your response", told.filter(it => it.is_waiting))
-    + section("While you were away", told.filter(it => not it.is_waiting))
+  Letter {
+    subject: "Welcome back: what happened while you were away",
+    text: section("Waiting for your response", told.filter(it => it.is_waiting))
+      + section("While you were away", told.filter(it => not it.is_waiting)),
+  }
 }
 
 fn section(heading: Str, items: [Item]) -> Text {
