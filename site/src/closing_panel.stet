@@ -50,10 +50,16 @@ pub view ClosingPanel(topic: Thread) {
     }
   </div>
   if @is_closing {
-    <CloseDialog seen={@decision.seen} typed={edit @typed_decision} on.close={@is_closing = false}/>
+    <DecisionDialog
+      kind={:final}
+      seen={@decision.seen}
+      typed={edit @typed_decision}
+      on.close={@is_closing = false}
+    />
   }
   if @is_going_ahead {
-    <GoAheadDialog
+    <DecisionDialog
+      kind={:provisional}
       seen={@decision.seen}
       typed={edit @typed_provisional}
       on.close={@is_going_ahead = false}
@@ -61,50 +67,54 @@ pub view ClosingPanel(topic: Thread) {
   }
 }
 
-view CloseDialog(seen: Seen<Revision>, edit typed: Text, on.close) {
-  <dialog.AlertDialog aria-label="Decision" on.close={on.close()}>
-    <form
-      on.submit={
-        await Server.closing.close(seen, form)
-        @typed = ""
-        on.close()
-      }
-    >
-      <h2>"Close this topic"</h2>
-      <div>
-        <label>
-          "What was decided?"
-          <textarea name="decision" value={edit @typed} rows="4" required autofocus></textarea>
-        </label>
-      </div>
-      <footer>
-        <button type="button" on.click={on.close()}>"Cancel"</button>
-        <button class="primary">"Record it and close"</button>
-      </footer>
-    </form>
-  </dialog.AlertDialog>
+type DecisionKind = final | provisional
+
+data Wording { label: Str, heading: Str, question: Str, hint: Str? = none, button: Str }
+
+fn wording(kind: DecisionKind) -> Wording {
+  match kind {
+    :final => Wording {
+      label: "Decision",
+      heading: "Close this topic",
+      question: "What was decided?",
+      button: "Record it and close",
+    }
+    :provisional => Wording {
+      label: "Provisional decision",
+      heading: "Post a provisional decision",
+      question: "What will you do for now?",
+      hint: "The topic stays open, and those who are away keep their turn.",
+      button: "Record it and go ahead",
+    }
+  }
 }
 
-view GoAheadDialog(seen: Seen<Revision>, edit typed: Text, on.close) {
-  <dialog.AlertDialog aria-label="Provisional decision" on.close={on.close()}>
+view DecisionDialog(kind: DecisionKind, seen: Seen<Revision>, edit typed: Text, on.close) {
+  words = wording(kind)
+
+  <dialog.AlertDialog aria-label={words.label} on.close={on.close()}>
     <form
       on.submit={
-        await Server.provisional.post(seen, form)
+        match kind {
+          :final => await Server.closing.close(seen, form)
+          :provisional => await Server.provisional.post(seen, form)
+        }
+
         @typed = ""
         on.close()
       }
     >
-      <h2>"Post a provisional decision"</h2>
+      <h2>{words.heading}</h2>
       <div>
         <label>
-          "What will you do for now?"
+          {words.question}
           <textarea name="decision" value={edit @typed} rows="4" required autofocus></textarea>
         </label>
       </div>
-      <p class="muted">"The topic stays open, and those who are away keep their turn."</p>
+      if words.hint is some(hint) { <p class="muted">{hint}</p> }
       <footer>
         <button type="button" on.click={on.close()}>"Cancel"</button>
-        <button class="primary">"Record it and go ahead"</button>
+        <button class="primary">{words.button}</button>
       </footer>
     </form>
   </dialog.AlertDialog>

@@ -3,7 +3,7 @@
 import text_search
 import widgets/combobox { Option }
 import ../../src/team { Choice }
-import ./away { with_away, with_left }
+import ./status_notes { with_away, with_left }
 
 pub view PeoplePicker(
   name: HtmlName,

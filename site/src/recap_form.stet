@@ -8,31 +8,45 @@ import ../../src/recaps { Report }
 import ../../src/team { Choice }
 import ../../src/thread { Seat, Thread }
 import ../../src/words { Words }
-import ./away { AwayNote, with_away, with_left }
 import ./layout { DeliberateButton, Field }
 import ./people_picker { PeoplePicker }
+import ./status_notes { AwayNote, with_away, with_left }
 import ./timeline_view { PlaceIcon }
+
+// Someone whom the writer says was there. A tick only counts while they have a box, but a pick
+// counts either way, and is shown as a tick if they come onto the topic.
+pub type Attendee = ticked(id: Text) | picked(Choice)
+
+fn Attendee.id(self) -> Text {
+  match self {
+    :ticked(id) => id
+    :picked(person) => person.id
+  }
+}
 
 // What has been entered so far. The day is none until they choose one, and the form shows today.
 pub data RecapDraft {
   words: Text = "",
   place: Place = :lunch,
   day: time.Date? = none,
-  ticked: List<Text>,
-  picked: List<Choice> = [],  // Any of these who come onto the topic are shown as ticked.
+  attendees: List<Attendee>,
 }
 
 // Only the writer starts out ticked, so that a slip gives someone a turn and doesn't take one away.
-pub fn RecapDraft.new(writer: Str) -> RecapDraft { RecapDraft { ticked: [writer] } }
+pub fn RecapDraft.new(writer: Str) -> RecapDraft { RecapDraft { attendees: [:ticked(writer)] } }
 
-fn RecapDraft.was_there(self, person: Str) -> Bool {
-  @ticked.has(person) or @picked.any(other => other.id == person)
+fn RecapDraft.was_there(self, person: Str) -> Bool { @attendees.any(it => it.id() == person) }
+
+fn RecapDraft.remove(edit self, person: Str) { @attendees.retain(it => it.id() != person) }
+
+// This replaces whatever the writer had said of them.
+fn RecapDraft.add(edit self, attendee: Attendee) {
+  @remove(attendee.id())
+  @attendees.push(attendee)
 }
 
 fn RecapDraft.tick(edit self, person: Str, is_ticked: Bool) {
-  @ticked.retain(other => other != person)
-  @picked.retain(other => other.id != person)
-  if is_ticked { @ticked.push(person) }
+  if is_ticked { @add(:ticked(person)) } else { @remove(person) }
 }
 
 // The caller keeps `draft`, so that the writer can close this to reread the topic.
@@ -141,19 +155,21 @@ view Ticks(topic: Thread, edit draft: RecapDraft) {
 // Those who were there, but have no box.
 view Others(topic: Thread, edit draft: RecapDraft) {
   live with_box = topic.seats.map(seat => seat.person.id)
+  live picked = @draft.attendees.filter_map(attendee => match attendee {
+    :picked(person) if not @with_box.has(person.id) => some(person)
+    else => none
+  })
 
   fn choose(others: List<Choice>) {
-    @draft.picked = @draft.picked.filter(person => @with_box.has(person.id)) + others
-
-    // Someone who has come off the topic may still have a tick, which would outlast this choice.
-    @draft.ticked.retain(id => not others.any(person => person.id == id))
+    for person in copy @picked { @draft.remove(person.id) }
+    for person in others { @draft.add(:picked(person)) }
   }
 
   <PeoplePicker
     name="others"
     label="Was anyone else there?"
     leave_out={@with_box}
-    chosen={@draft.picked.filter(person => not @with_box.has(person.id))}
+    chosen={@picked}
     on.change={choose(value)}
   />
 }

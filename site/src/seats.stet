@@ -1,8 +1,8 @@
 // The people that a topic concerns, and where each of them stands.
 import avatar { Avatar }
 import ../../src/thread { Seat, Thread, Turn }
-import ./away { AwayNote, with_away }
 import ./seating_controls { SeatingButtons, SeatMenu }
+import ./status_notes { AwayNote, with_away, with_left }
 
 table describe(turn: Turn) -> Str {
   :no_recap_yet   => "Hasn't missed anything"
@@ -23,6 +23,11 @@ pub fn awaited_names(seats: [Seat], reader: Str) -> List<Text> {
   )
 }
 
+fn listed_name(seat: Seat, reader: Str) -> Text {
+  you = if seat.person.id == reader { " (you)" } else { "" }
+  with_left("{seat.person.name}{you}", seat.person.has_left)
+}
+
 pub view Seats(topic: Thread) {
   <h2>"Who it concerns"</h2>
   if topic.seats.any(seat => seat.turn is not :no_recap_yet) { <Progress seats={topic.seats}/> }
@@ -31,11 +36,7 @@ pub view Seats(topic: Thread) {
       <li>
         <Chair seat={seat}/>
         <div>
-          <strong>
-            {seat.person.name}
-            if seat.person.id == topic.reader { " (you)" }
-            if seat.person.has_left { " (has left)" }
-          </strong>
+          <strong>{listed_name(seat, topic.reader)}</strong>
           <small class.waiting={seat.turn is :awaited}>{describe(seat.turn)}</small>
           <AwayNote away_until={seat.away_until}/>
         </div>

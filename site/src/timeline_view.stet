@@ -2,6 +2,7 @@
 import avatar { Avatar }
 import icons { Icon }
 import locale
+import time
 import widgets/dialog
 import widgets/relative_time { RelativeTime }
 import ../../share/place { Place }
@@ -17,7 +18,11 @@ pub view Timeline(topic: Thread) {
     for post in topic.posts {
       <li id="post-{post.position}">
         match post.happening {
-          :recap(conversation) => <RecapCard topic={topic} post={post} conversation={conversation}/>
+          :recap(conversation) => <WholeRecap
+            topic={topic}
+            post={post}
+            conversation={conversation}
+          />
           :reply(words) => <ReplyCard post={post} words={words}/>
           :correction(day, place) => <Note
             post={post}
@@ -107,65 +112,77 @@ view Provisional(heading: Str, post: Post, words: Str) {
   </article>
 }
 
-view RecapCard(topic: Thread, post: Post, conversation: Conversation) {
-  <span class="marker plate"><PlaceIcon place={conversation.place}/></span>
-  <article class="recap" class.unanswered={topic.unanswered.has(post.position)}>
-    <hgroup>
-      <h2>"What was said {conversation.place.phrase}"</h2>
-      <p>
-        "{locale.date(conversation.day)} · written up by {post.author} · "
-        <RelativeTime at={post.at} is_past={true}/>
-      </p>
-    </hgroup>
-    <p class="words">{conversation.words}</p>
-    <dl>
-      <dt>"There"</dt>
-      <dd class="present">
-        <Names people={conversation.present}/>
-        if conversation.may_correct {
-          <CorrectButton
-            topic_id={topic.id}
-            position={post.position}
-            detail="You'll be listed as having missed it. If that leaves you owed a turn, the topic will wait for you, even if it has closed. This can't be undone."
-          />
-        }
-      </dd>
-      <dt>"Missed it"</dt>
-      <dd class="absent"><Names people={conversation.absent}/></dd>
-    </dl>
-  </article>
+view WholeRecap(topic: Thread, post: Post, conversation: Conversation) {
+  <RecapCard
+    writer={post.author}
+    day={conversation.day}
+    place={conversation.place}
+    words={conversation.words}
+    posted_at={post.at}
+    is_unanswered={topic.unanswered.has(post.position)}
+  >
+    <dt>"There"</dt>
+    <dd class="present">
+      <Names people={conversation.present}/>
+      if conversation.may_correct {
+        <CorrectButton
+          topic_id={topic.id}
+          position={post.position}
+          detail="You'll be listed as having missed it. If that leaves you owed a turn, the topic will wait for you, even if it has closed. This can't be undone."
+        />
+      }
+    </dd>
+    <dt>"Missed it"</dt>
+    <dd class="absent"><Names people={conversation.absent}/></dd>
+  </RecapCard>
 }
 
 pub view TickedRecaps(topic_id: Str, recaps: [TickedRecap]) {
   <ol class="timeline">
     for recap in recaps {
       <li>
-        <span class="marker plate"><PlaceIcon place={recap.place}/></span>
-        <article class="recap">
-          <hgroup>
-            <h2>"What was said {recap.place.phrase}"</h2>
-            <p>"{locale.date(recap.day)} · written up by {recap.writer}"</p>
-          </hgroup>
-          <p class="words">{recap.words}</p>
-          <dl>
-            <dt>"Ticked"</dt>
-            <dd>
-              <Names people={recap.ticked}/>
-              if recap.is_corrected {
-                <span class="muted end">"You've said that you weren't there."</span>
-              } else {
-                <CorrectButton
-                  topic_id={topic_id}
-                  position={recap.position}
-                  detail="Those on the topic will see that you missed it. This can't be undone."
-                />
-              }
-            </dd>
-          </dl>
-        </article>
+        <RecapCard writer={recap.writer} day={recap.day} place={recap.place} words={recap.words}>
+          <dt>"Ticked"</dt>
+          <dd>
+            <Names people={recap.ticked}/>
+            if recap.is_corrected {
+              <span class="muted end">"You've said that you weren't there."</span>
+            } else {
+              <CorrectButton
+                topic_id={topic_id}
+                position={recap.position}
+                detail="Those on the topic will see that you missed it. This can't be undone."
+              />
+            }
+          </dd>
+        </RecapCard>
       </li>
     }
   </ol>
+}
+
+// Its children are the rows that say who was there.
+view RecapCard(
+  writer: Str,
+  day: time.Date,
+  place: Place,
+  words: Str,
+  posted_at: Moment? = none,
+  is_unanswered: Bool = false,
+  children: view(),
+) {
+  <span class="marker plate"><PlaceIcon place={place}/></span>
+  <article class="recap" class.unanswered={is_unanswered}>
+    <hgroup>
+      <h2>"What was said {place.phrase}"</h2>
+      <p>
+        "{locale.date(day)} · written up by {writer}"
+        if posted_at is some(at) { " · " <RelativeTime at={at} is_past={true}/> }
+      </p>
+    </hgroup>
+    <p class="words">{words}</p>
+    <dl>children()</dl>
+  </article>
 }
 
 view Names(people: [Teammate]) {
