@@ -5,6 +5,9 @@
 pub const names: List<Text> = ["Ann", "Bo", "Cy", "Di"]
 pub const everyone: List<Int> = [0, 1, 2, 3]
 
+// A topic is its position in `Model.topics`. A run has a public one, and then a private one.
+pub const both_topics: List<Int> = [0, 1]
+
 // A day is a count of days after 1 March 2027.
 pub data ModelSpell { who: Int, first: Int, last: Int }
 
