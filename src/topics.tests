@@ -1,4 +1,4 @@
-import test_tabs { css }
+import test_tabs { BrowserTab, css }
 import server/scenarios { checkpoint, kill, wait }
 import ./main { play }
 import ./office { concerns, hire, pick }
@@ -99,27 +99,33 @@ test "a topic doesn't start with someone who has left since they were picked" wi
   })
 }
 
+// Typing so much a key at a time is slow.
+fn fill(tab: BrowserTab, field: Str, text: Str) {
+  tab.type(field, "")
+  tab.paste(field, text)
+}
+
 test "a title, a background and a reply are limited by their characters, and not their bytes"
     with test_tabs {
   play(() => {
     ann = hire("Ann")
     tab = ann.client.open_tab("/new")
     tab.type("Title", "é".repeat(121))
-    tab.type("Background", "é".repeat(5_001))
+    fill(tab, "Background", "é".repeat(5_001))
     tab.click("Start the topic")
     expect tab.is_visible("Enter a title of up to 120 characters.")
     expect tab.is_visible("Keep this to 5,000 characters.") and ann.titles().is_empty()
     tab.type("Title", "é".repeat(120))
-    tab.type("Background", "é".repeat(5_000))
+    fill(tab, "Background", "é".repeat(5_000))
     tab.click("Start the topic")
     expect tab.texts(css("h1")) == ["é".repeat(120)]
     expect tab.texts(css(".background")) == ["é".repeat(5_000)]
 
-    tab.type("Your reply", "é".repeat(5_001))
+    fill(tab, "Your reply", "é".repeat(5_001))
     tab.click("Reply")
     expect tab.is_visible("Write something, in up to 5,000 characters.")
     expect tab.count(css(".reply")) == 0
-    tab.type("Your reply", "é".repeat(5_000))
+    fill(tab, "Your reply", "é".repeat(5_000))
     tab.click("Reply")
     expect tab.texts(css(".reply .words")) == ["é".repeat(5_000)]
   })
